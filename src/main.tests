@@ -1,0 +1,52 @@
+// These tests run the real server on a simulated network, disk and clock.
+import server/scenarios { TestClient, anonymous, as_user }
+
+fn with_server(scenario: fn()) {
+  scenarios.run(main, settings: ["COUNSEL_NAME=cleo", "COUNSEL_PASSWORD=cleo password"], scenario)
+}
+
+fn log_in(name: Str) -> TestClient {
+  as_user(name)
+    .with_login(anonymous().post("/login", "name={name}&password={name}+password", :form))
+}
+
+const supply_playbook = `
+  {
+    "name": "Supply",
+    "topics": [
+      {"name": "liability", "ladder": [
+        {"wording": "Uncapped", "risk": 0},
+        {"wording": "Twice the fees", "risk": 3},
+        {"wording": "The fees", "risk": 6}]},
+      {"name": "audit", "ladder": [
+        {"wording": "At any time", "risk": 0},
+        {"wording": "Once a year", "risk": 2}]}]
+  }
+  `
+
+test "counsel enters a playbook, and a stranger can't" with scenarios {
+  with_server(() => {
+    created = log_in("cleo").post("/playbooks", supply_playbook)
+    expect created.status() == 201 and created.text_at("name") == "Supply"
+    expect anonymous().post("/playbooks", supply_playbook).status() == 401
+  })
+}
+
+test "a playbook that makes no sense is refused, with the field at fault" with scenarios {
+  with_server(() => {
+    cleo = log_in("cleo")
+    mistakes = [
+      (`"risk": 6`, `"risk": 2`, "topics[0].ladder"),
+      (`"risk": 6`, `"risk": 6.5`, "topics[0].ladder[2].risk"),
+      (`"risk": 2`, `"risk": -2`, "topics[1].ladder[1].risk"),
+      (`"Uncapped"`, `" "`, "topics[0].ladder[0].wording"),
+      (`"name": "audit"`, `"name": "Liability "`, "topics[1].name"),
+    ]
+    for (right, wrong, field) in mistakes {
+      reply = cleo.post("/playbooks", supply_playbook.replace(right, wrong))
+      expect reply.status() == 400 and reply.text_at("field") == field
+    }
+
+    expect cleo.post("/playbooks", `{"name": "Empty", "topics": []}`).status() == 400
+  })
+}
