@@ -20,7 +20,10 @@ const supply_playbook = `
         {"wording": "The fees", "risk": 6}]},
       {"name": "audit", "ladder": [
         {"wording": "At any time", "risk": 0},
-        {"wording": "Once a year", "risk": 2}]}]
+        {"wording": "Once a year", "risk": 2}]}],
+    "combinations": [
+      {"reason": "Breaches are unseen and cheap", "penalty": 4,
+       "terms": [{"topic": "liability", "rung": 1}, {"topic": "audit", "rung": 1}]}]
   }
   `
 
@@ -41,6 +44,11 @@ test "a playbook that makes no sense is refused, with the field at fault" with s
       (`"risk": 2`, `"risk": -2`, "topics[1].ladder[1].risk"),
       (`"Uncapped"`, `" "`, "topics[0].ladder[0].wording"),
       (`"name": "audit"`, `"name": "Liability "`, "topics[1].name"),
+      (`"penalty": 4`, `"penalty": -4`, "combinations[0].penalty"),
+      (`"topic": "audit"`, `"topic": "tax"`, "combinations[0].terms[1].topic"),
+      (`"topic": "audit"`, `"topic": "liability"`, "combinations[0].terms[1].topic"),
+      (`"audit", "rung": 1`, `"audit", "rung": 2`, "combinations[0].terms[1].rung"),
+      (`, {"topic": "audit", "rung": 1}`, "", "combinations[0].terms"),
     ]
     for (right, wrong, field) in mistakes {
       reply = cleo.post("/playbooks", supply_playbook.replace(right, wrong))

@@ -1,9 +1,18 @@
-// A playbook as clients write it.
+// A playbook as clients write it, with each topic called by its name.
 import error
 import json { Json }
-import ./playbook { Name, Playbook, Topics, find_topic }
+import ./playbook { Combination, Name, Playbook, Points, Term, Topic, Topics }
+import ./playbook { find_topic, max_combinations }
 
-pub data PlaybookJson is Json { name: Name, topics: Topics }
+pub data TermJson is Json { topic: Name, rung: Size }
+
+pub type TermsJson = List<TermJson> where 2 <= it.size <= 10, "must have 2 to 10 terms"
+pub data CombinationJson is Json { reason: Name, terms: TermsJson, penalty: Points }
+
+pub type CombinationsJson = List<CombinationJson>
+  where it.size <= max_combinations, "must have at most 500 combinations"
+
+pub data PlaybookJson is Json { name: Name, topics: Topics, combinations: CombinationsJson = [] }
 
 // Fails with 400 if the parts don't fit together.
 pub fn PlaybookJson.to_playbook(self) -> Playbook {
@@ -13,7 +22,33 @@ pub fn PlaybookJson.to_playbook(self) -> Playbook {
     }
   }
 
-  Playbook { name: @name, topics: @topics }
+  var combinations = List<Combination>()
+  for index, combination in @combinations {
+    combinations.push(combination.to_combination(@topics, "combinations[{index}]"))
+  }
+
+  Playbook { name: @name, topics: @topics, combinations }
+}
+
+fn CombinationJson.to_combination(self, topics: [Topic], path: Str) -> Combination {
+  var terms = List<Term>()
+  for index, sent in @terms {
+    field = "{path}.terms[{index}]"
+    topic = topic_named(topics, sent.topic, "{field}.topic")
+    if terms.any(term => term.topic == topic) { fail bad_field("{field}.topic", "is named twice") }
+    if sent.rung >= topics[topic].ladder.size {
+      fail bad_field("{field}.rung", "isn't on the topic's ladder")
+    }
+
+    terms.push(Term { topic, rung: sent.rung })
+  }
+
+  Combination { reason: @reason, terms, penalty: @penalty }
+}
+
+// Returns the topic's index, or fails with a 400 about the field at `path`.
+fn topic_named(topics: [Topic], name: Str, path: Str) -> Size {
+  find_topic(topics, name) else fail bad_field(path, "isn't one of the playbook's topics")
 }
 
 fn bad_field(path: Str, take reason: error.Sentence) -> error.Error {
