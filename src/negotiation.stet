@@ -1,0 +1,124 @@
+// One contract's negotiation: where each topic stands, and how a round moves it on.
+import ./playbook { Playbook, Points, Term, Wording }
+import ./strategy
+
+// Where the supplier stands on a topic. Wording that's off the ladder is worse than every rung.
+pub type Stance = unheard | asks(Size) | off_ladder(Wording) | agreed
+
+pub type Offer = counter(Term)
+pub type Answer = accepted | rejected
+
+// A position of the supplier's, as the reviewer records it.
+pub type Ask = rung(Size) | wording(Wording)
+pub data Heard { topic: Size, ask: Ask }
+
+// What the reviewer is to do next.
+pub type Next = review(Size) | propose(Offer) | ask_counsel | sign
+
+pub type Refusal =
+  | closed
+  | answer_needed
+  | no_offer
+  | not_on_ladder
+  | already_agreed
+  | allowance_too_low(Int)  // It holds the least that would do.
+
+// `standing` is the package that we're committed to. For each topic it has the rung that was
+// agreed, or else the furthest one that we've offered outright.
+pub type Negotiation {
+  pub readonly playbook: Playbook,
+  pub readonly allowance: Points,
+  pub readonly standing: List<Size>,
+  pub readonly stances: List<Stance>,
+  pub readonly offer: Offer? = none,
+  pub readonly rejected: List<Offer> = [],
+}
+
+pub fn Negotiation.new(take playbook: Playbook, allowance: Points) -> Negotiation {
+  standing = playbook.preferred_package()
+  risk = playbook.risk(standing)
+  if risk > allowance { fail Refusal.allowance_too_low(risk) }
+
+  stances = List.filled(standing.size, Stance.unheard)
+  Negotiation { playbook, allowance, standing, stances }
+}
+
+// The term that the offer would commit us to.
+pub fn Offer.concession(self) -> Term {
+  match self {
+    :counter(term) => term
+  }
+}
+
+// The whole contract as it would stand with this term in it.
+pub fn Negotiation.package_with(self, term: Term) -> List<Size> {
+  var package = copy @standing
+  package[term.topic] = term.rung
+  package
+}
+
+pub fn Negotiation.risk_with(self, term: Term) -> Int { @playbook.risk(@package_with(term)) }
+
+pub fn Negotiation.risk(self) -> Int { @playbook.risk(@standing) }
+
+pub fn Negotiation.next(self) -> Next {
+  if @offer is some(offer) { return :propose(offer) }
+  if @stances.find(:unheard) is some(topic) { return :review(topic) }
+  if @stances.all(stance => stance is :agreed) { :sign } else { :ask_counsel }
+}
+
+// Records the supplier's answer to the offer that's out, and then any positions that they stated.
+// A round that's refused may have been partly applied, so the caller discards the negotiation.
+pub fn Negotiation.record_round(edit self, answer: Answer?, positions: [Heard]) {
+  if @next() is :sign { fail Refusal.closed }
+  match (@offer, answer) {
+    (some(offer), some(:accepted)) => @accept(offer)
+    (some(offer), some(:rejected)) => @reject(offer)
+    (some(_), none) => fail Refusal.answer_needed
+    (none, some(_)) => fail Refusal.no_offer
+    (none, none) => {}
+  }
+
+  for heard in positions { @hear(heard) }
+  @offer = strategy.choose_offer(self)
+}
+
+fn Negotiation.accept(edit self, offer: Offer) {
+  @offer = none
+  term = offer.concession()
+  @standing[term.topic] = term.rung
+  @stances[term.topic] = :agreed
+}
+
+fn Negotiation.reject(edit self, offer: Offer) {
+  @offer = none
+  @rejected.push(offer)
+  match offer {
+    :counter(term) => {
+      @standing[term.topic] = term.rung
+
+      // If they turned down the very rung that they'd asked for, we no longer know what they want.
+      if @stances[term.topic] == :asks(term.rung) { @stances[term.topic] = :unheard }
+    }
+  }
+}
+
+fn Negotiation.hear(edit self, heard: Heard) {
+  topic = heard.topic
+  if topic >= @stances.size { fail Refusal.not_on_ladder }
+  if @stances[topic] is :agreed {
+    if heard.ask == :rung(@standing[topic]) { return }
+    fail Refusal.already_agreed
+  }
+
+  match heard.ask {
+    :wording(wording) => @stances[topic] = :off_ladder(wording)
+    :rung(rung) if rung >= @playbook.topics[topic].ladder.size => fail Refusal.not_on_ladder
+    :rung(rung) if rung > @standing[topic] => @stances[topic] = :asks(rung)
+    :rung(rung) => {
+      // They ask for no more than we've already put on the table.
+      @standing[topic] = rung
+      @stances[topic] = :agreed
+    }
+  }
+}

@@ -1,0 +1,89 @@
+import ./samples { playbook_of, term, together }
+
+fn asks(topic: Size, rung: Size) -> Heard { Heard { topic, ask: :rung(rung) } }
+
+// Starts a negotiation in which the supplier has asked for these rungs.
+fn heard_all(playbook: Playbook, allowance: Points, rungs: [Size]) -> Negotiation {
+  var deal = Negotiation(playbook, allowance)
+  for topic, rung in rungs { deal.record_round(none, [asks(topic, rung)]) }
+  deal
+}
+
+// Has the supplier reject every offer without moving, and returns those offers.
+fn stonewall(edit deal: Negotiation) -> List<Offer> {
+  var offers = List<Offer>()
+  while deal.offer is some(offer) {
+    offers.push(offer)
+    deal.record_round(:rejected, [])
+  }
+
+  offers
+}
+
+fn counter(topic: Size, rung: Size) -> Offer { :counter(term(topic, rung)) }
+
+test "every topic is reviewed before anything is offered" {
+  var deal = Negotiation(playbook_of([[0, 1], [0, 1], [0, 1]]), 9)
+  expect deal.next() == :review(0)
+  deal.record_round(none, [asks(0, 0), asks(2, 1)])
+  expect deal.next() == :review(1) and deal.stances[0] is :agreed
+  deal.record_round(none, [asks(1, 1)])
+  expect deal.next() == :propose(counter(1, 0))
+}
+
+test "one topic goes down its ladder until the allowance stops it" {
+  var deal = heard_all(playbook_of([[0, 2, 5, 6]]), 5, [3])
+  expect stonewall(edit deal) == [counter(0, 0), counter(0, 1), counter(0, 2)]
+  expect deal.next() is :ask_counsel and deal.risk() == 5
+}
+
+test "a penalty counts against the allowance, even with a topic that's already agreed" {
+  playbook = playbook_of([[0, 1], [0, 2]], [together([term(0, 1), term(1, 1)], 4)])
+  var deal = heard_all(playbook, each(6, 7), [1, 1])
+  while deal.offer is some(offer) {
+    is_their_ask = offer is :counter(Term { rung: 1, .. })
+    deal.record_round(if is_their_ask { :accepted } else { :rejected }, [])
+  }
+
+  if deal.allowance == 7 {
+    expect deal.next() is :sign and deal.risk() == 7
+  } else {
+    expect deal.next() is :ask_counsel and deal.standing == [1, 0]
+  }
+}
+
+test "wording that's off the ladder gets every fallback, and then goes to counsel" {
+  var deal = Negotiation(playbook_of([[0, 1]]), 9)
+  deal.record_round(none, [Heard { topic: 0, ask: :wording("No liability at all") }])
+  expect stonewall(edit deal) == [counter(0, 0), counter(0, 1)]
+  expect deal.next() is :ask_counsel
+}
+
+test "a supplier who comes back to a counteroffer that they rejected gets it" {
+  var deal = heard_all(playbook_of([[0, 1, 9]]), 5, [2])
+  _ = stonewall(edit deal)
+  deal.record_round(none, [asks(0, 1)])
+  expect deal.next() is :sign and deal.standing == [1]
+}
+
+test "a supplier who rejects what they asked for is asked again" {
+  var deal = heard_all(playbook_of([[0, 1, 2]]), 5, [1])
+  expect stonewall(edit deal) == [counter(0, 0), counter(0, 1)]
+  expect deal.next() == :review(0)
+}
+
+test "a round has to fit the negotiation" {
+  var deal = heard_all(playbook_of([[0, 1], [0, 1]]), 5, [0])
+  expect deal.record_round(:accepted, []) fails :no_offer
+  expect deal.record_round(none, [asks(0, 1)]) fails :already_agreed
+  expect deal.record_round(none, [asks(1, 2)]) fails :not_on_ladder
+  expect deal.record_round(none, [asks(2, 0)]) fails :not_on_ladder
+  deal.record_round(none, [asks(0, 0), asks(1, 1)])  // Restating what's agreed does no harm.
+  expect deal.record_round(none, []) fails :answer_needed
+  deal.record_round(:accepted, [])
+  expect deal.record_round(none, [asks(0, 0)]) fails :closed
+}
+
+test "the allowance has to cover our preferred positions" {
+  expect Negotiation(playbook_of([[2], [3]]), 4) fails :allowance_too_low(5)
+}
