@@ -5,7 +5,8 @@ import ./strategy
 // Where the supplier stands on a topic. Wording that's off the ladder is worse than every rung.
 pub type Stance = unheard | asks(Size) | off_ladder(Wording) | agreed
 
-pub type Offer = counter(Term)
+// A trade gives a fallback on one topic, only if the supplier takes our position on another.
+pub type Offer = counter(Term) | trade(give: Term, get: Term)
 pub type Answer = accepted | rejected
 
 // A position of the supplier's, as the reviewer records it.
@@ -47,6 +48,7 @@ pub fn Negotiation.new(take playbook: Playbook, allowance: Points) -> Negotiatio
 pub fn Offer.concession(self) -> Term {
   match self {
     :counter(term) => term
+    :trade(give, _) => give
   }
 }
 
@@ -88,6 +90,7 @@ fn Negotiation.accept(edit self, offer: Offer) {
   term = offer.concession()
   @standing[term.topic] = term.rung
   @stances[term.topic] = :agreed
+  if offer is :trade(_, get) { @stances[get.topic] = :agreed }
 }
 
 fn Negotiation.reject(edit self, offer: Offer) {
@@ -100,6 +103,7 @@ fn Negotiation.reject(edit self, offer: Offer) {
       // If they turned down the very rung that they'd asked for, we no longer know what they want.
       if @stances[term.topic] == :asks(term.rung) { @stances[term.topic] = :unheard }
     }
+    :trade(_, _) => {}  // Its concession lapses, so we stand where we stood.
   }
 }
 

@@ -72,6 +72,53 @@ test "a supplier who rejects what they asked for is asked again" {
   expect deal.next() == :review(0)
 }
 
+test "our positions come first, then trades, and then the cheapest plain fallback" {
+  var deal = heard_all(playbook_of([[0, 3, 9], [0, 4]]), 5, [2, 1])
+  expect stonewall(edit deal) == [
+    counter(0, 0),
+    counter(1, 0),
+    :trade(term(0, 1), term(1, 0)),
+    :trade(term(1, 1), term(0, 0)),
+    counter(0, 1),
+  ]
+  expect deal.next() is :ask_counsel
+}
+
+// Returns a negotiation whose offer is topic 0's first fallback for our position on topic 2.
+fn at_a_trade() -> Negotiation {
+  var deal = heard_all(playbook_of([[0, 1], [0, 4], [0, 2, 8]]), 4, [1, 1, 2])
+  for _ in 0..3 { deal.record_round(:rejected, []) }
+  expect deal.offer == :trade(term(0, 1), term(2, 0))
+  deal
+}
+
+test "an accepted trade settles both of its topics" {
+  var deal = at_a_trade()
+  deal.record_round(:accepted, [])
+  expect deal.standing == [1, 0, 0] and deal.stances == [:agreed, :asks(1), :agreed]
+}
+
+test "a supplier who takes the concession and refuses the other half gets neither" {
+  var deal = at_a_trade()
+  deal.record_round(:rejected, [asks(0, 1), asks(2, 2)])
+  expect deal.standing == [0, 0, 0] and deal.stances[0] == :asks(1) and deal.risk() == 0
+
+  // The allowance that it would have used is free again: this trade needs all four points.
+  deal.record_round(:rejected, [])
+  expect deal.offer == :trade(term(1, 1), term(2, 0))
+}
+
+test "a trade can't be recorded as accepted while its other half is refused" {
+  var deal = at_a_trade()
+  expect deal.record_round(:accepted, [asks(2, 2)]) fails :already_agreed
+}
+
+test "a trade asks first for the topic whose wording is off the ladder" {
+  var deal = heard_all(playbook_of([[0, 1], [0, 9], [0]]), 1, [1, 1])
+  deal.record_round(none, [Heard { topic: 2, ask: :wording("Theirs") }])
+  expect stonewall(edit deal).has(:trade(term(0, 1), term(2, 0)))
+}
+
 test "a round has to fit the negotiation" {
   var deal = heard_all(playbook_of([[0, 1], [0, 1]]), 5, [0])
   expect deal.record_round(:accepted, []) fails :no_offer

@@ -6,7 +6,11 @@ import ./playbook { Term }
 // the rest are known, and when no permitted move remains.
 pub fn choose_offer(deal: Negotiation) -> Offer? {
   if deal.stances.has(:unheard) { return none }
-  untried_position(deal) else cheapest_fallback(deal)
+  if untried_position(deal) is some(offer) { return offer }
+
+  // A rejected trade costs nothing and a rejected counteroffer does, so every trade goes first.
+  fallbacks = affordable_fallbacks(deal)
+  cheapest_trade(deal, fallbacks) else cheapest_counter(deal, fallbacks)
 }
 
 // Our standing position on the first open topic where the supplier hasn't rejected it yet.
@@ -19,8 +23,42 @@ fn untried_position(deal: Negotiation) -> Offer? {
   none
 }
 
-fn cheapest_fallback(deal: Negotiation) -> Offer? {
-  :counter(try affordable_fallbacks(deal).min_by(term => deal.risk_with(term)))
+// Each fallback is tried in one trade, so that a supplier who won't trade isn't sent every pair.
+fn cheapest_trade(deal: Negotiation, fallbacks: [Term]) -> Offer? {
+  untraded = fallbacks.filter(term => not was_traded(deal, term))
+  give = try untraded.min_by(term => deal.risk_with(term))
+  topic = try worst_demand(deal, give.topic)
+  :trade(give, Term { topic, rung: deal.standing[topic] })
+}
+
+fn was_traded(deal: Negotiation, term: Term) -> Bool {
+  deal.rejected.any(offer => offer is :trade(give, _) and give == term)
+}
+
+// The open topic, other than `except`, where giving in to the supplier would add the most risk.
+// Wording that counsel hasn't scored counts as the worst.
+fn worst_demand(deal: Negotiation, except: Size) -> Size? {
+  var worst: Size? = none, worst_risk = -1
+  for topic, stance in deal.stances {
+    if topic == except { continue }
+    match stance {
+      :off_ladder(_) => return topic
+      :asks(rung) => {
+        risk = deal.risk_with(Term { topic, rung })
+        if risk > worst_risk {
+          worst = topic
+          worst_risk = risk
+        }
+      }
+      :unheard | :agreed => {}
+    }
+  }
+
+  worst
+}
+
+fn cheapest_counter(deal: Negotiation, fallbacks: [Term]) -> Offer? {
+  :counter(try fallbacks.min_by(term => deal.risk_with(term)))
 }
 
 // The next rung down on each open topic, where that fits the allowance.
