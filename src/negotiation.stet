@@ -1,5 +1,5 @@
 // One contract's negotiation: where each topic stands, and how a round moves it on.
-import ./playbook { Playbook, Points, Term, Wording }
+import ./playbook { Playbook, Points, Position, Term, Wording }
 import ./strategy
 
 // Where the supplier stands on a topic. Wording that's off the ladder is worse than every rung.
@@ -14,7 +14,7 @@ pub type Ask = rung(Size) | wording(Wording)
 pub data Heard { topic: Size, ask: Ask }
 
 // What the reviewer is to do next.
-pub type Next = review(Size) | propose(Offer) | ask_counsel | sign
+pub type Next = review(Size) | propose(Offer) | ask_counsel | sign | walk_away
 
 pub type Refusal =
   | closed
@@ -22,6 +22,7 @@ pub type Refusal =
   | no_offer
   | not_on_ladder
   | already_agreed
+  | fallback_does_not_fit
   | allowance_too_low(Int)  // It holds the least that would do.
 
 // `standing` is the package that we're committed to. For each topic it has the rung that was
@@ -33,6 +34,7 @@ pub type Negotiation {
   pub readonly stances: List<Stance>,
   pub readonly offer: Offer? = none,
   pub readonly rejected: List<Offer> = [],
+  pub readonly is_abandoned: Bool = false,
 }
 
 pub fn Negotiation.new(take playbook: Playbook, allowance: Points) -> Negotiation {
@@ -64,15 +66,20 @@ pub fn Negotiation.risk_with(self, term: Term) -> Int { @playbook.risk(@package_
 pub fn Negotiation.risk(self) -> Int { @playbook.risk(@standing) }
 
 pub fn Negotiation.next(self) -> Next {
+  if @is_abandoned { return :walk_away }
   if @offer is some(offer) { return :propose(offer) }
   if @stances.find(:unheard) is some(topic) { return :review(topic) }
   if @stances.all(stance => stance is :agreed) { :sign } else { :ask_counsel }
 }
 
+fn Negotiation.check_open(self) {
+  if @next() is :sign | :walk_away { fail Refusal.closed }
+}
+
 // Records the supplier's answer to the offer that's out, and then any positions that they stated.
 // A round that's refused may have been partly applied, so the caller discards the negotiation.
 pub fn Negotiation.record_round(edit self, answer: Answer?, positions: [Heard]) {
-  if @next() is :sign { fail Refusal.closed }
+  @check_open()
   match (@offer, answer) {
     (some(offer), some(:accepted)) => @accept(offer)
     (some(offer), some(:rejected)) => @reject(offer)
@@ -125,4 +132,35 @@ fn Negotiation.hear(edit self, heard: Heard) {
       @stances[topic] = :agreed
     }
   }
+}
+
+// Counsel's rulings. An offer that's out stays out if it still fits, since the supplier may already
+// have it.
+
+// The allowance can't go below the risk that we're already committed to.
+pub fn Negotiation.set_allowance(edit self, allowance: Points) {
+  @check_open()
+  if @risk() > allowance { fail Refusal.allowance_too_low(@risk()) }
+  if @offer is some(offer) and @risk_with(offer.concession()) > allowance { @offer = none }
+  @allowance = allowance
+  @keep_or_choose_offer()
+}
+
+// Adds a rung to the bottom of a ladder, for this negotiation alone.
+pub fn Negotiation.add_fallback(edit self, topic: Size, take position: Position) {
+  @check_open()
+  if topic >= @stances.size { fail Refusal.not_on_ladder }
+  if @stances[topic] is :agreed { fail Refusal.already_agreed }
+  @playbook = @playbook.with_fallback(topic, position) else fail Refusal.fallback_does_not_fit
+  @keep_or_choose_offer()
+}
+
+pub fn Negotiation.abandon(edit self) {
+  @check_open()
+  @offer = none
+  @is_abandoned = true
+}
+
+fn Negotiation.keep_or_choose_offer(edit self) {
+  if @offer is none { @offer = strategy.choose_offer(self) }
 }

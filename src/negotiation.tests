@@ -134,3 +134,58 @@ test "a round has to fit the negotiation" {
 test "the allowance has to cover our preferred positions" {
   expect Negotiation(playbook_of([[2], [3]]), 4) fails :allowance_too_low(5)
 }
+
+test "a larger allowance lets a stuck negotiation go on" {
+  var deal = heard_all(playbook_of([[0, 2, 5]]), 2, [2])
+  _ = stonewall(edit deal)
+  deal.set_allowance(4)
+  expect deal.next() is :ask_counsel
+  deal.set_allowance(5)
+  expect deal.offer == counter(0, 2)
+}
+
+test "a smaller allowance withdraws an offer that no longer fits, but not a concession" {
+  var deal = heard_all(playbook_of([[0, 2, 5]]), 9, [2])
+  for _ in 0..2 { deal.record_round(:rejected, []) }
+  deal.set_allowance(5)
+  expect deal.offer == counter(0, 2)
+  deal.set_allowance(4)
+  expect deal.next() is :ask_counsel
+  expect deal.set_allowance(1) fails :allowance_too_low(2)
+}
+
+test "a ruling doesn't replace an offer that's out" {
+  var deal = heard_all(playbook_of([[0, 1], [0, 4]]), 1, [1, 1])
+  for _ in 0..3 { deal.record_round(:rejected, []) }
+  expect deal.offer == counter(0, 1)
+  deal.set_allowance(9)  // This makes room for a trade, which would otherwise go first.
+  expect deal.offer == counter(0, 1)
+}
+
+test "counsel's new fallback is offered if it fits, and carries the ladder's penalties" {
+  playbook = playbook_of([[0], [0]], [together([term(0, 0), term(1, 0)], 3)])
+  var deal = heard_all(playbook, 4, [0])
+  deal.record_round(none, [Heard { topic: 1, ask: :wording("Theirs") }])
+  _ = stonewall(edit deal)
+  deal.add_fallback(1, Position { wording: "Theirs", risk: 2 })
+  expect deal.next() is :ask_counsel
+  deal.set_allowance(5)
+  expect deal.offer == counter(1, 1)
+
+  less_risky = Position { wording: "Ours", risk: 1 }
+  expect deal.add_fallback(1, less_risky) fails :fallback_does_not_fit
+  expect deal.add_fallback(0, less_risky) fails :already_agreed
+}
+
+test "a full ladder takes no more fallbacks" {
+  var deal = Negotiation(playbook_of([List.filled(20, 0)]), 0)
+  expect deal.add_fallback(0, Position { wording: "More", risk: 1 }) fails :fallback_does_not_fit
+}
+
+test "nothing follows walking away" {
+  var deal = at_a_trade()
+  deal.abandon()
+  expect deal.next() is :walk_away and deal.offer is none
+  expect deal.record_round(none, [asks(0, 0)]) fails :closed
+  expect deal.set_allowance(9) fails :closed
+}

@@ -64,6 +64,16 @@ pub fn Playbook.risk(self, package: [Size]) -> Int {
   total
 }
 
+// Returns this playbook with one more rung at the bottom of a ladder, or none if the ladder is full
+// or the position is less risky than its last one.
+pub fn Playbook.with_fallback(self, topic: Size, take position: Position) -> Playbook? {
+  require topic < @topics.size
+
+  var extended = copy self
+  extended.topics[topic].ladder = try Ladder.of(@topics[topic].ladder + [position])
+  extended
+}
+
 // Returns the index of the topic with this name, ignoring case and surrounding space.
 pub fn find_topic(topics: [Topic], name: Str) -> Size? {
   key = unicode.name_key(name)
