@@ -1,0 +1,175 @@
+// Generated negotiations, watched by a referee who keeps separate books from the spec's words.
+import ./negotiation { Answer, Heard }
+import ./playbook { Combination, Points, Position }
+import ./samples { playbook_of, term, together }
+
+// Few values, so that topics, rungs and limits often meet.
+type Index = Int where 0 <= it <= 3
+type Small = Int where 0 <= it <= 4
+type Budget = Int where 0 <= it <= 20
+type Rises = List<Small> where it.size <= 3
+type Pairs = List<(Index, Index, Index, Index, Small)> where it.size <= 4
+
+type Step =
+  | accept
+  | reject(times: Small)
+  | demand(topic: Index, rung: Index)
+  | own_wording(topic: Index)
+  | allow(Budget)
+  | fallback(topic: Index, rise: Small)
+
+type Referee {
+  ladders: List<List<Points>>,
+  combinations: List<Combination>,
+  allowance: Int,
+  on_table: List<Size> = [0, 0, 0, 0],
+  is_agreed: List<Bool> = [false, false, false, false],
+  refused: List<List<Term>> = [],
+}
+
+// An offer as the supplier reads it, without our labels for its halves.
+fn terms_of(offer: Offer) -> List<Term> {
+  match offer {
+    :counter(only) => [only]
+    :trade(give, get) => if give.topic < get.topic { [give, get] } else { [get, give] }
+  }
+}
+
+fn Referee.risk(self, terms: [Term]) -> Int {
+  var rungs = copy @on_table, total = 0
+  for each_term in terms { rungs[each_term.topic] = each_term.rung }
+  for topic in 0..4 { total += @ladders[topic][rungs[topic]] }
+  for combination in @combinations {
+    if not combination.terms.any(named => rungs[named.topic] < named.rung) {
+      total += combination.penalty
+    }
+  }
+
+  total
+}
+
+fn Referee.is_permitted(self, terms: List<Term>) -> Bool {
+  terms.all(one => not @is_agreed[one.topic] and one.rung >= @on_table[one.topic])
+    and @risk(terms) <= @allowance
+    and not @refused.has(terms)
+}
+
+// Tries every counteroffer, and every trade of a concession for our position on another topic.
+fn Referee.has_move(self) -> Bool {
+  for topic in 0..4 {
+    for rung in 0..@ladders[topic].size {
+      if @is_permitted([term(topic, rung)]) { return true }
+      for other in 0..4 {
+        if other == topic or rung <= @on_table[topic] { continue }
+        trade = Offer.trade(term(topic, rung), term(other, @on_table[other]))
+        if @is_permitted(terms_of(trade)) { return true }
+      }
+    }
+  }
+
+  false
+}
+
+fn Referee.check(self, deal: Negotiation) {
+  expect deal.standing == @on_table and deal.risk() == @risk([]) and @risk([]) <= @allowance
+  expect deal.stances.map(stance => stance is :agreed) == @is_agreed
+  match deal.next() {
+    :propose(offer) => {
+      expect @is_permitted(terms_of(offer))
+      for one in terms_of(offer) {
+        if deal.stances[one.topic] is :asks(asked) { expect one.rung <= asked }
+      }
+    }
+    :ask_counsel => expect @is_agreed.has(false) and not @has_move()
+    :review(topic) => expect not @is_agreed[topic]
+    :sign => expect not @is_agreed.has(false)
+    :walk_away => panic("nobody walked away")
+  }
+}
+
+// Plays one round in both, answering the offer if there is one.
+fn Referee.play(edit self, edit deal: Negotiation, answer: Answer, positions: [Heard]) {
+  if deal.next() is :sign { return }
+  offer = deal.offer
+  if offer is some(made) {
+    terms = terms_of(made)
+    if answer is :rejected { @refused.push(terms) }
+    for one in terms {
+      if answer is :accepted or terms.size == 1 { @on_table[one.topic] = one.rung }
+      if answer is :accepted { @is_agreed[one.topic] = true }
+    }
+  }
+
+  open = positions.filter(heard => not @is_agreed[heard.topic])
+  for heard in open {
+    if heard.ask is :rung(rung) and rung <= @on_table[heard.topic] {
+      @on_table[heard.topic] = rung
+      @is_agreed[heard.topic] = true
+    }
+  }
+
+  deal.record_round(offer.map(_ => answer), open)
+  @check(deal)
+}
+
+fn Referee.take_step(edit self, edit deal: Negotiation, step: Step) {
+  if deal.next() is :sign { return }
+  match step {
+    :accept => @play(edit deal, :accepted, [])
+    :reject(times) => for _ in 0..=times { @play(edit deal, :rejected, []) }
+    :demand(topic, rung) => {
+      heard = Heard { topic, ask: :rung(rung % @ladders[topic].size) }
+      @play(edit deal, :rejected, [heard])
+    }
+    :own_wording(topic) => @play(edit deal, :rejected, [Heard { topic, ask: :wording("Theirs") }])
+    :allow(allowance) if allowance < @risk([]) => {
+      expect deal.set_allowance(allowance) fails :allowance_too_low(_)
+    }
+    :allow(allowance) => {
+      deal.set_allowance(allowance)
+      @allowance = allowance
+    }
+    :fallback(topic, rise) => if not @is_agreed[topic] and @ladders[topic].size < 20 {
+      risk = @ladders[topic][@ladders[topic].size - 1] + rise
+      deal.add_fallback(topic, Position { wording: "New", risk })
+      @ladders[topic].push(risk)
+    }
+  }
+
+  @check(deal)
+}
+
+fn ladder_of(rises: [Small]) -> List<Points> {
+  var risks: List<Points> = [0]
+  for rise in rises { risks.push(risks[risks.size - 1] + rise) }
+  risks
+}
+
+test "the referee finds no fault in any negotiation" (
+  rises: [Rises; 4],
+  pairs: Pairs,
+  allowance: Budget,
+  steps: List<Step>,
+) {
+  ladders = rises.map(one => ladder_of(one))
+  combinations = pairs.map(((a, rung_a, b, rung_b, penalty)) => {
+    together([term(a, max(rung_a, 1)), term(b, rung_b)], penalty)
+  })
+
+  var deal = Negotiation(playbook_of(ladders, combinations), allowance)
+  var referee = Referee { ladders, combinations, allowance }
+
+  // The supplier opens at the bottom of every ladder.
+  for topic, ladder in ladders {
+    referee.play(edit deal, :rejected, [Heard { topic, ask: :rung(ladder.size - 1) }])
+  }
+
+  for step in steps { referee.take_step(edit deal, step) }
+
+  // However it went, a supplier who stops moving can't keep it going.
+  for _ in 0..2 * referee.ladders.sum(ladder => ladder.size) {
+    referee.play(edit deal, :rejected, [])
+  }
+
+  expect deal.offer is none
+}
