@@ -58,3 +58,19 @@ test "a playbook that makes no sense is refused, with the field at fault" with s
     expect cleo.post("/playbooks", `{"name": "Empty", "topics": []}`).status() == 400
   })
 }
+
+test "counsel reads, replaces and deletes a playbook" with scenarios {
+  with_server(() => {
+    cleo = log_in("cleo")
+    path = "/playbooks/{cleo.post("/playbooks", supply_playbook).text_at("id")}"
+    shown = cleo.get(path)
+    expect shown.text_at("combinations.0.terms.1.topic") == "audit"
+
+    // What's read can be sent back.
+    expect cleo.put(path, shown.body.replace("Supply", "Services")).status() == 200
+    expect cleo.get("/playbooks").text_at("playbooks.0.name") == "Services"
+
+    expect cleo.delete(path).status() == 204
+    expect cleo.get(path).status() == 404 and cleo.put(path, supply_playbook).status() == 404
+  })
+}

@@ -1,4 +1,4 @@
-// A playbook as clients write it, with each topic called by its name.
+// A playbook as clients write and read it, with each topic called by its name.
 import error
 import json { Json }
 import ./playbook { Combination, Name, Playbook, Points, Term, Topic, Topics }
@@ -13,6 +13,20 @@ pub type CombinationsJson = List<CombinationJson>
   where it.size <= max_combinations, "must have at most 500 combinations"
 
 pub data PlaybookJson is Json { name: Name, topics: Topics, combinations: CombinationsJson = [] }
+
+pub fn term_json(topics: [Topic], term: Term) -> TermJson {
+  TermJson { topic: topics[term.topic].name, rung: term.rung }
+}
+
+pub fn combination_json(topics: [Topic], combination: Combination) -> CombinationJson {
+  terms = combination.terms.map(term => term_json(topics, term))
+  CombinationJson { reason: combination.reason, terms, penalty: combination.penalty }
+}
+
+pub fn PlaybookJson.of(playbook: Playbook) -> PlaybookJson {
+  combinations = playbook.combinations.map(one => combination_json(playbook.topics, one))
+  PlaybookJson { name: playbook.name, topics: playbook.topics, combinations }
+}
 
 // Fails with 400 if the parts don't fit together.
 pub fn PlaybookJson.to_playbook(self) -> Playbook {
