@@ -1,4 +1,6 @@
 // These tests run the real server on a simulated network, disk and clock.
+import json
+import tasks
 import server/scenarios { TestClient, anonymous, as_user }
 
 fn with_server(scenario: fn()) {
@@ -8,6 +10,17 @@ fn with_server(scenario: fn()) {
 fn log_in(name: Str) -> TestClient {
   as_user(name)
     .with_login(anonymous().post("/login", "name={name}&password={name}+password", :form))
+}
+
+// Returns the new person's id.
+fn add_person(counsel: TestClient, name: Str, role: Str) -> Text {
+  person = json.object().put("name", name).put("password", "{name} password").put("role", role)
+  counsel.post("/people", person.finish()).text_at("id")
+}
+
+fn new_reviewer(counsel: TestClient, name: Str) -> TestClient {
+  _ = add_person(counsel, name, "reviewer")
+  log_in(name)
 }
 
 const supply_playbook = `
@@ -72,5 +85,46 @@ test "counsel reads, replaces and deletes a playbook" with scenarios {
 
     expect cleo.delete(path).status() == 204
     expect cleo.get(path).status() == 404 and cleo.put(path, supply_playbook).status() == 404
+  })
+}
+
+test "a reviewer can't add people or touch playbooks, and loses access when disabled"
+    with scenarios {
+  with_server(() => {
+    cleo = log_in("cleo")
+    id = add_person(cleo, "ann", "reviewer")
+    ann = log_in("ann")
+    accomplice = `{"name": "eve", "password": "eve password", "role": "counsel"}`
+    expect ann.post("/people", accomplice).status() == 403
+    expect ann.post("/playbooks", supply_playbook).status() == 403
+    expect ann.get("/playbooks").status() == 403
+    expect cleo.get("/people").text_at("people.1.role") == "reviewer"
+
+    expect cleo.delete("/people/{id}").status() == 204
+    expect ann.get("/playbooks").status() == 401
+    expect cleo.delete("/people/nobody").status() == 404
+  })
+}
+
+test "a new password ends the old sessions" with scenarios {
+  with_server(() => {
+    ann = new_reviewer(log_in("cleo"), "ann")
+    change = `{"password": "ann password", "new_password": "something only I know"}`
+    expect ann.post("/password", change).status() == 200
+    expect ann.post("/logout", "").status() == 401
+    login = `{"name": "ann", "password": "something only I know"}`
+    expect anonymous().post("/login", login).status() == 200
+  })
+}
+
+test "one counsel is left, even if two disable each other at once" with scenarios {
+  with_server(() => {
+    cleo = log_in("cleo")
+    ids = [add_person(cleo, "dev", "counsel"), cleo.get("/people").text_at("people.0.id")]
+    counsel = [cleo, log_in("dev")]
+    expect cleo.delete("/people/{ids[1]}").status() == 409
+
+    _ = simulate(only: [], () => tasks.map_index(2, i => counsel[i].delete("/people/{ids[i]}")))
+    expect counsel.count(one => one.get("/people").status() == 200) == 1
   })
 }
