@@ -1,10 +1,11 @@
 // Who may do what. The server belongs to one company, whose people are counsel or reviewers.
 // Handlers look inside stored rows only through these functions.
 import error
-import server/http { Staff }
+import server/http { SignedIn, Staff }
 import server/private_rows { Private }
+import ./matter { Matter, Status }
 import ./playbook { Playbook }
-import ./state { State }
+import ./state { State, list_key }
 
 // Counsel are the server's staff, so a route that takes `Staff` is for counsel alone.
 pub const counsel_role = 1
@@ -16,4 +17,23 @@ pub fn read_playbook(_: Staff<Text>, stored: Private<Playbook>) -> read Playbook
 pub fn playbook(state: State, counsel: Staff<Text>, id: Str) -> Playbook {
   stored = error.found(state.playbooks.get(id))
   error.found(read_playbook(counsel, stored))
+}
+
+// A matter's owner is its reviewer. Returns none unless the caller is that reviewer, or counsel.
+pub fn read_matter(caller: SignedIn<Text>, stored: Private<Matter>) -> read Matter? {
+  claim (result is not none) == (stored.owner == caller.id or caller.role >= counsel_role)
+
+  reader_id = if caller.role >= counsel_role { stored.owner } else { caller.id }
+  stored.read(private_rows.read_as(reader_id))
+}
+
+// Another reviewer's matter gets 404, as if it didn't exist.
+pub fn matter(state: State, caller: SignedIn<Text>, id: Str) -> Matter {
+  stored = error.found(state.matters.get(id))
+  error.found(read_matter(caller, stored))
+}
+
+// The index key of the matters that the caller may list.
+pub fn list_for(caller: SignedIn<Text>, status: Status?) -> (Text, Text) {
+  if caller.role >= counsel_role { list_key(none, status) } else { list_key(caller.id, status) }
 }

@@ -8,15 +8,21 @@ import server/auth
 import server/config
 import server/http
 import server/members
+import server/private_rows
 import server/saved_state
 import ./access
 import ./accounts
+import ./matter_routes
 import ./playbook_routes
 import ./state { database }
+
+// Stored rows can be read only through access.stet, which says who may see each kind.
+claim never uses private_rows.read_as except [access.read_playbook, access.read_matter]
 
 fn add_routes(edit router: http.Router<Text>) {
   accounts.add_routes(edit router)
   playbook_routes.add_routes(edit router)
+  matter_routes.add_routes(edit router)
   router.health("/healthz", () => true)
 }
 

@@ -1,7 +1,7 @@
 // These tests run the real server on a simulated network, disk and clock.
 import json
 import tasks
-import server/scenarios { TestClient, anonymous, as_user }
+import server/scenarios { Reply, TestClient, anonymous, as_user }
 
 fn with_server(scenario: fn()) {
   scenarios.run(main, settings: ["COUNSEL_NAME=cleo", "COUNSEL_PASSWORD=cleo password"], scenario)
@@ -39,6 +39,24 @@ const supply_playbook = `
        "terms": [{"topic": "liability", "rung": 1}, {"topic": "audit", "rung": 1}]}]
   }
   `
+
+fn open_negotiation(counsel: TestClient, supplier: Str, reviewer_id: Str, allowance: Int) -> Reply {
+  playbook = counsel.post("/playbooks", supply_playbook).text_at("id")
+  opening = json.object().put("supplier", supplier).put("playbook", playbook)
+  counsel.post(
+    "/negotiations",
+    opening.put("reviewer", reviewer_id).put("allowance", allowance).finish(),
+  )
+}
+
+// Counsel, a reviewer, and the path of that reviewer's new negotiation.
+data Desk { cleo: TestClient, ann: TestClient, path: Text }
+
+fn new_desk(allowance: Int) -> Desk {
+  cleo = log_in("cleo")
+  opened = open_negotiation(cleo, "Acme", add_person(cleo, "ann", "reviewer"), allowance)
+  Desk { cleo, ann: log_in("ann"), path: "/negotiations/{opened.text_at("id")}" }
+}
 
 test "counsel enters a playbook, and a stranger can't" with scenarios {
   with_server(() => {
@@ -126,5 +144,35 @@ test "one counsel is left, even if two disable each other at once" with scenario
 
     _ = simulate(only: [], () => tasks.map_index(2, i => counsel[i].delete("/people/{ids[i]}")))
     expect counsel.count(one => one.get("/people").status() == 200) == 1
+  })
+}
+
+test "a negotiation is seen by its reviewer and counsel, and outlasts its playbook" with scenarios {
+  with_server(() => {
+    Desk { cleo, ann, path } = new_desk(5)
+    playbook = cleo.get("/playbooks").text_at("playbooks.0.id")
+    expect cleo.delete("/playbooks/{playbook}").status() == 204
+
+    for person in [ann, cleo] {
+      shown = person.get(path)
+      expect shown.text_at("next.action") == "review" and shown.text_at("next.topic") == "liability"
+      expect shown.text_at("next.ladder.1.wording") == "Twice the fees"
+      expect person.get("/negotiations").text_at("negotiations.0.supplier") == "Acme"
+      expect person.get("/negotiations?status=agreed").int_at("negotiations.size") == 0
+    }
+
+    bo = new_reviewer(cleo, "bo")
+    expect bo.get(path).status() == 404 and bo.get("/negotiations").int_at("negotiations.size") == 0
+  })
+}
+
+test "a negotiation needs an active reviewer and an allowance in whole points" with scenarios {
+  with_server(() => {
+    cleo = log_in("cleo")
+    id = add_person(cleo, "ann", "reviewer")
+    expect open_negotiation(cleo, "Acme", "nobody", 5).status() == 404
+    expect open_negotiation(cleo, "Acme", id, -1).status() == 400
+    expect cleo.delete("/people/{id}").status() == 204
+    expect open_negotiation(cleo, "Acme", id, 5).text_at("error") == "disabled"
   })
 }

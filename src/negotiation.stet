@@ -1,4 +1,5 @@
 // One contract's negotiation: where each topic stands, and how a round moves it on.
+import server/store
 import ./playbook { Playbook, Points, Position, Term, Wording }
 import ./strategy
 
@@ -36,6 +37,8 @@ pub type Negotiation {
   pub readonly rejected: List<Offer> = [],
   pub readonly is_abandoned: Bool = false,
 }
+
+pub Negotiation is store.Row
 
 pub fn Negotiation.new(take playbook: Playbook, allowance: Points) -> Negotiation {
   standing = playbook.preferred_package()

@@ -3,9 +3,14 @@ import server/private_rows { Private }
 import server/saved_state { Tx }
 import server/store
 import ./access { counsel_role }
+import ./matter { Matter, Status }
 import ./playbook { Playbook }
 
-pub type State { pub playbooks: store.Table<Text, Private<Playbook>> = store.Table() }
+pub type State {
+  pub playbooks: store.Table<Text, Private<Playbook>> = store.Table(),
+  pub matters: store.Table<Text, Private<Matter>, store.InMemory, MatterIndexes> = store.Table(),
+}
+
 pub State is store.Tables
 
 pub const database = saved_state.Database<State>.new()
@@ -17,14 +22,37 @@ pub fn stored_playbook(take playbook: Playbook) -> Private<Playbook> {
   Private(playbook_owner, playbook)
 }
 
+pub data MatterIndexes { lists: store.Index<(Text, Text)> }
+
+// The key of one list of matters. None stands for any reviewer, or any status.
+pub fn list_key(reviewer_id: Str?, status: Status?) -> (Text, Text) {
+  (reviewer_id else "", status?.name else "")
+}
+
+pub MatterIndexes is store.Indexes<Text, Private<Matter>> {
+  fn add_keys(edit self, _id: Text, stored: Private<Matter>) {
+    status = stored.read_for_index(@lists).status()
+    @lists.add(list_key(none, none))
+    @lists.add(list_key(none, status))
+    @lists.add(list_key(stored.owner, none))
+    @lists.add(list_key(stored.owner, status))
+  }
+}
+
 pub State is saved_state.Stored {
   keeps_members = true
 
   fn rules(before: State, after: State, edit tx: Tx) {
-    State { playbooks } = after  // A new table won't compile until it's listed here.
+    State { playbooks, matters } = after  // A new table won't compile until it's listed here.
 
     is_counsel = tx.role >= counsel_role
     only_counsel = playbooks.all_changes(before.playbooks, (_, _, _) => is_counsel)
     tx.guard_rule("only counsel changes a playbook", only_counsel)
+
+    only_own = matters.all_changes(before.matters, (_, was, now) => {
+      is_counsel or (was?.owner == tx.user_id and now?.owner == tx.user_id)
+    })
+
+    tx.guard_rule("a reviewer changes only their own negotiations", only_own)
   }
 }

@@ -1,5 +1,6 @@
 // These tests break each rule in `State.rules` on purpose, which the routes never do.
-import ./playbook { Position, Topic }
+import ./negotiation { Negotiation }
+import ./samples { playbook_of }
 
 // Returns whether the rules let this person make this edit.
 fn is_allowed(before: State, user_id: Str, role: Int, make_edit: fn(edit State)) -> Bool {
@@ -10,8 +11,26 @@ fn is_allowed(before: State, user_id: Str, role: Int, make_edit: fn(edit State))
 }
 
 test "only counsel changes a playbook" {
-  topic = Topic { name: "law", ladder: [Position { wording: "Ours", risk: 0 }] }
-  stored = stored_playbook(Playbook { name: "Supply", topics: [topic] })
+  stored = stored_playbook(playbook_of([[0]]))
   expect is_allowed(State {}, "cleo", counsel_role, state => state.playbooks.put("p", stored))
   expect not is_allowed(State {}, "ann", 0, state => state.playbooks.put("p", stored))
+}
+
+fn new_deal() -> Negotiation { Negotiation(playbook_of([[0, 1], [0, 1]]), 5) }
+
+fn file_matter(edit state: State, reviewer_id: Str, turn: Size, deal: Negotiation) {
+  matter = Matter { supplier: "Acme", reviewer_name: reviewer_id, turn, deal }
+  state.matters.put("m", Private(reviewer_id, matter))
+}
+
+test "a reviewer changes only their own negotiations" {
+  var before = State {}
+  deal = new_deal()
+  expect not is_allowed(before, "ann", 0, state => file_matter(edit state, "ann", 0, deal))
+
+  file_matter(edit before, "ann", 0, deal)
+  expect is_allowed(before, "ann", 0, state => file_matter(edit state, "ann", 1, deal))
+  expect is_allowed(before, "cleo", counsel_role, state => file_matter(edit state, "bo", 1, deal))
+  expect not is_allowed(before, "bo", 0, state => file_matter(edit state, "ann", 1, deal))
+  expect not is_allowed(before, "ann", 0, state => file_matter(edit state, "bo", 1, deal))
 }

@@ -1,0 +1,75 @@
+// The routes that open negotiations and show them.
+import error
+import json { Json }
+import server/http { Created, Reply, Request, Response, SignedIn, Staff }
+import server/members { Member }
+import server/private_rows { Private }
+import server/saved_state { Tx }
+import server/verbs { Verbs }
+import ./access
+import ./briefing { Briefing }
+import ./matter { Matter, Status }
+import ./negotiation { Negotiation }
+import ./paging { PageSize }
+import ./playbook { Name, Points }
+import ./refusals
+import ./state { database }
+
+pub fn add_routes(edit router: http.Router<Text>) {
+  router.write("POST /negotiations", open)
+  router.read("GET /negotiations", list)
+  router.read("GET /negotiations/:id", show)
+}
+
+// `playbook` and `reviewer` are ids.
+data Opening is Json { supplier: Name, playbook: Text, reviewer: Text, allowance: Points }
+
+// The negotiation gets its own copy of the playbook, so later edits can't rescore what's been
+// offered.
+fn open(counsel: Staff<Text>, request: Request, sent: Opening) -> Response {
+  database.write(request, counsel, (state, tx) => {
+    playbook = access.playbook(state, counsel, sent.playbook)
+    reviewer = active_person(tx, sent.reviewer)
+    deal = Negotiation(playbook, sent.allowance) catch refusal { fail refusals.to_error(refusal) }
+    matter = Matter { supplier: sent.supplier, reviewer_name: reviewer.name, deal }
+    id = tx.new_id()
+    state.matters.insert(id, Private(reviewer.id, matter))
+    Created(Briefing.of(id, matter)).respond()
+  })
+}
+
+pub fn active_person(tx: Tx, id: Str) -> Member {
+  member = tx.members.get(id) else fail error.not_found("there's no such reviewer")
+  if member.disabled {
+    fail error.conflict("that reviewer is disabled", code: "disabled")
+  }
+
+  member
+}
+
+data Wanted is http.Query { status: Status? = none, from: Text = "", limit: PageSize = 50 }
+
+data Summary is Json { id: Text, supplier: Text, reviewer: Text, status: Status }
+data Summaries is Json { negotiations: List<Summary>, next: Text? }
+
+fn list(caller: SignedIn<Text>, request: Request, wanted: Wanted) -> Summaries {
+  database.read(request, state => {
+    key = access.list_for(caller, wanted.status)
+    rows = state.matters.all_with_key(it => it.lists, key)
+    page = rows.page(wanted.from, wanted.limit, (id, stored) => {
+      matter = try access.read_matter(caller, stored)
+      Summary {
+        id,
+        supplier: matter.supplier,
+        reviewer: matter.reviewer_name,
+        status: matter.status(),
+      }
+    })
+
+    Summaries { negotiations: page.items, next: page.next }
+  })
+}
+
+fn show(caller: SignedIn<Text>, request: Request, id: Str) -> Briefing {
+  database.read(request, state => Briefing.of(id, access.matter(state, caller, id)))
+}
