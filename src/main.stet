@@ -14,6 +14,7 @@ import ./access
 import ./accounts
 import ./matter_routes
 import ./playbook_routes
+import ./round_routes
 import ./state { database }
 
 // Stored rows can be read only through access.stet, which says who may see each kind.
@@ -23,6 +24,7 @@ fn add_routes(edit router: http.Router<Text>) {
   accounts.add_routes(edit router)
   playbook_routes.add_routes(edit router)
   matter_routes.add_routes(edit router)
+  round_routes.add_routes(edit router)
   router.health("/healthz", () => true)
 }
 

@@ -1,7 +1,7 @@
 // These tests run the real server on a simulated network, disk and clock.
 import json
 import tasks
-import server/scenarios { Reply, TestClient, anonymous, as_user }
+import server/scenarios { Reply, TestClient, anonymous, as_user, kill, start }
 
 fn with_server(scenario: fn()) {
   scenarios.run(main, settings: ["COUNSEL_NAME=cleo", "COUNSEL_PASSWORD=cleo password"], scenario)
@@ -56,6 +56,25 @@ fn new_desk(allowance: Int) -> Desk {
   cleo = log_in("cleo")
   opened = open_negotiation(cleo, "Acme", add_person(cleo, "ann", "reviewer"), allowance)
   Desk { cleo, ann: log_in("ann"), path: "/negotiations/{opened.text_at("id")}" }
+}
+
+const hard_opening = `
+  {"turn": 0, "positions": [{"topic": "liability", "rung": 2}, {"topic": "audit", "rung": 1}]}
+  `
+
+fn Desk.round(self, body: Str) -> Reply { @ann.post("{@path}/rounds", body) }
+
+// Answers the offer that's out.
+fn Desk.answer(self, answer: Str) -> Reply {
+  turn = @ann.get(@path).int_at("turn")
+  @round(json.object().put("turn", turn).put("answer", answer).finish())
+}
+
+// Has the supplier open hard and reject this many offers, and returns the last reply.
+fn Desk.stonewall(self, offers: Int) -> Reply {
+  var reply = @round(hard_opening)
+  for _ in 0..offers { reply = @answer("rejected") }
+  reply
 }
 
 test "counsel enters a playbook, and a stranger can't" with scenarios {
@@ -174,5 +193,91 @@ test "a negotiation needs an active reviewer and an allowance in whole points" w
     expect open_negotiation(cleo, "Acme", id, -1).status() == 400
     expect cleo.delete("/people/{id}").status() == 204
     expect open_negotiation(cleo, "Acme", id, 5).text_at("error") == "disabled"
+  })
+}
+
+test "a trade closes the contract" with scenarios {
+  with_server(() => {
+    desk = new_desk(5)
+    trade = desk.stonewall(2)
+    expect trade.text_at("next.action") == "trade" and trade.int_at("next.package_risk") == 2
+    expect trade.text_at("next.give.wording") == "Once a year"
+    expect trade.text_at("next.get.wording") == "Uncapped"
+
+    signed = desk.answer("accepted")
+    expect signed.text_at("status") == "agreed" and signed.int_at("risk") == 2
+    expect desk.answer("accepted").text_at("error") == "closed"
+  })
+}
+
+test "a stuck negotiation goes to counsel, and no rejection is forgotten in a crash"
+    with scenarios {
+  with_server(() => {
+    desk = new_desk(5)
+    expect desk.stonewall(4).text_at("next.offer.wording") == "Once a year"
+    kill()
+    start([])
+
+    stuck = desk.round(
+      `{"turn": 5, "answer": "rejected", "positions": [{"topic": "audit", "wording": "Never"}]}`
+    )
+    expect stuck.text_at("status") == "needs_counsel" and stuck.int_at("risk") == 2
+    expect stuck.json_at("next.stuck.0")
+      == `{"topic":"liability","reason":"over_allowance","allowance_needed":9}`
+    expect stuck.json_at("next.stuck.1") == `{"topic":"audit","reason":"no_fallback_left"}`
+    expect desk.cleo.get("/negotiations?status=needs_counsel").int_at("negotiations.size") == 1
+    expect desk.cleo.get("/negotiations?status=open").int_at("negotiations.size") == 0
+  })
+}
+
+test "a round that's refused changes nothing" with scenarios {
+  with_server(() => {
+    desk = new_desk(5)
+    before = desk.stonewall(2).body
+    with_positions = `{"turn": 3, "answer": "accepted", "positions": [POSITIONS]}`
+    refused = [
+      (`{"topic": "tax", "rung": 0}`, 400),
+      (`{"topic": "audit"}`, 400),
+      (`{"topic": "audit", "rung": 1, "wording": "Never"}`, 400),
+      (`{"topic": "audit", "rung": 1}, {"topic": "audit", "rung": 1}`, 400),
+      (`{"topic": "liability", "rung": 2}`, 409),  // That refuses the trade's other half.
+    ]
+    for (positions, status) in refused {
+      expect desk.round(with_positions.replace("POSITIONS", positions)).status() == status
+    }
+
+    expect desk.round(`{"turn": 3}`).status() == 400
+    expect desk.round(`{"turn": 2, "answer": "accepted"}`).text_at("error") == "stale_turn"
+    expect desk.ann.get(desk.path).body == before
+  })
+}
+
+test "when two people answer the same offer at once, only one answer counts" with scenarios {
+  with_server(() => {
+    desk = new_desk(5)
+    _ = desk.round(hard_opening)
+    people = [desk.ann, desk.cleo]
+    statuses = simulate(only: [], () => tasks.map_index(2, i => {
+      people[i].post("{desk.path}/rounds", `{"turn": 1, "answer": "rejected"}`).status()
+    }))
+
+    expect statuses.has(200) and statuses.has(409)
+    expect desk.ann.get(desk.path).text_at("next.offer.topic") == "audit"
+  })
+}
+
+test "whatever fails, an acknowledged round is kept and a retry isn't counted twice"
+    with scenarios {
+  with_server(() => {
+    desk = new_desk(5)
+    _ = desk.round(hard_opening)
+    rejection = `{"turn": 1, "answer": "rejected"}`
+    reply = simulate(() => desk.round(rejection))
+    if reply.end is :status(200) { expect desk.ann.get(desk.path).int_at("turn") == 2 }
+
+    was_saved = desk.ann.get(desk.path).int_at("turn") == 2
+    expect desk.round(rejection).status() == if was_saved { 409 } else { 200 }
+    now = desk.ann.get(desk.path)
+    expect now.int_at("turn") == 2 and now.text_at("next.offer.topic") == "audit"
   })
 }

@@ -61,10 +61,10 @@ fn CombinationJson.to_combination(self, topics: [Topic], path: Str) -> Combinati
 }
 
 // Returns the topic's index, or fails with a 400 about the field at `path`.
-fn topic_named(topics: [Topic], name: Str, path: Str) -> Size {
+pub fn topic_named(topics: [Topic], name: Str, path: Str) -> Size {
   find_topic(topics, name) else fail bad_field(path, "isn't one of the playbook's topics")
 }
 
-fn bad_field(path: Str, take reason: error.Sentence) -> error.Error {
+pub fn bad_field(path: Str, take reason: error.Sentence) -> error.Error {
   error.with_field(error.bad_request(reason), path)
 }
