@@ -3,7 +3,10 @@
 import error
 import server/http { SignedIn, Staff }
 import server/private_rows { Private }
+import server/store
+import ./history { Entry }
 import ./matter { Matter, Status }
+import ./paging { Paging }
 import ./playbook { Playbook }
 import ./state { State, list_key }
 
@@ -31,6 +34,20 @@ pub fn read_matter(caller: SignedIn<Text>, stored: Private<Matter>) -> read Matt
 pub fn matter(state: State, caller: SignedIn<Text>, id: Str) -> Matter {
   stored = error.found(state.matters.get(id))
   error.found(read_matter(caller, stored))
+}
+
+// A matter's history is seen by whoever may see the matter now.
+pub fn history(state: State, caller: SignedIn<Text>, id: Str, paging: Paging) -> store.Page<Entry> {
+  claim if succeeds {
+    state.matters.row(id) is some(row) and (row.owner == caller.id or caller.role >= counsel_role)
+  }
+
+  stored = error.found(state.matters.get(id))
+  if read_matter(caller, stored) is none { fail error.not_found() }
+  reader = private_rows.read_as(id)
+  state.history.all()
+    .under(id)
+    .page(paging.from, paging.limit, (_, entry) => copy try entry.read(reader))
 }
 
 // The index key of the matters that the caller may list.

@@ -18,7 +18,11 @@ import ./round_routes
 import ./state { database }
 
 // Stored rows can be read only through access.stet, which says who may see each kind.
-claim never uses private_rows.read_as except [access.read_playbook, access.read_matter]
+claim never uses private_rows.read_as except [
+  access.read_playbook,
+  access.read_matter,
+  access.history,
+]
 
 fn add_routes(edit router: http.Router<Text>) {
   accounts.add_routes(edit router)

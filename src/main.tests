@@ -281,3 +281,20 @@ test "whatever fails, an acknowledged round is kept and a retry isn't counted tw
     expect now.int_at("turn") == 2 and now.text_at("next.offer.topic") == "audit"
   })
 }
+
+test "the history has each round, with the offer that it answered" with scenarios {
+  with_server(() => {
+    desk = new_desk(5)
+    _ = desk.stonewall(3)
+    first = desk.ann.get("{desk.path}/history?limit=4")
+    expect first.text_at("turns.0.by") == "cleo" and first.int_at("turns.0.event.allowance") == 5
+    expect first.text_at("turns.1.event.positions.0.topic") == "liability"
+
+    rest = desk.cleo.get("{desk.path}/history?from={first.text_at("next")}")
+    expect rest.int_at("turns.size") == 1 and rest.text_at("turns.0.by") == "ann"
+    expect rest.text_at("turns.0.event.answer") == "rejected"
+    expect rest.json_at("turns.0.event.offer")
+      == `{"give":{"topic":"audit","rung":1},"get":{"topic":"liability","rung":0}}`
+    expect new_reviewer(desk.cleo, "bo").get("{desk.path}/history").status() == 404
+  })
+}

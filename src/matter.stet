@@ -4,7 +4,13 @@ import ./playbook { Name }
 
 // `turn` counts the changes so far. A round names the turn that it answers, so that it can't be
 // applied twice, or to an offer that its sender hasn't seen.
-pub data Matter { supplier: Name, reviewer_name: Text, turn: Size = 0, deal: Negotiation }
+pub data Matter {
+  supplier: Name,
+  reviewer_id: Text,
+  reviewer_name: Text,
+  turn: Size = 0,
+  deal: Negotiation,
+}
 
 pub type Status = open | needs_counsel | agreed | abandoned
 

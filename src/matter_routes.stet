@@ -3,22 +3,24 @@ import error
 import json { Json }
 import server/http { Created, Reply, Request, Response, SignedIn, Staff }
 import server/members { Member }
-import server/private_rows { Private }
 import server/saved_state { Tx }
 import server/verbs { Verbs }
 import ./access
 import ./briefing { Briefing }
+import ./history { Assignment, Entry, Event }
 import ./matter { Matter, Status }
 import ./negotiation { Negotiation }
-import ./paging { PageSize }
+import ./paging { PageSize, Paging }
 import ./playbook { Name, Points }
 import ./refusals
 import ./state { database }
+import ./turns
 
 pub fn add_routes(edit router: http.Router<Text>) {
   router.write("POST /negotiations", open)
   router.read("GET /negotiations", list)
   router.read("GET /negotiations/:id", show)
+  router.read("GET /negotiations/:id/history", show_history)
 }
 
 // `playbook` and `reviewer` are ids.
@@ -31,9 +33,16 @@ fn open(counsel: Staff<Text>, request: Request, sent: Opening) -> Response {
     playbook = access.playbook(state, counsel, sent.playbook)
     reviewer = active_person(tx, sent.reviewer)
     deal = Negotiation(playbook, sent.allowance) catch refusal { fail refusals.to_error(refusal) }
-    matter = Matter { supplier: sent.supplier, reviewer_name: reviewer.name, deal }
+    matter = Matter {
+      supplier: sent.supplier,
+      reviewer_id: reviewer.id,
+      reviewer_name: reviewer.name,
+      deal,
+    }
+
     id = tx.new_id()
-    state.matters.insert(id, Private(reviewer.id, matter))
+    event = Event.opened(Assignment { reviewer: reviewer.name, allowance: sent.allowance })
+    turns.save(edit state, tx, id, matter, event)
     Created(Briefing.of(id, matter)).respond()
   })
 }
@@ -72,4 +81,13 @@ fn list(caller: SignedIn<Text>, request: Request, wanted: Wanted) -> Summaries {
 
 fn show(caller: SignedIn<Text>, request: Request, id: Str) -> Briefing {
   database.read(request, state => Briefing.of(id, access.matter(state, caller, id)))
+}
+
+data History is Json { turns: List<Entry>, next: Text? }
+
+fn show_history(caller: SignedIn<Text>, request: Request, id: Str, paging: Paging) -> History {
+  database.read(request, state => {
+    page = access.history(state, caller, id, paging)
+    History { turns: page.items, next: page.next }
+  })
 }

@@ -2,22 +2,22 @@
 import error
 import json { Json }
 import server/http { Request, Response, SignedIn }
-import server/private_rows { Private }
 import server/verbs { Verbs }
-import ./access
-import ./briefing { Briefing }
+import ./history { Event, PositionJson }
+import ./matter { Matter }
 import ./negotiation { Answer, Ask, Heard }
 import ./playbook { Name, Topic, Wording }
 import ./playbook_json { bad_field, topic_named }
-import ./refusals
 import ./state { database }
+import ./turns
 
 pub fn add_routes(edit router: http.Router<Text>) {
   router.write("POST /negotiations/:id/rounds", record)
 }
 
-// A position is a rung of the ladder, or else the supplier's own wording.
-data PositionJson { topic: Name, rung: Size? = none, wording: Wording? = none }
+// This bounds what one negotiation stores. The largest playbook has fewer than 4,000 offers.
+const max_turns = 10_000
+
 data Round is Json { turn: Size, answer: Answer? = none, positions: List<PositionJson> = [] }
 
 fn record(caller: SignedIn<Text>, request: Request, id: Str, round: Round) -> Response {
@@ -25,22 +25,25 @@ fn record(caller: SignedIn<Text>, request: Request, id: Str, round: Round) -> Re
     round.answer is not none or not round.positions.is_empty(),
     "a round needs an answer or a position",
   )
-  database.write(request, caller, (state, _) => {
-    var matter = access.matter(state, caller, id)
-    if round.turn != matter.turn {
-      fail error.conflict("the negotiation is at turn {matter.turn}", code: "stale_turn")
-    }
-
-    positions = read_positions(matter.deal.playbook.topics, round.positions)
-    matter.deal.record_round(round.answer, positions) catch refusal {
-      fail refusals.to_error(refusal)
-    }
-
-    matter.turn += 1
-    reviewer_id = error.found(state.matters.get(id)).owner
-    state.matters.put(id, Private(reviewer_id, matter))
-    http.json_of(200, Briefing.of(id, matter))
+  database.write(request, caller, (state, tx) => {
+    turns.take_turn(edit state, tx, caller, id, matter => play(edit matter, round))
   })
+}
+
+fn play(edit matter: Matter, round: Round) -> Event {
+  if round.turn != matter.turn {
+    fail error.conflict("the negotiation is at turn {matter.turn}", code: "stale_turn")
+  }
+
+  if matter.turn >= max_turns {
+    fail error.conflict("the negotiation has had too many turns", code: "too_many_turns")
+  }
+
+  topics = matter.deal.playbook.topics
+  offer = matter.deal.offer.map(out => history.offer_json(topics, out))
+  positions = read_positions(topics, round.positions)
+  matter.deal.record_round(round.answer, positions)
+  :round(history.Round { offer, answer: round.answer, positions: round.positions })
 }
 
 fn read_positions(topics: [Topic], sent: [PositionJson]) -> List<Heard> {

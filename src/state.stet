@@ -3,12 +3,16 @@ import server/private_rows { Private }
 import server/saved_state { Tx }
 import server/store
 import ./access { counsel_role }
+import ./history { Entry }
 import ./matter { Matter, Status }
 import ./playbook { Playbook }
 
 pub type State {
   pub playbooks: store.Table<Text, Private<Playbook>> = store.Table(),
   pub matters: store.Table<Text, Private<Matter>, store.InMemory, MatterIndexes> = store.Table(),
+
+  // By matter and turn. An entry's owner is its matter's id.
+  pub history: store.Table<(Text, Int), Private<Entry>> = store.Table(),
 }
 
 pub State is store.Tables
@@ -43,7 +47,8 @@ pub State is saved_state.Stored {
   keeps_members = true
 
   fn rules(before: State, after: State, edit tx: Tx) {
-    State { playbooks, matters } = after  // A new table won't compile until it's listed here.
+    // A new table won't compile until it's listed here.
+    State { playbooks, matters, history } = after
 
     is_counsel = tx.role >= counsel_role
     only_counsel = playbooks.all_changes(before.playbooks, (_, _, _) => is_counsel)
@@ -54,5 +59,8 @@ pub State is saved_state.Stored {
     })
 
     tx.guard_rule("a reviewer changes only their own negotiations", only_own)
+
+    is_history_kept = history.all_old_rows(before.history, _ => false)
+    tx.guard_rule("the history is never rewritten", is_history_kept)
   }
 }

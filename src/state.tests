@@ -1,4 +1,5 @@
 // These tests break each rule in `State.rules` on purpose, which the routes never do.
+import ./history { Assignment }
 import ./negotiation { Negotiation }
 import ./samples { playbook_of }
 
@@ -19,7 +20,7 @@ test "only counsel changes a playbook" {
 fn new_deal() -> Negotiation { Negotiation(playbook_of([[0, 1], [0, 1]]), 5) }
 
 fn file_matter(edit state: State, reviewer_id: Str, turn: Size, deal: Negotiation) {
-  matter = Matter { supplier: "Acme", reviewer_name: reviewer_id, turn, deal }
+  matter = Matter { supplier: "Acme", reviewer_id, reviewer_name: reviewer_id, turn, deal }
   state.matters.put("m", Private(reviewer_id, matter))
 }
 
@@ -33,4 +34,13 @@ test "a reviewer changes only their own negotiations" {
   expect is_allowed(before, "cleo", counsel_role, state => file_matter(edit state, "bo", 1, deal))
   expect not is_allowed(before, "bo", 0, state => file_matter(edit state, "ann", 1, deal))
   expect not is_allowed(before, "ann", 0, state => file_matter(edit state, "bo", 1, deal))
+}
+
+test "the history is never rewritten" {
+  event = Assignment { reviewer: "ann", allowance: 5 }
+  entry = Entry { turn: 0, at: Moment.epoch(), by: "cleo", event: :opened(event) }
+  var before = State {}
+  before.history.put(("m", 0), Private("m", entry))
+  expect is_allowed(before, "ann", 0, state => state.history.put(("m", 1), Private("m", entry)))
+  expect not is_allowed(before, "cleo", counsel_role, state => state.history.remove(("m", 0)))
 }

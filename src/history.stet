@@ -1,0 +1,29 @@
+// The record of who did what in a negotiation. Entries are sent to clients as they're stored.
+import json { Json }
+import ./negotiation { Answer, Offer }
+import ./playbook { Name, Points, Topic, Wording }
+import ./playbook_json { TermJson, term_json }
+
+// `turn` is the one that this entry led to.
+pub data Entry is Json { turn: Int, at: Moment, by: Text, event: Event }
+
+pub type Event = opened(Assignment) | round(Round)
+pub Event is Json { tag = :member("type") }
+
+pub data Assignment { reviewer: Text, allowance: Points }
+
+// `offer` is the one that `answer` answers.
+pub data Round { offer: OfferJson?, answer: Answer?, positions: List<PositionJson> }
+
+// A supplier's position is a rung of the ladder, or else their own wording.
+pub data PositionJson { topic: Name, rung: Size? = none, wording: Wording? = none }
+
+// Only a trade has a `get`.
+pub data OfferJson is Json { give: TermJson, get: TermJson? = none }
+
+pub fn offer_json(topics: [Topic], offer: Offer) -> OfferJson {
+  match offer {
+    :counter(term) => OfferJson { give: term_json(topics, term) }
+    :trade(give, get) => OfferJson { give: term_json(topics, give), get: term_json(topics, get) }
+  }
+}

@@ -1,0 +1,34 @@
+// Saves a change to a negotiation, together with its entry in the history.
+import error
+import server/http { Response, SignedIn }
+import server/private_rows { Private }
+import server/saved_state { Tx }
+import ./access
+import ./briefing { Briefing }
+import ./history { Entry, Event }
+import ./matter { Matter }
+import ./negotiation { Refusal }
+import ./refusals
+import ./state { State }
+
+// Makes the change to the caller's matter as its next turn, and responds with what to do next.
+pub fn take_turn(
+  edit state: State,
+  tx: Tx,
+  caller: SignedIn<Text>,
+  id: Str,
+  change: fn(edit Matter) -> Event fails Refusal | error.Error,
+) -> Response {
+  var matter = access.matter(state, caller, id)
+  event = change(edit matter) catch Refusal(refusal) { fail refusals.to_error(refusal) }
+  matter.turn += 1
+  save(edit state, tx, id, matter, event)
+  http.json_of(200, Briefing.of(id, matter))
+}
+
+pub fn save(edit state: State, tx: Tx, id: Str, matter: Matter, take event: Event) {
+  author = tx.members.get(tx.user_id) else panic("accounts are never removed")
+  entry = Entry { turn: matter.turn, at: tx.now, by: author.name, event }
+  state.history.insert((id, matter.turn), Private(id, entry))
+  state.matters.put(id, Private(matter.reviewer_id, matter))
+}
