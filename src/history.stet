@@ -7,10 +7,19 @@ import ./playbook_json { TermJson, term_json }
 // `turn` is the one that this entry led to.
 pub data Entry is Json { turn: Int, at: Moment, by: Text, event: Event }
 
-pub type Event = opened(Assignment) | round(Round)
+pub type Event =
+  | opened(Assignment)
+  | round(Round)
+  | allowance_set(Allowance)
+  | fallback_added(Fallback)
+  | reassigned(Assignment)
+  | walked_away
+
 pub Event is Json { tag = :member("type") }
 
 pub data Assignment { reviewer: Text, allowance: Points }
+pub data Allowance is Json { allowance: Points }
+pub data Fallback is Json { topic: Name, wording: Wording, risk: Points }
 
 // `offer` is the one that `answer` answers.
 pub data Round { offer: OfferJson?, answer: Answer?, positions: List<PositionJson> }

@@ -15,6 +15,7 @@ import ./accounts
 import ./matter_routes
 import ./playbook_routes
 import ./round_routes
+import ./ruling_routes
 import ./state { database }
 
 // Stored rows can be read only through access.stet, which says who may see each kind.
@@ -29,6 +30,7 @@ fn add_routes(edit router: http.Router<Text>) {
   playbook_routes.add_routes(edit router)
   matter_routes.add_routes(edit router)
   round_routes.add_routes(edit router)
+  ruling_routes.add_routes(edit router)
   router.health("/healthz", () => true)
 }
 

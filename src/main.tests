@@ -298,3 +298,66 @@ test "the history has each round, with the offer that it answered" with scenario
     expect new_reviewer(desk.cleo, "bo").get("{desk.path}/history").status() == 404
   })
 }
+
+test "counsel's fallback and allowance get a stuck negotiation signed" with scenarios {
+  with_server(() => {
+    desk = new_desk(0)
+    Desk { cleo, ann, path } = desk
+    _ = desk.round(
+      `{"turn": 0, "positions": [{"topic": "liability", "rung": 0}, {"topic": "audit", "wording": "Never"}]}`
+    )
+    expect desk.answer("rejected").text_at("status") == "needs_counsel"
+    expect ann.put("{path}/allowance", `{"allowance": 7}`).status() == 403
+    expect cleo.put("{path}/allowance", `{"allowance": 7}`).int_at("next.offer.rung") == 1
+    expect desk.answer("rejected").text_at("next.stuck.0.reason") == "no_fallback_left"
+    expect cleo.put("{path}/allowance", `{"allowance": 1}`).text_at("error") == "allowance_too_low"
+
+    fallback = `{"topic": "audit", "wording": "Never", "risk": 7}`
+    expect cleo.post("{path}/fallbacks", fallback).text_at("next.offer.wording") == "Never"
+    expect desk.answer("accepted").text_at("status") == "agreed"
+    expect cleo.post("{path}/walk-away", "").text_at("error") == "closed"
+
+    // The fallback was for that contract alone.
+    playbook = cleo.get("/playbooks").text_at("playbooks.0.id")
+    expect cleo.get("/playbooks/{playbook}").int_at("topics.1.ladder.size") == 2
+  })
+}
+
+test "an offer that counsel has withdrawn can't be accepted, even at the same moment"
+    with scenarios {
+  with_server(() => {
+    desk = new_desk(5)
+    expect desk.stonewall(2).int_at("next.package_risk") == 2
+    statuses = simulate(only: [], () => tasks.map_index(2, i => {
+      if i == 0 {
+        desk.round(`{"turn": 3, "answer": "accepted"}`).status()
+      } else {
+        desk.cleo.put("{desk.path}/allowance", `{"allowance": 1}`).status()
+      }
+    }))
+
+    now = desk.ann.get(desk.path)
+    expect statuses.has(200) and statuses.has(409) and now.int_at("risk") <= now.int_at("allowance")
+  })
+}
+
+test "a negotiation is handed over with its rejections, and its first reviewer loses it"
+    with scenarios {
+  with_server(() => {
+    desk = new_desk(5)
+    Desk { cleo, ann, path } = desk
+    repeater = ann.with_header("idempotency-key", "k")
+    expect repeater.post("{path}/rounds", hard_opening).status() == 200
+    for _ in 0..2 { _ = desk.answer("rejected") }
+
+    handover = json.object().put("reviewer", add_person(cleo, "bo", "reviewer")).put("allowance", 1)
+    expect cleo.put("{path}/reviewer", handover.finish()).text_at("status") == "needs_counsel"
+    expect log_in("bo").get(path).int_at("allowance") == 1
+    expect ann.get(path).status() == 404 and ann.get("{path}/history").status() == 404
+    expect ann.get("/negotiations").int_at("negotiations.size") == 0
+    expect repeater.post("{path}/rounds", hard_opening).status() == 409
+
+    expect cleo.post("{path}/walk-away", "").text_at("status") == "abandoned"
+    expect cleo.get("{path}/history").text_at("turns.5.event.type") == "walked_away"
+  })
+}

@@ -1,0 +1,64 @@
+// The routes with which counsel answers a negotiation that's stuck, or steps into one that isn't.
+import json { Json }
+import server/http { Request, Response, Staff }
+import server/verbs { Verbs }
+import ./history { Allowance, Assignment, Event, Fallback }
+import ./matter_routes { active_person }
+import ./playbook { Points, Position }
+import ./playbook_json { topic_named }
+import ./state { database }
+import ./turns
+
+pub fn add_routes(edit router: http.Router<Text>) {
+  router.write("PUT /negotiations/:id/allowance", set_allowance)
+  router.write("POST /negotiations/:id/fallbacks", add_fallback)
+  router.write("PUT /negotiations/:id/reviewer", reassign)
+  router.write("POST /negotiations/:id/walk-away", walk_away)
+}
+
+fn set_allowance(counsel: Staff<Text>, request: Request, id: Str, sent: Allowance) -> Response {
+  database.write(request, counsel, (state, tx) => {
+    turns.take_turn(edit state, tx, http.caller_of_staff(counsel), id, matter => {
+      matter.deal.set_allowance(sent.allowance)
+      Event.allowance_set(sent)
+    })
+  })
+}
+
+fn add_fallback(counsel: Staff<Text>, request: Request, id: Str, sent: Fallback) -> Response {
+  database.write(request, counsel, (state, tx) => {
+    turns.take_turn(edit state, tx, http.caller_of_staff(counsel), id, matter => {
+      topic = topic_named(matter.deal.playbook.topics, sent.topic, "topic")
+      matter.deal.add_fallback(topic, Position { wording: sent.wording, risk: sent.risk })
+      Event.fallback_added(sent)
+    })
+  })
+}
+
+// The allowance is required, so that a junior never inherits a senior's by accident.
+data Handover is Json { reviewer: Text, allowance: Points }
+
+fn reassign(counsel: Staff<Text>, request: Request, id: Str, sent: Handover) -> Response {
+  database.write(request, counsel, (state, tx) => {
+    reviewer = active_person(tx, sent.reviewer)
+
+    // Otherwise the former reviewer could still get a briefing, by repeating an old request.
+    if state.matters.get(id) is some(stored) { tx.withhold_stored_responses(stored.owner) }
+
+    turns.take_turn(edit state, tx, http.caller_of_staff(counsel), id, matter => {
+      matter.deal.set_allowance(sent.allowance)
+      matter.reviewer_id = reviewer.id
+      matter.reviewer_name = reviewer.name
+      Event.reassigned(Assignment { reviewer: reviewer.name, allowance: sent.allowance })
+    })
+  })
+}
+
+fn walk_away(counsel: Staff<Text>, request: Request, id: Str) -> Response {
+  database.write(request, counsel, (state, tx) => {
+    turns.take_turn(edit state, tx, http.caller_of_staff(counsel), id, matter => {
+      matter.deal.abandon()
+      Event.walked_away
+    })
+  })
+}
