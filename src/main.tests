@@ -361,3 +361,34 @@ test "a negotiation is handed over with its rejections, and its first reviewer l
     expect cleo.get("{path}/history").text_at("turns.5.event.type") == "walked_away"
   })
 }
+
+test "the sheet shows a lapsed concession as not made" with scenarios {
+  with_server(() => {
+    desk = new_desk(5)
+    _ = desk.stonewall(3)
+    sheet = desk.ann.get("{desk.path}/sheet")
+    expect sheet.int_at("topics.1.ours.rung") == 0 and sheet.int_at("topics.1.theirs.rung") == 1
+    expect sheet.int_at("rejected_offers.size") == 3 and sheet.int_at("briefing.risk") == 0
+
+    printed = desk.ann.get("{desk.path}/sheet.html").body
+    expect printed.contains("Trade, now lapsed: audit at rung 1 for liability at rung 0")
+    expect printed.contains("Offer <q>Twice the fees</q> on <b>liability</b>, <b>only if</b>")
+  })
+}
+
+test "the sheet lists the penalties, and escapes the supplier's wording" with scenarios {
+  with_server(() => {
+    desk = new_desk(9)
+    _ = desk.stonewall(4)
+    _ = desk.answer("accepted")
+    _ = desk.round(
+      `{"turn": 6, "answer": "rejected", "positions": [{"topic": "liability", "wording": "<b>None"}]}`
+    )
+    sheet = desk.ann.get("{desk.path}/sheet")
+    expect sheet.int_at("topics.0.ours.risk") == 3 and sheet.int_at("topics.1.ours.risk") == 2
+    expect sheet.int_at("penalties.0.penalty") == 4 and sheet.int_at("briefing.risk") == 9
+
+    printed = desk.cleo.get("{desk.path}/sheet.html").body
+    expect printed.contains("&lt;b&gt;None") and printed.contains("needs an allowance of 12")
+  })
+}

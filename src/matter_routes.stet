@@ -3,6 +3,7 @@ import error
 import json { Json }
 import server/http { Created, Reply, Request, Response, SignedIn, Staff }
 import server/members { Member }
+import server/page as html_page
 import server/saved_state { Tx }
 import server/verbs { Verbs }
 import ./access
@@ -13,6 +14,8 @@ import ./negotiation { Negotiation }
 import ./paging { PageSize, Paging }
 import ./playbook { Name, Points }
 import ./refusals
+import ./sheet { Sheet }
+import ./sheet_page
 import ./state { database }
 import ./turns
 
@@ -21,6 +24,8 @@ pub fn add_routes(edit router: http.Router<Text>) {
   router.read("GET /negotiations", list)
   router.read("GET /negotiations/:id", show)
   router.read("GET /negotiations/:id/history", show_history)
+  router.read("GET /negotiations/:id/sheet", show_sheet)
+  router.read("GET /negotiations/:id/sheet.html", print_sheet)
 }
 
 // `playbook` and `reviewer` are ids.
@@ -90,4 +95,12 @@ fn show_history(caller: SignedIn<Text>, request: Request, id: Str, paging: Pagin
     page = access.history(state, caller, id, paging)
     History { turns: page.items, next: page.next }
   })
+}
+
+fn show_sheet(caller: SignedIn<Text>, request: Request, id: Str) -> Sheet {
+  database.read(request, state => Sheet.of(id, access.matter(state, caller, id)))
+}
+
+fn print_sheet(caller: SignedIn<Text>, request: Request, id: Str) -> Response {
+  html_page.html(200, sheet_page.render(show_sheet(caller, request, id)))
 }
