@@ -39,7 +39,7 @@ pub fn matter(state: State, caller: SignedIn<Text>, id: Str) -> Matter {
 // A matter's history is seen by whoever may see the matter now.
 pub fn history(state: State, caller: SignedIn<Text>, id: Str, paging: Paging) -> store.Page<Entry> {
   claim if succeeds {
-    state.matters.row(id) is some(row) and (row.owner == caller.id or caller.role >= counsel_role)
+    state.matters.get(id) is some(row) and (row.owner == caller.id or caller.role >= counsel_role)
   }
 
   stored = error.found(state.matters.get(id))

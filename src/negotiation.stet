@@ -1,6 +1,7 @@
 // One contract's negotiation: where each topic stands, and how a round moves it on.
 import server/store
 import ./playbook { Playbook, Points, Position, Term, Wording }
+import ./playbook { conceding_never_lowers_risk, new_rungs_rescore_nothing }
 import ./strategy
 
 // Where the supplier stands on a topic. Wording that's off the ladder is worse than every rung.
@@ -37,10 +38,91 @@ pub type Negotiation {
   pub readonly rejected: List<Offer> = [],
   pub readonly is_abandoned: Bool = false,
 }
+  claim @playbook.is_package(@standing) and @stances.size == @standing.size
+
+  // What we've committed to fits the allowance.
+  claim @playbook.risk(@standing) <= @allowance
+
+  // The offer that's out keeps it so, and hasn't been rejected before.
+  claim if @offer is some(offer) {
+    @is_well_formed(offer)
+      and @playbook.risk(with_term(@standing, offer.concession())) <= @allowance
+      and not @rejected.has(offer)
+      and offer.concession().rung <= @standing[offer.concession().topic] + 1
+  }
+
+  // We never offer the supplier more than they ask for: we go one rung at a time, and a topic is
+  // open only while they ask for more than we've offered.
+  claim every topic in 0..@stances.size {
+    if @stances[topic] is :asks(rung) { @standing[topic] < rung }
+  }
+
+  // A counteroffer that was rejected is still on the table.
+  claim every offer in @rejected {
+    if offer is :counter(term) {
+      term.topic < @standing.size
+        and term.topic < @stances.size
+        and (@stances[term.topic] is :agreed or term.rung <= @standing[term.topic])
+    }
+  }
+
+  // No rejection is forgotten, and what's agreed stays agreed.
+  claim every method {
+    every offer in old @rejected { @rejected.has(offer) }
+  }
+  claim every method {
+    @stances.size == old @stances.size and every topic in 0..@stances.size {
+      if (old @stances)[topic] is :agreed {
+        @stances[topic] is :agreed and @standing[topic] == (old @standing)[topic]
+      }
+    }
+  }
 
 pub Negotiation is store.Row
 
+// Whether the term is on an open topic's ladder, and takes back nothing that we've offered.
+pub spec fn Negotiation.can_offer(self, term: Term) -> Bool {
+  term.topic < @playbook.topics.size
+    and term.topic < @standing.size
+    and term.topic < @stances.size
+    and @stances[term.topic] is not :agreed
+    and @standing[term.topic] <= term.rung < @playbook.topics[term.topic].ladder.size
+}
+
+// A trade has to give a new concession, for our standing position on another topic.
+pub spec fn Negotiation.is_well_formed(self, offer: Offer) -> Bool {
+  match offer {
+    :counter(term) => @can_offer(term)
+    :trade(give, get) => @can_offer(give)
+      and give.rung > @standing[give.topic]
+      and @can_offer(get)
+      and get.topic != give.topic
+      and get.rung == @standing[get.topic]
+  }
+}
+
+pub spec fn Negotiation.can_afford(self, term: Term) -> Bool {
+  @can_offer(term)
+    and @playbook.exact_risk(@standing.with_item_at(term.topic, term.rung)) <= @allowance
+}
+
+// A permitted move is an offer that fits the allowance and hasn't been rejected.
+pub spec fn Negotiation.is_permitted(self, offer: Offer) -> Bool {
+  @is_well_formed(offer) and not @rejected.has(offer) and match offer {
+    :counter(term) | :trade(term, _) => @can_afford(term)
+  }
+}
+
+// Unless an offer is out or a topic is yet to be heard, there's no permitted move at all.
+pub spec fn Negotiation.misses_no_move(self) -> Bool {
+  @offer is not none or @stances.has(:unheard) or every offer: Offer { not @is_permitted(offer) }
+}
+
 pub fn Negotiation.new(take playbook: Playbook, allowance: Points) -> Negotiation {
+  claim if succeeds {
+    result.allowance == allowance and result.stances.has(:unheard)
+  }
+
   standing = playbook.preferred_package()
   risk = playbook.risk(standing)
   if risk > allowance { fail Refusal.allowance_too_low(risk) }
@@ -57,18 +139,34 @@ pub fn Offer.concession(self) -> Term {
   }
 }
 
-// The whole contract as it would stand with this term in it.
-pub fn Negotiation.package_with(self, term: Term) -> List<Size> {
-  var package = copy @standing
-  package[term.topic] = term.rung
-  package
+fn with_term(package: [Size], term: Term) -> List<Size> {
+  require term.topic < package.size
+  claim result == package.with_item_at(term.topic, term.rung)
+
+  var changed = copy package
+  changed[term.topic] = term.rung
+  changed
 }
 
-pub fn Negotiation.risk_with(self, term: Term) -> Int { @playbook.risk(@package_with(term)) }
+// The risk of the whole contract, as it would stand with this term in it.
+pub fn Negotiation.risk_with(self, term: Term) -> Int { @playbook.risk(with_term(@standing, term)) }
 
 pub fn Negotiation.risk(self) -> Int { @playbook.risk(@standing) }
 
 pub fn Negotiation.next(self) -> Next {
+  claim if result is :propose(offer) { @is_permitted(offer) }
+  claim if result is :propose(offer) and @stances[offer.concession().topic] is :asks(asked) {
+    offer.concession().rung <= asked
+  }
+
+  claim if result is :sign {
+    every stance in @stances { stance is :agreed }
+  }
+
+  claim if result is :ask_counsel and @misses_no_move() {
+    every offer: Offer { not @is_permitted(offer) }
+  }
+
   if @is_abandoned { return :walk_away }
   if @offer is some(offer) { return :propose(offer) }
   if @stances.find(:unheard) is some(topic) { return :review(topic) }
@@ -82,6 +180,15 @@ fn Negotiation.check_open(self) {
 // Records the supplier's answer to the offer that's out, and then any positions that they stated.
 // A round that's refused may have been partly applied, so the caller discards the negotiation.
 pub fn Negotiation.record_round(edit self, answer: Answer?, positions: [Heard]) {
+  claim @allowance == old @allowance and @playbook == old @playbook
+  claim if succeeds { @misses_no_move() }
+  claim if succeeds and answer == :rejected { old @offer is some(offer) and @rejected.has(offer) }
+
+  // A rejected trade concedes nothing, whatever positions come with it.
+  claim if old @offer is some(:trade(_, _)) and answer == :rejected {
+    every topic in 0..@standing.size { @standing[topic] <= (old @standing)[topic] }
+  }
+
   @check_open()
   match (@offer, answer) {
     (some(offer), some(:accepted)) => @accept(offer)
@@ -96,6 +203,8 @@ pub fn Negotiation.record_round(edit self, answer: Answer?, positions: [Heard]) 
 }
 
 fn Negotiation.accept(edit self, offer: Offer) {
+  proved require @offer == offer
+
   @offer = none
   term = offer.concession()
   @standing[term.topic] = term.rung
@@ -104,6 +213,8 @@ fn Negotiation.accept(edit self, offer: Offer) {
 }
 
 fn Negotiation.reject(edit self, offer: Offer) {
+  proved require @offer == offer
+
   @offer = none
   @rejected.push(offer)
   match offer {
@@ -118,6 +229,10 @@ fn Negotiation.reject(edit self, offer: Offer) {
 }
 
 fn Negotiation.hear(edit self, heard: Heard) {
+  proved require @offer is none
+  claim @offer is none and @allowance == old @allowance and @playbook == old @playbook
+  claim every topic in 0..@standing.size { @standing[topic] <= (old @standing)[topic] }
+
   topic = heard.topic
   if topic >= @stances.size { fail Refusal.not_on_ladder }
   if @stances[topic] is :agreed {
@@ -131,6 +246,7 @@ fn Negotiation.hear(edit self, heard: Heard) {
     :rung(rung) if rung > @standing[topic] => @stances[topic] = :asks(rung)
     :rung(rung) => {
       // They ask for no more than we've already put on the table.
+      proof conceding_never_lowers_risk(@playbook, @standing.with_item_at(topic, rung), @standing)
       @standing[topic] = rung
       @stances[topic] = :agreed
     }
@@ -142,6 +258,8 @@ fn Negotiation.hear(edit self, heard: Heard) {
 
 // The allowance can't go below the risk that we're already committed to.
 pub fn Negotiation.set_allowance(edit self, allowance: Points) {
+  claim if succeeds { @allowance == allowance and @misses_no_move() }
+
   @check_open()
   if @risk() > allowance { fail Refusal.allowance_too_low(@risk()) }
   if @offer is some(offer) and @risk_with(offer.concession()) > allowance { @offer = none }
@@ -151,10 +269,24 @@ pub fn Negotiation.set_allowance(edit self, allowance: Points) {
 
 // Adds a rung to the bottom of a ladder, for this negotiation alone.
 pub fn Negotiation.add_fallback(edit self, topic: Size, take position: Position) {
+  claim if succeeds { @misses_no_move() }
+
   @check_open()
   if topic >= @stances.size { fail Refusal.not_on_ladder }
   if @stances[topic] is :agreed { fail Refusal.already_agreed }
   @playbook = @playbook.with_fallback(topic, position) else fail Refusal.fallback_does_not_fit
+  proof new_rungs_rescore_nothing(old @playbook, @playbook, @standing)
+  prove if @offer is some(offer) { @can_afford(offer.concession()) } by {
+    if @offer is some(out) {
+      term = out.concession()
+      new_rungs_rescore_nothing(
+        old @playbook,
+        @playbook,
+        @standing.with_item_at(term.topic, term.rung),
+      )
+    }
+  }
+
   @keep_or_choose_offer()
 }
 
@@ -165,5 +297,7 @@ pub fn Negotiation.abandon(edit self) {
 }
 
 fn Negotiation.keep_or_choose_offer(edit self) {
+  claim @misses_no_move() and @allowance == old @allowance
+
   if @offer is none { @offer = strategy.choose_offer(self) }
 }

@@ -54,6 +54,8 @@ pub fn Combination.applies_to(self, package: [Size]) -> Bool {
 // The points of the package's positions, plus the penalty of each combination that it concedes.
 pub fn Playbook.risk(self, package: [Size]) -> Int {
   require @is_package(package)
+  claim result == @exact_risk(package)
+  claim never panics
 
   var total = 0
   for topic, rung in package { total += @topics[topic].ladder[rung].risk }
@@ -64,10 +66,68 @@ pub fn Playbook.risk(self, package: [Size]) -> Int {
   total
 }
 
+// Risk as the spec defines it, for the claims. It shares no code with `risk`.
+pub spec fn Playbook.exact_risk(self, package: [Size]) -> Int {
+  range_list(0, @topics.size).sum(topic => points_at(@topics, package, topic))
+    + @combinations.sum(combination => penalty_for(combination, package))
+}
+
+spec fn points_at(topics: [Topic], package: [Size], topic: Int) -> Int {
+  is_on_ladder =
+    0 <= topic < topics.size and topic < package.size and package[topic] < topics[topic].ladder.size
+  if is_on_ladder { topics[topic].ladder[package[topic]].risk } else { 0 }
+}
+
+spec fn penalty_for(combination: Combination, package: [Size]) -> Int {
+  is_conceded = every term in combination.terms {
+    term.topic < package.size and term.rung <= package[term.topic]
+  }
+
+  if is_conceded { combination.penalty } else { 0 }
+}
+
+// Nobody can get under an allowance by conceding more.
+pub proof fn conceding_never_lowers_risk(playbook: Playbook, less: [Size], more: [Size]) {
+  require playbook.is_package(less), playbook.is_package(more)
+  require every topic in 0..less.size { less[topic] <= more[topic] }
+  claim playbook.exact_risk(less) <= playbook.exact_risk(more)
+
+  sum_le(
+    range_list(0, playbook.topics.size),
+    topic => points_at(playbook.topics, less, topic),
+    topic => points_at(playbook.topics, more, topic),
+  )
+  sum_le(playbook.combinations, one => penalty_for(one, less), one => penalty_for(one, more))
+}
+
+// Whether this is `earlier` with at most some rungs added to the bottom of its ladders.
+pub spec fn Playbook.extends(self, earlier: Playbook) -> Bool {
+  @topics.size == earlier.topics.size
+    and @combinations == earlier.combinations
+    and every topic in 0..@topics.size {
+      @topics[topic].ladder.size >= earlier.topics[topic].ladder.size
+        and every rung in 0..earlier.topics[topic].ladder.size {
+          @topics[topic].ladder[rung] == earlier.topics[topic].ladder[rung]
+        }
+    }
+}
+
+pub proof fn new_rungs_rescore_nothing(earlier: Playbook, later: Playbook, package: [Size]) {
+  require later.extends(earlier), earlier.is_package(package)
+  claim later.is_package(package) and later.exact_risk(package) == earlier.exact_risk(package)
+
+  sum_same(
+    range_list(0, earlier.topics.size),
+    topic => points_at(earlier.topics, package, topic),
+    topic => points_at(later.topics, package, topic),
+  )
+}
+
 // Returns this playbook with one more rung at the bottom of a ladder, or none if the ladder is full
 // or the position is less risky than its last one.
 pub fn Playbook.with_fallback(self, topic: Size, take position: Position) -> Playbook? {
   require topic < @topics.size
+  claim if result is some(extended) { extended.extends(self) }
 
   var extended = copy self
   extended.topics[topic].ladder = try Ladder.of(@topics[topic].ladder + [position])
