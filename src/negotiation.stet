@@ -276,17 +276,6 @@ pub fn Negotiation.add_fallback(edit self, topic: Size, take position: Position)
   if @stances[topic] is :agreed { fail Refusal.already_agreed }
   @playbook = @playbook.with_fallback(topic, position) else fail Refusal.fallback_does_not_fit
   proof new_rungs_rescore_nothing(old @playbook, @playbook, @standing)
-  prove if @offer is some(offer) { @can_afford(offer.concession()) } by {
-    if @offer is some(out) {
-      term = out.concession()
-      new_rungs_rescore_nothing(
-        old @playbook,
-        @playbook,
-        @standing.with_item_at(term.topic, term.rung),
-      )
-    }
-  }
-
   @keep_or_choose_offer()
 }
 

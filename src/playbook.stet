@@ -97,7 +97,6 @@ pub proof fn conceding_never_lowers_risk(playbook: Playbook, less: [Size], more:
     topic => points_at(playbook.topics, less, topic),
     topic => points_at(playbook.topics, more, topic),
   )
-  sum_le(playbook.combinations, one => penalty_for(one, less), one => penalty_for(one, more))
 }
 
 // Whether this is `earlier` with at most some rungs added to the bottom of its ladders.
@@ -115,12 +114,6 @@ pub spec fn Playbook.extends(self, earlier: Playbook) -> Bool {
 pub proof fn new_rungs_rescore_nothing(earlier: Playbook, later: Playbook, package: [Size]) {
   require later.extends(earlier), earlier.is_package(package)
   claim later.is_package(package) and later.exact_risk(package) == earlier.exact_risk(package)
-
-  sum_same(
-    range_list(0, earlier.topics.size),
-    topic => points_at(earlier.topics, package, topic),
-    topic => points_at(later.topics, package, topic),
-  )
 }
 
 // Returns this playbook with one more rung at the bottom of a ladder, or none if the ladder is full

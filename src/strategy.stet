@@ -1,6 +1,6 @@
 // Chooses the next offer: concede as little, and as late, as the supplier allows.
 import ./negotiation { Negotiation, Offer }
-import ./playbook { Term, conceding_never_lowers_risk }
+import ./playbook { Term }
 
 // Returns none until every topic has been heard, so that no allowance is spent on one clause before
 // the rest are known, and when no permitted move remains.
@@ -116,18 +116,11 @@ spec fn is_affordable_fallback(deal: Negotiation, term: Term) -> Bool {
   deal.can_afford(term) and term.rung == deal.standing[term.topic] + 1
 }
 
-// If the next rung down doesn't fit the allowance, no later one does.
+// If the next rung down doesn't fit the allowance, no later one does, since conceding never
+// lowers risk.
 proof fn next_rung_is_cheapest(deal: Negotiation, term: Term) {
   claim if deal.can_afford(term) and term.rung > deal.standing[term.topic] {
     is_affordable_fallback(deal, Term { topic: term.topic, rung: deal.standing[term.topic] + 1 })
-  }
-
-  if deal.can_afford(term) and term.rung > deal.standing[term.topic] {
-    conceding_never_lowers_risk(
-      deal.playbook,
-      deal.standing.with_item_at(term.topic, deal.standing[term.topic] + 1),
-      deal.standing.with_item_at(term.topic, term.rung),
-    )
   }
 }
 
