@@ -1,7 +1,10 @@
 // These tests run the real server on a simulated network, disk and clock.
 import json
 import tasks
+import server/access_test { Customer }
+import server/request_search
 import server/scenarios { Reply, TestClient, anonymous, as_user, kill, start }
+import server/two_worlds
 
 fn with_server(scenario: fn()) {
   scenarios.run(main, settings: ["COUNSEL_NAME=cleo", "COUNSEL_PASSWORD=cleo password"], scenario)
@@ -390,5 +393,54 @@ test "the sheet lists the penalties, and escapes the supplier's wording" with sc
 
     printed = desk.cleo.get("{desk.path}/sheet.html").body
     expect printed.contains("&lt;b&gt;None") and printed.contains("needs an allowance of 12")
+  })
+}
+
+// To the next two tests, each reviewer is a customer, and counsel are the staff who serve them all.
+// They find every route by themselves.
+fn set_up_reviewer(name: Str) -> Customer {
+  cleo = log_in("cleo")
+  id = add_person(cleo, name, "reviewer")
+  path = "/negotiations/{open_negotiation(cleo, "{name} supplies", id, 5).text_at("id")}"
+  desk = Desk { cleo, ann: log_in(name), path }
+  _ = desk.stonewall(2)
+  _ = cleo.put("{path}/allowance", `{"allowance": 4}`)
+  _ = cleo.post("{path}/fallbacks", `{"topic": "audit", "wording": "Never", "risk": 3}`)
+  _ = cleo.put("{path}/reviewer", json.object().put("reviewer", id).put("allowance", 9).finish())
+  _ = cleo.put("/playbooks/{cleo.get("/playbooks").text_at("playbooks.0.id")}", supply_playbook)
+
+  spare = log_in(name)
+  Customer {
+    people: [desk.ann],
+    staff: [cleo],
+    staff_only: [
+      "/people/*",
+      "/playbooks/*",
+      "POST /negotiations",
+      "/negotiations/:id/allowance",
+      "/negotiations/:id/fallbacks",
+      "/negotiations/:id/reviewer",
+      "/negotiations/:id/walk-away",
+    ],
+    leavers: [(spare, spare.new_request("POST", "/logout", ""))],
+  }
+}
+
+test "each route keeps reviewers apart, and counsel's routes refuse them" with scenarios {
+  set_time_limit(5m)
+  access_test.run(with_server, set_up_reviewer)
+}
+
+test "no sequence of requests breaks a rule" (seed: request_search.Seed) with scenarios {
+  set_time_limit(5m)
+  request_search.run(with_server, seed, set_up_reviewer)
+}
+
+test "another reviewer can't tell that a round was recorded" with scenarios {
+  set_time_limit(2m)
+  two_worlds.run(with_server, worlds => {
+    desk = new_desk(5)
+    outsiders = [new_reviewer(desk.cleo, "bo"), anonymous()]
+    _ = worlds.secretly(owner: desk.ann, outsiders, () => desk.round(hard_opening))
   })
 }

@@ -1,0 +1,120 @@
+#!/usr/bin/env python3
+"""Takes the largest playbook through the built server, with a kill partway."""
+import http.client
+import json
+import os
+import subprocess
+import time
+
+TOPICS, RUNGS, COMBINATIONS, TERMS = 100, 20, 500, 10
+MAX_BODY = 1_000_000
+ALLOWANCE = 1_000_000
+
+# All the rounds take a while, so by default this stops early. Set ROUNDS=10000 to play them out.
+ROUNDS = int(os.environ.get("ROUNDS", 400))
+
+
+def start():
+    settings = {"COUNSEL_NAME": "cleo", "COUNSEL_PASSWORD": "cleo password"}
+    with open("server.log", "a") as log:
+        server = subprocess.Popen(
+            [os.environ["PROGRAM"]], env=os.environ | settings, stdout=subprocess.PIPE, stderr=log
+        )
+    assert server.stdout.readline(), "the server didn't start"
+    return server
+
+
+def call(token, method, path, body=None):
+    connection = http.client.HTTPConnection("127.0.0.1", int(os.environ["PORT"]), timeout=60)
+    headers = {"content-type": "application/json"}
+    if token:
+        headers["authorization"] = f"Bearer {token}"
+    connection.request(method, path, body and json.dumps(body), headers)
+    response = connection.getresponse()
+    text = response.read().decode()
+    connection.close()
+    assert response.status < 300, (method, path, response.status, text)
+    return text if path.endswith(".html") else json.loads(text)
+
+
+def log_in(name):
+    return call(None, "POST", "/login", {"name": name, "password": f"{name} password"})["token"]
+
+
+def largest_playbook():
+    """Every combination is conceded early, which makes scoring as slow as it can be."""
+    ladder = [{"wording": "w" * 370, "risk": rung} for rung in range(RUNGS)]
+    topics = [{"name": f"t{topic}", "ladder": ladder} for topic in range(TOPICS)]
+    combinations = []
+    for index in range(COMBINATIONS):
+        terms = [{"topic": f"t{(index + n) % TOPICS}", "rung": 0} for n in range(TERMS)]
+        terms[-1]["rung"] = index % RUNGS
+        combinations.append({"reason": f"c{index}", "terms": terms, "penalty": 7})
+    playbook = {"name": "Largest", "topics": topics, "combinations": combinations}
+    assert 0.95 * MAX_BODY < len(json.dumps(playbook)) <= MAX_BODY
+    return playbook
+
+
+def risk_of(playbook, package):
+    points = sum(topic["ladder"][package[topic["name"]]]["risk"] for topic in playbook["topics"])
+    return points + sum(
+        combination["penalty"]
+        for combination in playbook["combinations"]
+        if all(package[term["topic"]] >= term["rung"] for term in combination["terms"])
+    )
+
+
+server = start()
+try:
+    cleo = log_in("cleo")
+    playbook = largest_playbook()
+    playbook_id = call(cleo, "POST", "/playbooks", playbook)["id"]
+    assert call(cleo, "GET", f"/playbooks/{playbook_id}") == playbook
+
+    person = {"name": "ann", "password": "ann password", "role": "reviewer"}
+    reviewer = call(cleo, "POST", "/people", person)["id"]
+    opening = {"supplier": "Acme", "playbook": playbook_id, "reviewer": reviewer}
+    opened = call(cleo, "POST", "/negotiations", opening | {"allowance": ALLOWANCE})
+    path = f"/negotiations/{opened['id']}"
+
+    # The supplier asks for the bottom of every ladder, and rejects everything else.
+    ann = log_in("ann")
+    package = {topic["name"]: 0 for topic in playbook["topics"]}
+    positions = [{"topic": name, "rung": RUNGS - 1} for name in package]
+    briefing = call(ann, "POST", f"{path}/rounds", {"turn": 0, "positions": positions})
+    rejected, slowest = set(), 0
+    while briefing["status"] == "open" and briefing["turn"] < ROUNDS:
+        step = briefing["next"]
+        clauses = [step[half] for half in ("offer", "give", "get") if half in step]
+        terms = {clause["topic"]: clause["rung"] for clause in clauses}
+        assert step["package_risk"] == risk_of(playbook, package | terms) <= ALLOWANCE
+        assert frozenset(terms.items()) not in rejected
+
+        is_plain = step["action"] == "counteroffer"
+        answer = "accepted" if is_plain and RUNGS - 1 in terms.values() else "rejected"
+        if answer == "rejected":
+            rejected.add(frozenset(terms.items()))
+        if is_plain:
+            package |= terms
+
+        began = time.monotonic()
+        reply = {"turn": briefing["turn"], "answer": answer}
+        briefing = call(ann, "POST", f"{path}/rounds", reply)
+        slowest = max(slowest, time.monotonic() - began)
+        assert briefing["risk"] == risk_of(playbook, package)
+
+    assert briefing["turn"] == ROUNDS or briefing["status"] == "agreed"
+    print(f"{briefing['turn']} rounds, the slowest in {slowest * 1000:.0f} ms")
+
+    server.kill()
+    server.wait()
+    server = start()
+    sheet = call(ann, "GET", f"{path}/sheet")
+    assert sheet["briefing"] == briefing and len(sheet["rejected_offers"]) == len(rejected)
+    assert call(ann, "GET", f"{path}/sheet.html").count("<li>") == len(rejected)
+    assert len(call(ann, "GET", f"{path}/history?limit=200")["turns"]) == 200
+
+    server.terminate()
+    assert server.wait(20) == 0, "the server didn't stop cleanly"
+finally:
+    server.kill()
