@@ -1,7 +1,6 @@
 // What counsel is prepared to concede: a ladder of positions for each topic, and the combinations
 // of concessions that are worse together.
 import json { Json }
-import unicode
 
 pub const max_topics = 100
 pub const max_rungs = 20
@@ -125,10 +124,4 @@ pub fn Playbook.with_fallback(self, topic: Size, take position: Position) -> Pla
   var extended = copy self
   extended.topics[topic].ladder = try Ladder.of(@topics[topic].ladder + [position])
   extended
-}
-
-// Returns the index of the topic with this name, ignoring case and surrounding space.
-pub fn find_topic(topics: [Topic], name: Str) -> Size? {
-  key = unicode.name_key(name)
-  topics.find_where(topic => unicode.name_key(topic.name) == key)
 }

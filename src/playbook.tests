@@ -16,8 +16,3 @@ test "conceding more than a combination names doesn't escape its penalty" {
   playbook = playbook_of([[0, 1, 1], [0, 1]], [together([term(0, 1), term(1, 1)], 10)])
   expect playbook.risk([2, 1]) == 12
 }
-
-test "a topic is found whatever its case" {
-  topics = playbook_of([[0], [0]]).topics
-  expect find_topic(topics, " TOPIC 1") == 1 and find_topic(topics, "topic 2") is none
-}

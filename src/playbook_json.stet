@@ -1,8 +1,8 @@
 // A playbook as clients write and read it, with each topic called by its name.
-import error
 import json { Json }
-import ./playbook { Combination, Name, Playbook, Points, Term, Topic, Topics }
-import ./playbook { find_topic, max_combinations }
+import ./playbook { Combination, Name, Playbook, Points, Term, Topic, Topics, max_combinations }
+import ./refusals { bad_field }
+import ./topic_names { TopicNames }
 
 pub data TermJson is Json { topic: Name, rung: Size }
 
@@ -30,25 +30,25 @@ pub fn PlaybookJson.of(playbook: Playbook) -> PlaybookJson {
 
 // Fails with 400 if the parts don't fit together.
 pub fn PlaybookJson.to_playbook(self) -> Playbook {
-  for index, topic in @topics {
-    if find_topic(@topics, topic.name) != index {
-      fail bad_field("topics[{index}].name", "is the name of an earlier topic")
-    }
-  }
-
+  names = TopicNames(@topics)
   var combinations = List<Combination>()
   for index, combination in @combinations {
-    combinations.push(combination.to_combination(@topics, "combinations[{index}]"))
+    combinations.push(combination.to_combination(@topics, names, "combinations[{index}]"))
   }
 
   Playbook { name: @name, topics: @topics, combinations }
 }
 
-fn CombinationJson.to_combination(self, topics: [Topic], path: Str) -> Combination {
+fn CombinationJson.to_combination(
+  self,
+  topics: [Topic],
+  names: TopicNames,
+  path: Str,
+) -> Combination {
   var terms = List<Term>()
   for index, sent in @terms {
     field = "{path}.terms[{index}]"
-    topic = topic_named(topics, sent.topic, "{field}.topic")
+    topic = names.index_of(sent.topic, "{field}.topic")
     if terms.any(term => term.topic == topic) { fail bad_field("{field}.topic", "is named twice") }
     if sent.rung >= topics[topic].ladder.size {
       fail bad_field("{field}.rung", "isn't on the topic's ladder")
@@ -58,13 +58,4 @@ fn CombinationJson.to_combination(self, topics: [Topic], path: Str) -> Combinati
   }
 
   Combination { reason: @reason, terms, penalty: @penalty }
-}
-
-// Returns the topic's index, or fails with a 400 about the field at `path`.
-pub fn topic_named(topics: [Topic], name: Str, path: Str) -> Size {
-  find_topic(topics, name) else fail bad_field(path, "isn't one of the playbook's topics")
-}
-
-pub fn bad_field(path: Str, take reason: error.Sentence) -> error.Error {
-  error.with_field(error.bad_request(reason), path)
 }

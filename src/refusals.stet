@@ -1,4 +1,4 @@
-// How a client is told that a negotiation refused its request.
+// How a client is told why its request was refused.
 import error
 import ./negotiation { Refusal }
 
@@ -21,4 +21,8 @@ pub fn to_error(refusal: Refusal) -> error.Error {
       error.conflict("the allowance has to be at least {least}", code: "allowance_too_low")
     }
   }
+}
+
+pub fn bad_field(path: Str, take reason: error.Sentence) -> error.Error {
+  error.with_field(error.bad_request(reason), path)
 }

@@ -7,8 +7,9 @@ import ./history { Event, PositionJson }
 import ./matter { Matter }
 import ./negotiation { Answer, Ask, Heard }
 import ./playbook { Name, Topic, Wording }
-import ./playbook_json { bad_field, topic_named }
+import ./refusals { bad_field }
 import ./state { database }
+import ./topic_names { TopicNames }
 import ./turns
 
 pub fn add_routes(edit router: http.Router<Text>) {
@@ -47,10 +48,11 @@ fn play(edit matter: Matter, round: Round) -> Event {
 }
 
 fn read_positions(topics: [Topic], sent: [PositionJson]) -> List<Heard> {
+  names = TopicNames(topics)
   var positions = List<Heard>()
   for index, position in sent {
     field = "positions[{index}]"
-    topic = topic_named(topics, position.topic, "{field}.topic")
+    topic = names.index_of(position.topic, "{field}.topic")
     if positions.any(heard => heard.topic == topic) {
       fail bad_field("{field}.topic", "is named twice")
     }

@@ -5,8 +5,8 @@ import server/verbs { Verbs }
 import ./history { Allowance, Assignment, Event, Fallback }
 import ./matter_routes { active_person }
 import ./playbook { Points, Position }
-import ./playbook_json { topic_named }
 import ./state { database }
+import ./topic_names { TopicNames }
 import ./turns
 
 pub fn add_routes(edit router: http.Router<Text>) {
@@ -28,7 +28,7 @@ fn set_allowance(counsel: Staff<Text>, request: Request, id: Str, sent: Allowanc
 fn add_fallback(counsel: Staff<Text>, request: Request, id: Str, sent: Fallback) -> Response {
   database.write(request, counsel, (state, tx) => {
     turns.take_turn(edit state, tx, http.caller_of_staff(counsel), id, matter => {
-      topic = topic_named(matter.deal.playbook.topics, sent.topic, "topic")
+      topic = TopicNames(matter.deal.playbook.topics).index_of(sent.topic, "topic")
       matter.deal.add_fallback(topic, Position { wording: sent.wording, risk: sent.risk })
       Event.fallback_added(sent)
     })

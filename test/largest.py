@@ -41,13 +41,18 @@ def log_in(name):
     return call(None, "POST", "/login", {"name": name, "password": f"{name} password"})["token"]
 
 
+def topic_name(index):
+    """Names that aren't ASCII are the slowest to compare."""
+    return "É" * 20 + str(index % TOPICS)
+
+
 def largest_playbook():
     """Every combination is conceded early, which makes scoring as slow as it can be."""
-    ladder = [{"wording": "w" * 370, "risk": rung} for rung in range(RUNGS)]
-    topics = [{"name": f"t{topic}", "ladder": ladder} for topic in range(TOPICS)]
+    ladder = [{"wording": "w" * 65, "risk": rung} for rung in range(RUNGS)]
+    topics = [{"name": topic_name(topic), "ladder": ladder} for topic in range(TOPICS)]
     combinations = []
     for index in range(COMBINATIONS):
-        terms = [{"topic": f"t{(index + n) % TOPICS}", "rung": 0} for n in range(TERMS)]
+        terms = [{"topic": topic_name(index + n), "rung": 0} for n in range(TERMS)]
         terms[-1]["rung"] = index % RUNGS
         combinations.append({"reason": f"c{index}", "terms": terms, "penalty": 7})
     playbook = {"name": "Largest", "topics": topics, "combinations": combinations}
