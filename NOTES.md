@@ -23,3 +23,26 @@
 5. What has been agreed stays agreed.
 6. Only counsel sets ladders and allowances, and a reviewer sees only their own negotiations.
 7. A round that I recorded isn't lost, counted twice, or applied to an offer that I hadn't seen.
+
+## Other rules
+
+- A permitted move is a counteroffer on an open topic, or a trade of a new concession for our
+  standing position on another. It fits the allowance, hasn't been rejected, and takes back nothing
+  that we've offered outright.
+- Between equally cheap moves, the topic that's first in the playbook goes first. Wording that's off
+  the ladder counts as the supplier's riskiest demand.
+- A ladder's points never fall from one rung to the next.
+- A topic is agreed at once if the supplier asks for no more than we've offered outright.
+- If the supplier rejects a counteroffer of the very rung that they asked for, the reviewer is asked
+  for their position again.
+- Nobody can undo a round or reopen an agreed topic, though restating the agreed rung is allowed.
+  After a mistake, counsel opens a new negotiation, which doesn't know the old one's rejections.
+- An allowance can't be set below the risk that's already committed. A lower one withdraws an offer
+  that no longer fits, and it's up to the reviewer to tell the supplier. No other ruling replaces an
+  offer that's out, apart from walking away.
+- A negotiation that's agreed or abandoned takes no more rounds or rulings, and is never deleted.
+- A negotiation keeps the playbook as it was when it was opened.
+- Topic names are compared without regard to case or surrounding space.
+- One server serves one company, and every counsel sees everything in it.
+- Deleting a person disables their account for good, and their negotiations stay until counsel hands
+  them over. Counsel can't disable themselves. There's no password reset.
