@@ -355,7 +355,14 @@ test "a negotiation is handed over with its rejections, and its first reviewer l
 
     handover = json.object().put("reviewer", add_person(cleo, "bo", "reviewer")).put("allowance", 1)
     expect cleo.put("{path}/reviewer", handover.finish()).text_at("status") == "needs_counsel"
-    expect log_in("bo").get(path).int_at("allowance") == 1
+    bo = log_in("bo")
+    expect bo.get(path).int_at("allowance") == 1 and bo.get(path).text_at("reviewer") == "bo"
+    expect cleo.get("/negotiations").text_at("negotiations.0.reviewer") == "bo"
+    expect bo.get("{path}/sheet").int_at("rejected_offers.size") == 2
+    expect bo.get("{path}/sheet.html").body.contains("Reviewer: bo.")
+    expect bo.get("{path}/history").json_at("turns.4.event")
+      == `{"type":"reassigned","reviewer":"bo","allowance":1}`
+
     expect ann.get(path).status() == 404 and ann.get("{path}/history").status() == 404
     expect ann.get("/negotiations").int_at("negotiations.size") == 0
     expect repeater.post("{path}/rounds", hard_opening).status() == 409

@@ -1,0 +1,38 @@
+// These compare the JSON that a client is sent.
+import ./samples { matter_after, new_matter }
+
+fn next_of(matter: Matter) -> Text { json.encode(Briefing.of("m", matter).next) }
+
+test "a briefing has the negotiation's particulars" {
+  expect json.encode(Briefing.of("m", matter_after(8))).starts_with(
+    `{"id":"m","supplier":"Acme","reviewer":"ann","turn":8,"status":"open","allowance":20,"risk":3,`
+  )
+}
+
+test "a review has the ladder of the first topic that hasn't been heard" {
+  var matter = new_matter()
+  matter.deal.record_round(none, [negotiation.Heard { topic: 0, ask: :rung(2) }])
+  expect next_of(matter)
+    == `{"action":"review","topic":"audit","ladder":[`
+      + `{"rung":0,"wording":"At any time","risk":0},{"rung":1,"wording":"Once a year","risk":2}]}`
+}
+
+test "a counteroffer's risk has what's agreed, and the penalty that it would bring" {
+  expect next_of(matter_after(8))
+    == `{"action":"counteroffer",`
+      + `"offer":{"topic":"payment","rung":1,"wording":"Net 30"},"package_risk":14}`
+}
+
+test "a trade's risk has what we give, and not what they were asking" {
+  expect next_of(matter_after(4))
+    == `{"action":"trade",`
+      + `"give":{"topic":"audit","rung":1,"wording":"Once a year"},`
+      + `"get":{"topic":"payment","rung":0,"wording":"Net 60"},"package_risk":3}`
+}
+
+test "counsel is told what's in the way on each open topic, and on no other" {
+  expect next_of(matter_after(9))
+    == `{"action":"ask_counsel","stuck":[`
+      + `{"topic":"liability","reason":"over_allowance","allowance_needed":27},`
+      + `{"topic":"payment","reason":"no_fallback_left"}]}`
+}
