@@ -32,6 +32,8 @@
 - Between equally cheap moves, the topic that's first in the playbook goes first. Wording that's off
   the ladder counts as the supplier's riskiest demand.
 - A ladder's points never fall from one rung to the next.
+- A ladder can't have the same wording twice, whatever its case or spacing, and nor can a fallback
+  repeat one. A saved playbook that has such a ladder opens no negotiation until counsel mends it.
 - A topic is agreed at once if the supplier asks for no more than we've offered outright.
 - If the supplier rejects a counteroffer of the very rung that they asked for, the reviewer is asked
   for their position again.

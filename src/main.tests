@@ -96,6 +96,7 @@ test "a playbook that makes no sense is refused, with the field at fault" with s
       (`"risk": 6`, `"risk": 6.5`, "topics[0].ladder[2].risk"),
       (`"risk": 2`, `"risk": -2`, "topics[1].ladder[1].risk"),
       (`"Uncapped"`, `" "`, "topics[0].ladder[0].wording"),
+      (`"The fees"`, `"Uncapped"`, "topics[0].ladder[2].wording"),
       (`"name": "audit"`, `"name": "Liability "`, "topics[1].name"),
       (`"penalty": 4`, `"penalty": -4`, "combinations[0].penalty"),
       (`"topic": "audit"`, `"topic": "tax"`, "combinations[0].terms[1].topic"),
@@ -314,6 +315,9 @@ test "counsel's fallback and allowance get a stuck negotiation signed" with scen
     expect cleo.put("{path}/allowance", `{"allowance": 7}`).int_at("next.offer.rung") == 1
     expect desk.answer("rejected").text_at("next.stuck.0.reason") == "no_fallback_left"
     expect cleo.put("{path}/allowance", `{"allowance": 1}`).text_at("error") == "allowance_too_low"
+
+    repeat = `{"topic": "audit", "wording": "Once a year", "risk": 7}`
+    expect cleo.post("{path}/fallbacks", repeat).text_at("error") == "repeated_wording"
 
     fallback = `{"topic": "audit", "wording": "Never", "risk": 7}`
     expect cleo.post("{path}/fallbacks", fallback).text_at("next.offer.wording") == "Never"

@@ -2,6 +2,7 @@
 import server/store
 import ./playbook { Playbook, Points, Position, Term, Wording }
 import ./playbook { conceding_never_lowers_risk, new_rungs_rescore_nothing }
+import ./repeats
 import ./strategy
 
 // Where the supplier stands on a topic. Wording that's off the ladder is worse than every rung.
@@ -25,6 +26,7 @@ pub type Refusal =
   | not_on_ladder
   | already_agreed
   | fallback_does_not_fit
+  | repeated_wording
   | allowance_too_low(Int)  // It holds the least that would do.
 
 // `standing` is the package that we're committed to. For each topic it has the rung that was
@@ -122,6 +124,8 @@ pub fn Negotiation.new(take playbook: Playbook, allowance: Points) -> Negotiatio
   claim if succeeds {
     result.allowance == allowance and result.stances.has(:unheard)
   }
+
+  if repeats.first_repeat(playbook.topics) is not none { fail Refusal.repeated_wording }
 
   standing = playbook.preferred_package()
   risk = playbook.risk(standing)
@@ -274,6 +278,10 @@ pub fn Negotiation.add_fallback(edit self, topic: Size, take position: Position)
   @check_open()
   if topic >= @stances.size { fail Refusal.not_on_ladder }
   if @stances[topic] is :agreed { fail Refusal.already_agreed }
+  if repeats.has_wording(@playbook.topics[topic].ladder, position.wording) {
+    fail Refusal.repeated_wording
+  }
+
   @playbook = @playbook.with_fallback(topic, position) else fail Refusal.fallback_does_not_fit
   proof new_rungs_rescore_nothing(old @playbook, @playbook, @standing)
   @keep_or_choose_offer()

@@ -1,4 +1,4 @@
-import ./samples { playbook_of, term, together }
+import ./samples { playbook_of, term, together, topic_of }
 
 fn asks(topic: Size, rung: Size) -> Heard { Heard { topic, ask: :rung(rung) } }
 
@@ -175,6 +175,23 @@ test "counsel's new fallback is offered if it fits, and carries the ladder's pen
   less_risky = Position { wording: "Ours", risk: 1 }
   expect deal.add_fallback(1, less_risky) fails :fallback_does_not_fit
   expect deal.add_fallback(0, less_risky) fails :already_agreed
+}
+
+// A playbook like this may have been saved before they were refused.
+test "no negotiation opens on a ladder that would have a rejected offer made again" {
+  payment = topic_of("payment", [("Net 30", 0), ("Net 30", 0), ("Net 10", 2)])
+  expect Negotiation(Playbook { name: "Old", topics: [payment] }, 5) fails :repeated_wording
+}
+
+test "a fallback can't bring back wording that was rejected" {
+  payment = topic_of("payment", [("Net 60", 0), ("Net 30", 1)])
+  var deal = Negotiation(Playbook { name: "Terms", topics: [payment] }, 5)
+  deal.record_round(none, [Heard { topic: 0, ask: :wording("Net 10") }])
+  _ = stonewall(edit deal)
+
+  again = Position { wording: each("Net 60", "Net 30", "net  30 "), risk: 2 }
+  expect deal.add_fallback(0, again) fails :repeated_wording
+  expect deal.next() is :ask_counsel
 }
 
 test "a full ladder takes no more fallbacks" {

@@ -2,6 +2,7 @@
 import json { Json }
 import ./playbook { Combination, Name, Playbook, Points, Term, Topic, Topics, max_combinations }
 import ./refusals { bad_field }
+import ./repeats
 import ./topic_names { TopicNames }
 
 pub data TermJson is Json { topic: Name, rung: Size }
@@ -31,6 +32,11 @@ pub fn PlaybookJson.of(playbook: Playbook) -> PlaybookJson {
 // Fails with 400 if the parts don't fit together.
 pub fn PlaybookJson.to_playbook(self) -> Playbook {
   names = TopicNames(@topics)
+  if repeats.first_repeat(@topics) is some(repeat) {
+    field = "topics[{repeat.topic}].ladder[{repeat.rung}].wording"
+    fail bad_field(field, "is the wording of an earlier rung")
+  }
+
   var combinations = List<Combination>()
   for index, combination in @combinations {
     combinations.push(combination.to_combination(@topics, names, "combinations[{index}]"))

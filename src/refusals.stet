@@ -17,6 +17,9 @@ pub fn to_error(refusal: Refusal) -> error.Error {
       "the ladder is full, or the fallback is less risky than its last rung",
       code: "fallback_does_not_fit",
     )
+    :repeated_wording => {
+      error.conflict("a ladder can't have the same wording twice", code: "repeated_wording")
+    }
     :allowance_too_low(least) => {
       error.conflict("the allowance has to be at least {least}", code: "allowance_too_low")
     }

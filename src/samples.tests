@@ -7,7 +7,9 @@ import ./playbook { Combination, Playbook, Points, Position, Term, Topic }
 pub fn playbook_of(ladders: [List<Points>], combinations: [Combination] = []) -> Playbook {
   var topics = List<Topic>()
   for index, risks in ladders {
-    ladder = risks.map(risk => Position { wording: "worth {risk}", risk })
+    ladder =
+      List.filled_by(risks.size, rung => { Position { wording: "rung {rung}", risk: risks[rung] } })
+
     topics.push(Topic { name: "topic {index}", ladder })
   }
 
@@ -20,7 +22,7 @@ pub fn together(terms: [Term], penalty: Points) -> Combination {
   Combination { reason: "worse together", terms: copy terms, penalty }
 }
 
-fn topic_of(name: Str, rungs: [(Str, Points)]) -> Topic {
+pub fn topic_of(name: Str, rungs: [(Str, Points)]) -> Topic {
   Topic { name, ladder: rungs.map(((wording, risk)) => Position { wording, risk }) }
 }
 

@@ -131,7 +131,7 @@ fn Referee.take_step(edit self, edit deal: Negotiation, step: Step) {
     }
     :fallback(topic, rise) => if not @is_agreed[topic] and @ladders[topic].size < 20 {
       risk = @ladders[topic][@ladders[topic].size - 1] + rise
-      deal.add_fallback(topic, Position { wording: "New", risk })
+      deal.add_fallback(topic, Position { wording: "New {@ladders[topic].size}", risk })
       @ladders[topic].push(risk)
     }
   }

@@ -48,7 +48,7 @@ def topic_name(index):
 
 def largest_playbook():
     """Every combination is conceded early, which makes scoring as slow as it can be."""
-    ladder = [{"wording": "w" * 65, "risk": rung} for rung in range(RUNGS)]
+    ladder = [{"wording": f"É {rung:02} " + "w" * 55, "risk": rung} for rung in range(RUNGS)]
     topics = [{"name": topic_name(topic), "ladder": ladder} for topic in range(TOPICS)]
     combinations = []
     for index in range(COMBINATIONS):

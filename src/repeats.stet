@@ -1,0 +1,26 @@
+// Finds wording that's on a ladder twice. The supplier sees wording and not rung numbers, so to
+// them two such rungs are one offer.
+//
+// This isn't part of `Ladder`'s type, since a saved ladder may be older than the rule.
+import unicode
+import ./playbook { Position, Term, Topic }
+
+// Wording that differs only in case or spacing has the same key.
+fn wording_key(wording: Str) -> Text { unicode.name_key(unicode.words(wording).join(" ")) }
+
+pub fn has_wording(ladder: [Position], wording: Str) -> Bool {
+  key = wording_key(wording)
+  ladder.any(position => wording_key(position.wording) == key)
+}
+
+// The first rung that has the wording of an earlier one on its ladder.
+pub fn first_repeat(topics: [Topic]) -> Term? {
+  for index, topic in topics {
+    keys = topic.ladder.map(position => wording_key(position.wording))
+    for rung, key in keys {
+      if keys[..rung].has(key) { return Term { topic: index, rung } }
+    }
+  }
+
+  none
+}
