@@ -2,7 +2,7 @@
 import server/store
 import ./playbook { Playbook, Points, Position, Term, Wording }
 import ./playbook { conceding_never_lowers_risk, new_rungs_rescore_nothing }
-import ./repeats
+import ./repeats { has_no_repeat }
 import ./strategy
 
 // Where the supplier stands on a topic. Wording that's off the ladder is worse than every rung.
@@ -68,6 +68,21 @@ pub type Negotiation {
     }
   }
 
+  // What we asked for in a rejected trade is still on the table too.
+  claim every offer in @rejected {
+    if offer is :trade(_, get) {
+      get.topic < @standing.size
+        and get.topic < @stances.size
+        and (@stances[get.topic] is :agreed or get.rung <= @standing[get.topic])
+    }
+  }
+
+  // A rung keeps its wording and its points, and no ladder comes to repeat itself.
+  claim every method { @playbook.extends(old @playbook) }
+  claim every method {
+    if has_no_repeat(old @playbook.topics) { has_no_repeat(@playbook.topics) }
+  }
+
   // No rejection is forgotten, and what's agreed stays agreed.
   claim every method {
     every offer in old @rejected { @rejected.has(offer) }
@@ -120,10 +135,31 @@ pub spec fn Negotiation.misses_no_move(self) -> Bool {
   @offer is not none or @stances.has(:unheard) or every offer: Offer { not @is_permitted(offer) }
 }
 
+// Whether the supplier would read the same words, whatever the rungs' numbers, and whichever half
+// of a trade comes first.
+pub spec fn Negotiation.reads_alike(self, one: Offer, other: Offer) -> Bool {
+  match (one, other) {
+    (:counter(a), :counter(b)) => @is_same_clause(a, b)
+    (:trade(a, b), :trade(c, d)) => (@is_same_clause(a, c) and @is_same_clause(b, d))
+      or (@is_same_clause(a, d) and @is_same_clause(b, c))
+    else => false
+  }
+}
+
+spec fn Negotiation.is_same_clause(self, one: Term, other: Term) -> Bool {
+  if one.topic != other.topic or one.topic >= @playbook.topics.size { return false }
+  ladder = @playbook.topics[one.topic].ladder
+  one.rung < ladder.size
+    and other.rung < ladder.size
+    and ladder[one.rung].wording == ladder[other.rung].wording
+}
+
 pub fn Negotiation.new(take playbook: Playbook, allowance: Points) -> Negotiation {
   claim if succeeds {
     result.allowance == allowance and result.stances.has(:unheard)
   }
+
+  claim if succeeds { has_no_repeat(result.playbook.topics) }
 
   if repeats.first_repeat(playbook.topics) is not none { fail Refusal.repeated_wording }
 
@@ -161,6 +197,12 @@ pub fn Negotiation.next(self) -> Next {
   claim if result is :propose(offer) { @is_permitted(offer) }
   claim if result is :propose(offer) and @stances[offer.concession().topic] is :asks(asked) {
     offer.concession().rung <= asked
+  }
+
+  // The supplier is never sent words that they've rejected. Every negotiation opens with no repeat
+  // and stays so, apart from one that was saved before repeats were refused.
+  claim if result is :propose(offer) and has_no_repeat(@playbook.topics) {
+    every earlier in @rejected { not @reads_alike(offer, earlier) }
   }
 
   claim if result is :sign {

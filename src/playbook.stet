@@ -120,6 +120,16 @@ pub proof fn new_rungs_rescore_nothing(earlier: Playbook, later: Playbook, packa
 pub fn Playbook.with_fallback(self, topic: Size, take position: Position) -> Playbook? {
   require topic < @topics.size
   claim if result is some(extended) { extended.extends(self) }
+  claim if result is some(extended) {
+    every index in 0..@topics.size {
+      extended.topics[index].ladder
+        == if index == topic {
+          @topics[index].ladder + [old position]
+        } else {
+          @topics[index].ladder
+        }
+    }
+  }
 
   var extended = copy self
   extended.topics[topic].ladder = try Ladder.of(@topics[topic].ladder + [position])

@@ -8,13 +8,26 @@ import ./playbook { Position, Term, Topic }
 // Wording that differs only in case or spacing has the same key.
 fn wording_key(wording: Str) -> Text { unicode.name_key(unicode.words(wording).join(" ")) }
 
+// No ladder has the same wording twice, word for word.
+pub spec fn has_no_repeat(topics: [Topic]) -> Bool {
+  every topic in topics {
+    every later in 0..topic.ladder.size {
+      every earlier in 0..later { topic.ladder[earlier].wording != topic.ladder[later].wording }
+    }
+  }
+}
+
 pub fn has_wording(ladder: [Position], wording: Str) -> Bool {
+  claim result or every position in ladder { position.wording != wording }
+
   key = wording_key(wording)
   ladder.any(position => wording_key(position.wording) == key)
 }
 
 // The first rung that has the wording of an earlier one on its ladder.
 pub fn first_repeat(topics: [Topic]) -> Term? {
+  claim if result is none { has_no_repeat(topics) }
+
   for index, topic in topics {
     keys = topic.ladder.map(position => wording_key(position.wording))
     for rung, key in keys {
