@@ -83,6 +83,11 @@ pub type Negotiation {
     if has_no_repeat(old @playbook.topics) { has_no_repeat(@playbook.topics) }
   }
 
+  // Only a round concedes, agrees or rejects anything.
+  claim every method except [record_round, accept, reject, hear] {
+    @standing == old @standing and @stances == old @stances and @rejected == old @rejected
+  }
+
   // No rejection is forgotten, and what's agreed stays agreed.
   claim every method {
     every offer in old @rejected { @rejected.has(offer) }
@@ -179,6 +184,19 @@ pub fn Offer.concession(self) -> Term {
   }
 }
 
+spec fn Offer.terms(self) -> [Term] {
+  match self {
+    :counter(term) => [term]
+    :trade(give, get) => [give, get]
+  }
+}
+
+spec fn Offer.is_about(self, topic: Int) -> Bool { @terms().any(term => term.topic == topic) }
+
+spec fn Negotiation.has_agreed(self, term: Term) -> Bool {
+  @stances.get(term.topic) == :agreed and @standing.get(term.topic) == term.rung
+}
+
 fn with_term(package: [Size], term: Term) -> List<Size> {
   require term.topic < package.size
   claim result == package.with_item_at(term.topic, term.rung)
@@ -213,6 +231,14 @@ pub fn Negotiation.next(self) -> Next {
     every offer: Offer { not @is_permitted(offer) }
   }
 
+  // Counsel isn't left out, and a contract that's agreed isn't held up.
+  claim if not @is_abandoned and not @stances.has(:unheard) {
+    is_settled = every stance in @stances { stance is :agreed }
+    if every offer: Offer { not @is_permitted(offer) } {
+      if is_settled { result is :sign } else { result is :ask_counsel }
+    }
+  }
+
   if @is_abandoned { return :walk_away }
   if @offer is some(offer) { return :propose(offer) }
   if @stances.find(:unheard) is some(topic) { return :review(topic) }
@@ -233,6 +259,35 @@ pub fn Negotiation.record_round(edit self, answer: Answer?, positions: [Heard]) 
   // A rejected trade concedes nothing, whatever positions come with it.
   claim if old @offer is some(:trade(_, _)) and answer == :rejected {
     every topic in 0..@standing.size { @standing[topic] <= (old @standing)[topic] }
+  }
+
+  // Nothing is conceded but the offer that was out, and nothing else is recorded as rejected.
+  claim every topic in 0..@standing.size {
+    @standing[topic] <= (old @standing)[topic]
+      or (old @offer is some(offer)
+        and offer.concession() == Term { topic, rung: @standing[topic] })
+  }
+
+  claim every offer in @rejected {
+    (old @rejected).has(offer) or (old @offer == offer and answer == :rejected)
+  }
+
+  // An accepted offer settles each of its topics as it was offered. No other topic is agreed unless
+  // the supplier named that very rung.
+  claim if succeeds and answer == :accepted {
+    old @offer is some(offer) and every term in offer.terms() { @has_agreed(term) }
+  }
+
+  claim every topic in 0..@stances.size {
+    if @stances[topic] is :agreed and (old @stances)[topic] is not :agreed {
+      positions.has(Heard { topic, ask: :rung(@standing[topic]) })
+        or (answer == :accepted and old @offer is some(offer) and offer.is_about(topic))
+    }
+  }
+
+  // An answer to the offer that's out is always taken.
+  claim if not old @is_abandoned and old @offer is not none and answer is not none {
+    if positions.is_empty() { succeeds }
   }
 
   @check_open()
