@@ -5,17 +5,24 @@ import ./negotiation { Negotiation, Offer }
 import ./playbook { Term }
 import ./strategy
 
-// `risk` is that of the package that we're already committed to.
-pub data Briefing is Json {
-  id: Text,
-  supplier: Text,
-  reviewer: Text,
-  turn: Int,
-  status: Status,
-  allowance: Int,
-  risk: Int,
-  next: Action,
+// `risk` is that of the package that we're already committed to. The fields are read-only, so that
+// a route can't alter what `Briefing.of` is proved to say.
+pub type Briefing {
+  pub readonly id: Text,
+  pub readonly supplier: Text,
+  pub readonly reviewer: Text,
+  pub readonly turn: Int,
+  pub readonly status: Status,
+  pub readonly allowance: Int,
+  pub readonly risk: Int,
+  pub readonly next: Action,
 }
+  // No briefing shows a risk that's over its allowance.
+  claim @risk <= @allowance
+  claim if @next is :counteroffer(counter) { counter.package_risk <= @allowance }
+  claim if @next is :trade(trade) { trade.package_risk <= @allowance }
+
+pub Briefing is Json
 
 pub type Action =
   | review(Review)
@@ -43,6 +50,10 @@ pub data StuckTopic { topic: Text, reason: Obstacle, allowance_needed: Int? = no
 pub type Obstacle = over_allowance | no_fallback_left
 
 pub fn Briefing.of(id: Str, matter: Matter) -> Briefing {
+  claim result.turn == matter.turn and result.allowance == matter.deal.allowance
+  claim result.risk == matter.deal.playbook.exact_risk(matter.deal.standing)
+  claim describes(result.next, matter.deal)
+
   Briefing {
     id,
     supplier: matter.supplier,
@@ -53,6 +64,32 @@ pub fn Briefing.of(id: Str, matter: Matter) -> Briefing {
     risk: matter.deal.risk(),
     next: next_action(matter.deal),
   }
+}
+
+// Whether the action is the negotiation's next step. An offer has to be the one that's out, which
+// is a permitted move, with each half in its place and the risk of the package that it would make.
+pub spec fn describes(action: Action, deal: Negotiation) -> Bool {
+  match (action, deal.next()) {
+    (:counteroffer(shown), :propose(:counter(term))) =>
+      quotes(shown.offer, deal, term) and shown.package_risk == risk_if_accepted(deal, term)
+    (:trade(shown), :propose(:trade(give, get))) => quotes(shown.give, deal, give)
+      and quotes(shown.get, deal, get)
+      and shown.package_risk == risk_if_accepted(deal, give)
+    (:review(shown), :review(topic)) => deal.playbook.topics.get(topic)?.name == shown.topic
+    (:ask_counsel(_), :ask_counsel) | (:sign, :sign) | (:walk_away, :walk_away) => true
+    else => false
+  }
+}
+
+spec fn quotes(shown: Clause, deal: Negotiation, term: Term) -> Bool {
+  deal.playbook.topics.get(term.topic) is some(topic)
+    and shown.topic == topic.name
+    and shown.rung == term.rung
+    and topic.ladder.get(term.rung)?.wording == shown.wording
+}
+
+spec fn risk_if_accepted(deal: Negotiation, term: Term) -> Int {
+  deal.playbook.exact_risk(deal.standing.with_item_at(term.topic, term.rung))
 }
 
 fn next_action(deal: Negotiation) -> Action {

@@ -71,13 +71,13 @@ pub spec fn Playbook.exact_risk(self, package: [Size]) -> Int {
     + @combinations.sum(combination => penalty_for(combination, package))
 }
 
-spec fn points_at(topics: [Topic], package: [Size], topic: Int) -> Int {
+pub spec fn points_at(topics: [Topic], package: [Size], topic: Int) -> Int {
   is_on_ladder =
     0 <= topic < topics.size and topic < package.size and package[topic] < topics[topic].ladder.size
   if is_on_ladder { topics[topic].ladder[package[topic]].risk } else { 0 }
 }
 
-spec fn penalty_for(combination: Combination, package: [Size]) -> Int {
+pub spec fn penalty_for(combination: Combination, package: [Size]) -> Int {
   is_conceded = every term in combination.terms {
     term.topic < package.size and term.rung <= package[term.topic]
   }

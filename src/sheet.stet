@@ -1,9 +1,10 @@
 // The negotiation sheet: the whole contract in one place.
 import json { Json }
-import ./briefing { Briefing, Rung }
+import ./briefing { Briefing, Rung, describes }
 import ./history { OfferJson, offer_json }
 import ./matter { Matter }
 import ./negotiation { Negotiation }
+import ./playbook { penalty_for, points_at }
 import ./playbook_json { CombinationJson, combination_json }
 
 // The risks of each topic's `ours` and the `penalties` add up to the briefing's `risk`.
@@ -28,18 +29,62 @@ pub data SheetTopic {
 pub data Demand { rung: Int?, wording: Text }
 
 pub fn Sheet.of(id: Str, matter: Matter) -> Sheet {
+  claim describes(result.briefing.next, matter.deal)
+  claim result.topics.size == matter.deal.standing.size
+    and every topic, shown in result.topics { shows_topic(shown, matter.deal, topic) }
+
+  // The lines add up to the risk that we're committed to.
+  claim result.briefing.risk == matter.deal.playbook.exact_risk(matter.deal.standing)
+  claim result.topics.sum(shown => shown.ours.risk) + result.penalties.sum(due => due.penalty)
+    == result.briefing.risk
+
   deal = matter.deal
-  topics = deal.playbook.topics
-  due = deal.playbook.combinations.filter(combination => combination.applies_to(deal.standing))
   Sheet {
     briefing: Briefing.of(id, matter),
-    topics: List.filled_by(topics.size, topic => sheet_topic(deal, topic)),
-    penalties: due.map(combination => combination_json(topics, combination)),
-    rejected_offers: deal.rejected.map(offer => offer_json(topics, offer)),
+    topics: sheet_topics(deal),
+    penalties: due_penalties(deal),
+    rejected_offers: deal.rejected.map(offer => offer_json(deal.playbook.topics, offer)),
   }
 }
 
+fn due_penalties(deal: Negotiation) -> List<CombinationJson> {
+  claim result.sum(due => due.penalty)
+    == deal.playbook.combinations.sum(combination => penalty_for(combination, deal.standing))
+
+  var penalties = List<CombinationJson>()
+  for combination in deal.playbook.combinations {
+    if combination.applies_to(deal.standing) {
+      penalties.push(combination_json(deal.playbook.topics, combination))
+    }
+  }
+
+  penalties
+}
+
+fn sheet_topics(deal: Negotiation) -> List<SheetTopic> {
+  claim result.size == deal.standing.size
+  claim every topic, shown in result { shows_topic(shown, deal, topic) }
+  claim result.sum(shown => shown.ours.risk) == range_list(0, result.size)
+    .sum(topic => points_at(deal.playbook.topics, deal.standing, topic))
+
+  List.filled_by(deal.standing.size, topic => sheet_topic(deal, topic))
+}
+
+// Whether the line has the rung where we stand, and is marked as agreed only if it is.
+pub spec fn shows_topic(shown: SheetTopic, deal: Negotiation, topic: Size) -> Bool {
+  deal.playbook.topics.get(topic) is some(written)
+    and deal.standing.get(topic) is some(rung)
+    and written.ladder.get(rung) is some(position)
+    and shown.topic == written.name
+    and shown.ours.rung == rung
+    and shown.ours.wording == position.wording
+    and shown.ours.risk == position.risk
+    and shown.is_agreed == (deal.stances.get(topic) == :agreed)
+}
+
 fn sheet_topic(deal: Negotiation, topic: Size) -> SheetTopic {
+  claim shows_topic(result, deal, topic)
+
   ladder = briefing.rungs(deal, topic)
   ours = ladder[deal.standing[topic]]
   theirs: Demand? = match deal.stances[topic] {
