@@ -18,11 +18,13 @@ import ./round_routes
 import ./ruling_routes
 import ./state { database }
 
-// Stored rows can be read only through access.stet, which says who may see each kind.
+// Stored rows can be read only through access.stet, which says who may see each kind. The
+// rules on each save read them too, and show them to nobody.
 claim never uses private_rows.read_as except [
   access.read_playbook,
   access.read_matter,
   access.history,
+  state.State.rules,
 ]
 
 fn add_routes(edit router: http.Router<Text>) {

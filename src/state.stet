@@ -3,6 +3,7 @@ import server/private_rows { Private }
 import server/saved_state { Tx }
 import server/store
 import ./access { counsel_role }
+import ./changes
 import ./history { Entry }
 import ./matter { Matter, Status }
 import ./playbook { Playbook }
@@ -60,7 +61,40 @@ pub State is saved_state.Stored {
 
     tx.guard_rule("a reviewer changes only their own negotiations", only_own)
 
+    is_filed_right = matters.all_changes(before.matters, (id, _, now) => {
+      now is some(row)
+        and opened(row).reviewer_id == row.owner
+        and history.has((id, opened(row).turn))
+    })
+
+    tx.guard_rule("a negotiation stays on file for its reviewer, with each turn", is_filed_right)
+
+    only_rulings = is_counsel or every_edit(before, after, changes.keeps_rulings)
+    tx.guard_rule("only counsel changes an allowance, a ladder or a reviewer", only_rulings)
+
+    is_past_kept = every_edit(before, after, changes.keeps_the_past)
+    tx.guard_rule("what was rejected or agreed stays so", is_past_kept)
+
+    is_in_turn = every_edit(before, after, changes.is_next_turn)
+    tx.guard_rule("a negotiation moves one turn at a time until it's over", is_in_turn)
+
     is_history_kept = history.all_old_rows(before.history, _ => false)
     tx.guard_rule("the history is never rewritten", is_history_kept)
   }
+}
+
+// Whether `holds` is true of each matter that was edited, as it was and as it is now.
+fn every_edit(before: State, after: State, holds: fn(Matter, Matter) -> Bool) -> Bool {
+  after.matters.all_changes(before.matters, (_, was, now) => {
+    if was is some(old_row) and now is some(row) {
+      holds(opened(old_row), opened(row))
+    } else {
+      true
+    }
+  })
+}
+
+// This opens anyone's matter, so it's for the rules alone.
+fn opened(row: Private<Matter>) -> read Matter {
+  row.read(private_rows.read_as(row.owner)) else panic("an owner can read their own row")
 }

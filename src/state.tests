@@ -1,7 +1,8 @@
 // These tests break each rule in `State.rules` on purpose, which the routes never do.
 import ./history { Assignment }
-import ./negotiation { Negotiation }
-import ./samples { playbook_of }
+import ./negotiation { Heard, Negotiation }
+import ./playbook { Position }
+import ./samples { matter_after, new_matter, playbook_of, topic_of }
 
 // Returns whether the rules let this person make this edit.
 fn is_allowed(before: State, user_id: Str, role: Int, make_edit: fn(edit State)) -> Bool {
@@ -17,23 +18,103 @@ test "only counsel changes a playbook" {
   expect not is_allowed(State {}, "ann", 0, state => state.playbooks.put("p", stored))
 }
 
-fn new_deal() -> Negotiation { Negotiation(playbook_of([[0, 1], [0, 1]]), 5) }
+const counsel = ("cleo", counsel_role)
+const ann = ("id of ann", 0)
+const bo = ("id of bo", 0)
 
-fn file_matter(edit state: State, reviewer_id: Str, turn: Size, deal: Negotiation) {
-  matter = Matter { supplier: "Acme", reviewer_id, reviewer_name: reviewer_id, turn, deal }
-  state.matters.put("m", Private(reviewer_id, matter))
+fn entry_for(turn: Size) -> Private<Entry> {
+  Private("m", Entry { turn, at: Moment.epoch(), by: "cleo", event: :walked_away })
+}
+
+fn file_matter(edit state: State, matter: Matter) {
+  state.matters.put("m", Private(matter.reviewer_id, matter))
+  state.history.put(("m", matter.turn), entry_for(matter.turn))
+}
+
+fn state_with(matter: Matter) -> State {
+  var state = State {}
+  file_matter(edit state, matter)
+  state
+}
+
+// Returns whether this person may save `now` as the turn after `was`.
+fn may_save(person: (Str, Int), was: Matter, now: Matter) -> Bool {
+  is_allowed(state_with(was), person.0, person.1, state => {
+    file_matter(edit state, Matter { ..now, turn: was.turn + 1 })
+  })
 }
 
 test "a reviewer changes only their own negotiations" {
-  var before = State {}
-  deal = new_deal()
-  expect not is_allowed(before, "ann", 0, state => file_matter(edit state, "ann", 0, deal))
+  expect is_allowed(State {}, "cleo", counsel_role, state => file_matter(edit state, new_matter()))
+  expect not is_allowed(State {}, ann.0, 0, state => file_matter(edit state, new_matter()))
 
-  file_matter(edit before, "ann", 0, deal)
-  expect is_allowed(before, "ann", 0, state => file_matter(edit state, "ann", 1, deal))
-  expect is_allowed(before, "cleo", counsel_role, state => file_matter(edit state, "bo", 1, deal))
-  expect not is_allowed(before, "bo", 0, state => file_matter(edit state, "ann", 1, deal))
-  expect not is_allowed(before, "ann", 0, state => file_matter(edit state, "bo", 1, deal))
+  (was, now) = (matter_after(0), matter_after(1))
+  handed_over = Matter { ..was, reviewer_id: bo.0 }
+  expect may_save(ann, was, now) and may_save(counsel, was, handed_over)
+  expect not may_save(bo, was, now) and not may_save(ann, was, handed_over)
+}
+
+test "only counsel makes a ruling" {
+  was = matter_after(4)
+  var now = copy was
+  match each(0..5) {
+    0 => now.deal.set_allowance(21)
+    1 => now.deal.add_fallback(2, Position { wording: "On signing", risk: 5 })
+    2 => now.deal.abandon()
+    3 => now.reviewer_name = "cleo"
+    else => now.supplier = "Someone else"
+  }
+
+  expect may_save(counsel, was, now) and not may_save(ann, was, now)
+}
+
+test "nobody undoes a rejection or an agreement" {
+  person = each(ann, counsel)
+  expect may_save(person, matter_after(4), matter_after(5))
+  expect not may_save(person, matter_after(5), matter_after(4))  // A trade was rejected.
+  expect not may_save(person, matter_after(8), matter_after(7))  // Audit was agreed.
+
+  // Payment is agreed in both, with the same rejections, but at different rungs.
+  var at_first = matter_after(9), at_second = matter_after(9)
+  at_first.deal.record_round(none, [Heard { topic: 2, ask: :rung(0) }])
+  at_second.deal.record_round(none, [Heard { topic: 2, ask: :rung(1) }])
+  expect not may_save(person, at_first, at_second)
+}
+
+test "even counsel can't change what a rung means" {
+  was = new_matter()
+  var playbook = copy was.deal.playbook
+  match each(0..5) {
+    0 => playbook.topics[3] = topic_of("law", [("Their courts", 0)])
+    1 => playbook.topics[3] = topic_of("law", [("Our courts", 1)])
+    2 => playbook.topics[3].name = "venue"
+    3 => playbook.topics.push(topic_of("notice", [("A month", 0)]))
+    else => playbook.combinations = []
+  }
+
+  expect not may_save(counsel, was, Matter { ..was, deal: Negotiation(playbook, 20) })
+}
+
+test "each save of a negotiation is its next turn, and has an entry in the history" {
+  (before, next) = (state_with(matter_after(4)), matter_after(5))
+  expect is_allowed(before, ann.0, 0, state => file_matter(edit state, next))
+  expect not is_allowed(before, ann.0, 0, state => state.matters.put("m", Private(ann.0, next)))
+
+  out_of_turn = Matter { ..next, turn: each(3, 4, 6) }
+  expect not is_allowed(before, ann.0, 0, state => file_matter(edit state, out_of_turn))
+}
+
+test "a negotiation is never deleted, filed under someone else or changed once it's over" {
+  var matter = matter_after(4)
+  before = state_with(matter)
+  expect not is_allowed(before, "cleo", counsel_role, state => state.matters.remove("m"))
+  expect not is_allowed(before, "cleo", counsel_role, state => {
+    file_matter(edit state, matter_after(5))
+    state.matters.put("m", Private(bo.0, matter_after(5)))
+  })
+
+  matter.deal.abandon()
+  expect not may_save(counsel, matter, matter)
 }
 
 test "the history is never rewritten" {

@@ -1,0 +1,47 @@
+// How a saved negotiation may change. `State.rules` asks these of every save. They compare two
+// values, so they also stop a negotiation from being replaced by a fresh or an earlier one.
+import ./matter { Matter }
+import ./negotiation { Negotiation }
+
+// Whether everything that counsel decides is as it was.
+pub fn keeps_rulings(was: Matter, now: Matter) -> Bool {
+  now.deal.allowance == was.deal.allowance
+    and now.deal.playbook == was.deal.playbook
+    and now.deal.is_abandoned == was.deal.is_abandoned
+    and now.supplier == was.supplier
+    and now.reviewer_id == was.reviewer_id
+    and now.reviewer_name == was.reviewer_name
+}
+
+pub fn keeps_the_past(was: Matter, now: Matter) -> Bool {
+  keeps_rejections(was.deal, now.deal)
+    and keeps_agreements(was.deal, now.deal)
+    and keeps_rungs(was.deal, now.deal)
+}
+
+fn keeps_rejections(was: Negotiation, now: Negotiation) -> Bool {
+  now.rejected.first_items(was.rejected.size) == was.rejected
+}
+
+fn keeps_agreements(was: Negotiation, now: Negotiation) -> Bool {
+  now.stances.size == was.stances.size and every topic, stance in was.stances {
+    stance is not :agreed
+      or (now.stances[topic] is :agreed and now.standing[topic] == was.standing[topic])
+  }
+}
+
+// Rejections and agreements are kept as rung numbers, so a rung has to go on meaning the same.
+fn keeps_rungs(was: Negotiation, now: Negotiation) -> Bool {
+  topics = now.playbook.topics
+  now.playbook.combinations == was.playbook.combinations
+    and topics.size == was.playbook.topics.size
+    and every index, topic in was.playbook.topics {
+      topics[index].name == topic.name
+        and topics[index].ladder.first_items(topic.ladder.size) == topic.ladder
+    }
+}
+
+// A negotiation that's over takes no more turns.
+pub fn is_next_turn(was: Matter, now: Matter) -> Bool {
+  was.status() is :open | :needs_counsel and now.turn - 1 == was.turn
+}
