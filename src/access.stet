@@ -3,6 +3,7 @@
 import error
 import server/http { SignedIn, Staff }
 import server/private_rows { Private }
+import server/saved_state { Tx }
 import server/store
 import ./history { Entry }
 import ./matter { Matter, Status }
@@ -34,6 +35,19 @@ pub fn read_matter(caller: SignedIn<Text>, stored: Private<Matter>) -> read Matt
 pub fn matter(state: State, caller: SignedIn<Text>, id: Str) -> Matter {
   stored = error.found(state.matters.get(id))
   error.found(read_matter(caller, stored))
+}
+
+// The same, for whoever a change is made for. The rules on each save go by that person.
+pub fn matter_to_change(state: State, tx: Tx, id: Str) -> Matter {
+  claim if succeeds {
+    state.matters.get(id) is some(row) and (row.owner == tx.user_id or tx.role >= counsel_role)
+  }
+
+  stored = error.found(state.matters.get(id))
+  reader_id = if tx.role >= counsel_role { stored.owner } else { tx.user_id }
+  matter = error.found(stored.read(private_rows.read_as(reader_id)))
+  if matter.reviewer_id != stored.owner { panic("a matter is filed under its reviewer") }
+  matter
 }
 
 // A matter's history is seen by whoever may see the matter now.

@@ -13,10 +13,8 @@ pub fn keeps_rulings(was: Matter, now: Matter) -> Bool {
     and now.reviewer_name == was.reviewer_name
 }
 
-pub fn keeps_the_past(was: Matter, now: Matter) -> Bool {
-  keeps_rejections(was.deal, now.deal)
-    and keeps_agreements(was.deal, now.deal)
-    and keeps_rungs(was.deal, now.deal)
+pub fn keeps_the_past(was: Negotiation, now: Negotiation) -> Bool {
+  keeps_rejections(was, now) and keeps_agreements(was, now) and keeps_rungs(was, now)
 }
 
 fn keeps_rejections(was: Negotiation, now: Negotiation) -> Bool {
@@ -43,5 +41,5 @@ fn keeps_rungs(was: Negotiation, now: Negotiation) -> Bool {
 
 // A negotiation that's over takes no more turns.
 pub fn is_next_turn(was: Matter, now: Matter) -> Bool {
-  was.status() is :open | :needs_counsel and now.turn - 1 == was.turn
+  was.deal.is_open() and now.turn - 1 == was.turn
 }

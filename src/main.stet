@@ -23,6 +23,7 @@ import ./state { database }
 claim never uses private_rows.read_as except [
   access.read_playbook,
   access.read_matter,
+  access.matter_to_change,
   access.history,
   state.State.rules,
 ]

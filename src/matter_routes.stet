@@ -46,6 +46,7 @@ fn open(counsel: Staff<Text>, request: Request, sent: Opening) -> Response {
     }
 
     id = tx.new_id()
+    if state.matters.has(id) { panic("a new id is never in use") }
     event = Event.opened(Assignment { reviewer: reviewer.name, allowance: sent.allowance })
     turns.save(edit state, tx, id, matter, event)
     Created(Briefing.of(id, matter)).respond()

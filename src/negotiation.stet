@@ -1,5 +1,6 @@
 // One contract's negotiation: where each topic stands, and how a round moves it on.
 import server/store
+import ./changes
 import ./playbook { Playbook, Points, Position, Term, Wording }
 import ./playbook { conceding_never_lowers_risk, new_rungs_rescore_nothing }
 import ./repeats { has_no_repeat }
@@ -42,13 +43,14 @@ pub type Negotiation {
 }
   claim @playbook.is_package(@standing) and @stances.size == @standing.size
 
-  // What we've committed to fits the allowance.
-  claim @playbook.risk(@standing) <= @allowance
+  // What we've committed to fits the allowance. These claims call only functions that have no
+  // `require`, or the prover would know nothing about a stored negotiation.
+  claim @playbook.fits(@standing, @allowance)
 
   // The offer that's out keeps it so, and hasn't been rejected before.
   claim if @offer is some(offer) {
     @is_well_formed(offer)
-      and @playbook.risk(with_term(@standing, offer.concession())) <= @allowance
+      and fits_with(@playbook, @standing, offer.concession(), @allowance)
       and not @rejected.has(offer)
       and offer.concession().rung <= @standing[offer.concession().topic] + 1
   }
@@ -99,6 +101,9 @@ pub type Negotiation {
       }
     }
   }
+
+  // So each change passes the test that's made as it's saved.
+  claim every method { changes.keeps_the_past(old self, self) }
 
 pub Negotiation is store.Row
 
@@ -206,6 +211,19 @@ fn with_term(package: [Size], term: Term) -> List<Size> {
   changed
 }
 
+fn fits_with(playbook: Playbook, package: [Size], term: Term, allowance: Int) -> Bool {
+  claim if playbook.is_package(package) and term.topic < package.size {
+    changed = package.with_item_at(term.topic, term.rung)
+    result
+      == (term.rung < playbook.topics[term.topic].ladder.size
+        and playbook.exact_risk(changed) <= allowance)
+  }
+
+  playbook.is_package(package)
+    and term.topic < package.size
+    and playbook.fits(with_term(package, term), allowance)
+}
+
 // The risk of the whole contract, as it would stand with this term in it.
 pub fn Negotiation.risk_with(self, term: Term) -> Int { @playbook.risk(with_term(@standing, term)) }
 
@@ -245,15 +263,24 @@ pub fn Negotiation.next(self) -> Next {
   if @stances.all(stance => stance is :agreed) { :sign } else { :ask_counsel }
 }
 
+pub fn Negotiation.is_open(self) -> Bool {
+  claim result == (not @is_abandoned and any stance in @stances { stance is not :agreed })
+
+  @next() is not :sign | :walk_away
+}
+
 fn Negotiation.check_open(self) {
-  if @next() is :sign | :walk_away { fail Refusal.closed }
+  if not @is_open() { fail Refusal.closed }
 }
 
 // Records the supplier's answer to the offer that's out, and then any positions that they stated.
 // A round that's refused may have been partly applied, so the caller discards the negotiation.
 pub fn Negotiation.record_round(edit self, answer: Answer?, positions: [Heard]) {
   claim @allowance == old @allowance and @playbook == old @playbook
-  claim if succeeds { @misses_no_move() }
+  claim if succeeds {
+    (old self).is_open() and not @is_abandoned and @misses_no_move()
+  }
+
   claim if succeeds and answer == :rejected { old @offer is some(offer) and @rejected.has(offer) }
 
   // A rejected trade concedes nothing, whatever positions come with it.
@@ -359,7 +386,9 @@ fn Negotiation.hear(edit self, heard: Heard) {
 
 // The allowance can't go below the risk that we're already committed to.
 pub fn Negotiation.set_allowance(edit self, allowance: Points) {
-  claim if succeeds { @allowance == allowance and @misses_no_move() }
+  claim if succeeds {
+    (old self).is_open() and @allowance == allowance and @misses_no_move()
+  }
 
   @check_open()
   if @risk() > allowance { fail Refusal.allowance_too_low(@risk()) }
@@ -370,7 +399,7 @@ pub fn Negotiation.set_allowance(edit self, allowance: Points) {
 
 // Adds a rung to the bottom of a ladder, for this negotiation alone.
 pub fn Negotiation.add_fallback(edit self, topic: Size, take position: Position) {
-  claim if succeeds { @misses_no_move() }
+  claim if succeeds { (old self).is_open() and @misses_no_move() }
 
   @check_open()
   if topic >= @stances.size { fail Refusal.not_on_ladder }
@@ -385,6 +414,8 @@ pub fn Negotiation.add_fallback(edit self, topic: Size, take position: Position)
 }
 
 pub fn Negotiation.abandon(edit self) {
+  claim if succeeds { (old self).is_open() and @is_abandoned }
+
   @check_open()
   @offer = none
   @is_abandoned = true

@@ -65,6 +65,12 @@ pub fn Playbook.risk(self, package: [Size]) -> Int {
   total
 }
 
+pub fn Playbook.fits(self, package: [Size], allowance: Int) -> Bool {
+  claim result == (@is_package(package) and @exact_risk(package) <= allowance)
+
+  @is_package(package) and @risk(package) <= allowance
+}
+
 // Risk as the spec defines it, for the claims. It shares no code with `risk`.
 pub spec fn Playbook.exact_risk(self, package: [Size]) -> Int {
   range_list(0, @topics.size).sum(topic => points_at(@topics, package, topic))
@@ -103,7 +109,8 @@ pub spec fn Playbook.extends(self, earlier: Playbook) -> Bool {
   @topics.size == earlier.topics.size
     and @combinations == earlier.combinations
     and every topic in 0..@topics.size {
-      @topics[topic].ladder.size >= earlier.topics[topic].ladder.size
+      @topics[topic].name == earlier.topics[topic].name
+        and @topics[topic].ladder.size >= earlier.topics[topic].ladder.size
         and every rung in 0..earlier.topics[topic].ladder.size {
           @topics[topic].ladder[rung] == earlier.topics[topic].ladder[rung]
         }

@@ -27,7 +27,7 @@ fn record(caller: SignedIn<Text>, request: Request, id: Str, round: Round) -> Re
     "a round needs an answer or a position",
   )
   database.write(request, caller, (state, tx) => {
-    turns.take_turn(edit state, tx, caller, id, matter => play(edit matter, round))
+    turns.take_turn(edit state, tx, id, matter => play(edit matter, round))
   })
 }
 

@@ -18,7 +18,7 @@ pub fn add_routes(edit router: http.Router<Text>) {
 
 fn set_allowance(counsel: Staff<Text>, request: Request, id: Str, sent: Allowance) -> Response {
   database.write(request, counsel, (state, tx) => {
-    turns.take_turn(edit state, tx, http.caller_of_staff(counsel), id, matter => {
+    turns.take_turn(edit state, tx, id, matter => {
       matter.deal.set_allowance(sent.allowance)
       Event.allowance_set(sent)
     })
@@ -27,7 +27,7 @@ fn set_allowance(counsel: Staff<Text>, request: Request, id: Str, sent: Allowanc
 
 fn add_fallback(counsel: Staff<Text>, request: Request, id: Str, sent: Fallback) -> Response {
   database.write(request, counsel, (state, tx) => {
-    turns.take_turn(edit state, tx, http.caller_of_staff(counsel), id, matter => {
+    turns.take_turn(edit state, tx, id, matter => {
       topic = TopicNames(matter.deal.playbook.topics).index_of(sent.topic, "topic")
       matter.deal.add_fallback(topic, Position { wording: sent.wording, risk: sent.risk })
       Event.fallback_added(sent)
@@ -45,7 +45,7 @@ fn reassign(counsel: Staff<Text>, request: Request, id: Str, sent: Handover) -> 
     // Otherwise the former reviewer could still get a briefing, by repeating an old request.
     if state.matters.get(id) is some(stored) { tx.withhold_stored_responses(stored.owner) }
 
-    turns.take_turn(edit state, tx, http.caller_of_staff(counsel), id, matter => {
+    turns.take_turn(edit state, tx, id, matter => {
       matter.deal.set_allowance(sent.allowance)
       matter.reviewer_id = reviewer.id
       matter.reviewer_name = reviewer.name
@@ -56,7 +56,7 @@ fn reassign(counsel: Staff<Text>, request: Request, id: Str, sent: Handover) -> 
 
 fn walk_away(counsel: Staff<Text>, request: Request, id: Str) -> Response {
   database.write(request, counsel, (state, tx) => {
-    turns.take_turn(edit state, tx, http.caller_of_staff(counsel), id, matter => {
+    turns.take_turn(edit state, tx, id, matter => {
       matter.deal.abandon()
       Event.walked_away
     })

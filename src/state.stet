@@ -53,48 +53,56 @@ pub State is saved_state.Stored {
 
     is_counsel = tx.role >= counsel_role
     only_counsel = playbooks.all_changes(before.playbooks, (_, _, _) => is_counsel)
-    tx.guard_rule("only counsel changes a playbook", only_counsel)
+    kept_only_counsel = tx.keeps_rule("only counsel changes a playbook", only_counsel)
+    proved require kept_only_counsel
 
     only_own = matters.all_changes(before.matters, (_, was, now) => {
       is_counsel or (was?.owner == tx.user_id and now?.owner == tx.user_id)
     })
 
-    tx.guard_rule("a reviewer changes only their own negotiations", only_own)
+    kept_only_own = tx.keeps_rule("a reviewer changes only their own negotiations", only_own)
+    proved require kept_only_own
 
     is_filed_right = matters.all_changes(before.matters, (id, _, now) => {
       now is some(row)
-        and opened(row).reviewer_id == row.owner
-        and history.has((id, opened(row).turn))
+        and opened(row) is some(matter)
+        and matter.reviewer_id == row.owner
+        and history.has((id, matter.turn))
     })
 
-    tx.guard_rule("a negotiation stays on file for its reviewer, with each turn", is_filed_right)
+    kept_is_filed_right =
+      tx.keeps_rule("a negotiation stays on file for its reviewer, with each turn", is_filed_right)
+    proved require kept_is_filed_right
 
     only_rulings = is_counsel or every_edit(before, after, changes.keeps_rulings)
-    tx.guard_rule("only counsel changes an allowance, a ladder or a reviewer", only_rulings)
+    kept_only_rulings =
+      tx.keeps_rule("only counsel changes an allowance, a ladder or a reviewer", only_rulings)
+    proved require kept_only_rulings
 
-    is_past_kept = every_edit(before, after, changes.keeps_the_past)
-    tx.guard_rule("what was rejected or agreed stays so", is_past_kept)
+    is_past_kept =
+      every_edit(before, after, (was, now) => changes.keeps_the_past(was.deal, now.deal))
+    kept_is_past_kept = tx.keeps_rule("what was rejected or agreed stays so", is_past_kept)
+    proved require kept_is_past_kept
 
     is_in_turn = every_edit(before, after, changes.is_next_turn)
-    tx.guard_rule("a negotiation moves one turn at a time until it's over", is_in_turn)
+    kept_is_in_turn =
+      tx.keeps_rule("a negotiation moves one turn at a time until it's over", is_in_turn)
+    proved require kept_is_in_turn
 
     is_history_kept = history.all_old_rows(before.history, _ => false)
-    tx.guard_rule("the history is never rewritten", is_history_kept)
+    kept_is_history_kept = tx.keeps_rule("the history is never rewritten", is_history_kept)
+    proved require kept_is_history_kept
   }
 }
 
 // Whether `holds` is true of each matter that was edited, as it was and as it is now.
-fn every_edit(before: State, after: State, holds: fn(Matter, Matter) -> Bool) -> Bool {
+inline fn every_edit(before: State, after: State, holds: fn(Matter, Matter) -> Bool) -> Bool {
   after.matters.all_changes(before.matters, (_, was, now) => {
-    if was is some(old_row) and now is some(row) {
-      holds(opened(old_row), opened(row))
-    } else {
-      true
-    }
+    old_row = was else return true
+    row = now else return true
+    opened(old_row) is some(earlier) and opened(row) is some(later) and holds(earlier, later)
   })
 }
 
 // This opens anyone's matter, so it's for the rules alone.
-fn opened(row: Private<Matter>) -> read Matter {
-  row.read(private_rows.read_as(row.owner)) else panic("an owner can read their own row")
-}
+inline fn opened(row: Private<Matter>) -> read Matter? { row.read(private_rows.read_as(row.owner)) }

@@ -1,6 +1,6 @@
 // Saves a change to a negotiation, together with its entry in the history.
 import error
-import server/http { Response, SignedIn }
+import server/http { Response }
 import server/private_rows { Private }
 import server/saved_state { Tx }
 import ./access
@@ -15,11 +15,10 @@ import ./state { State }
 pub fn take_turn(
   edit state: State,
   tx: Tx,
-  caller: SignedIn<Text>,
   id: Str,
   change: fn(edit Matter) -> Event fails Refusal | error.Error,
 ) -> Response {
-  var matter = access.matter(state, caller, id)
+  var matter = access.matter_to_change(state, tx, id)
   event = change(edit matter) catch Refusal(refusal) { fail refusals.to_error(refusal) }
   matter.turn += 1
   save(edit state, tx, id, matter, event)
