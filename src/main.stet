@@ -14,6 +14,7 @@ import ./access
 import ./accounts
 import ./matter_routes
 import ./playbook_routes
+import ./privacy
 import ./round_routes
 import ./ruling_routes
 import ./state { database }

@@ -455,3 +455,22 @@ test "another reviewer can't tell that a round was recorded" with scenarios {
     _ = worlds.secretly(owner: desk.ann, outsiders, () => desk.round(hard_opening))
   })
 }
+
+// Bo has a negotiation of his own on either side of Ann's, so that his list has pages to compare.
+test "another reviewer can't tell that a negotiation was opened" with scenarios {
+  set_time_limit(2m)
+  two_worlds.run(with_server, worlds => {
+    cleo = log_in("cleo")
+    (ann_id, bo_id) = (add_person(cleo, "ann", "reviewer"), add_person(cleo, "bo", "reviewer"))
+    bo = log_in("bo")
+    own = open_negotiation(cleo, "Bolts", bo_id, 5).text_at("id")
+    hidden = worlds.secretly(owner: log_in("ann"), outsiders: [bo, anonymous()], () => {
+      open_negotiation(cleo, "Acme", ann_id, 7)
+    })
+
+    _ = open_negotiation(cleo, "Nuts", bo_id, 5)
+    expect bo.post("/negotiations/{own}/rounds", hard_opening).status() == 200
+    expect bo.post("/negotiations/{hidden.text_at("id")}/rounds", hard_opening).status() == 404
+    worlds.also_get(["/negotiations?limit=1", "/negotiations?status=open&limit=1"])
+  })
+}
