@@ -200,6 +200,21 @@ test "a negotiation needs an active reviewer and an allowance in whole points" w
   })
 }
 
+test "a negotiation isn't opened if even our preferred package is over its allowance"
+    with scenarios {
+  with_server(() => {
+    cleo = log_in("cleo")
+    risky = cleo.post("/playbooks", supply_playbook.replace(`"risk": 0`, `"risk": 1`)).text_at("id")
+    opening = json.object().put("supplier", "Acme").put("playbook", risky).put("allowance", 1)
+    refused = cleo.post(
+      "/negotiations",
+      opening.put("reviewer", add_person(cleo, "ann", "reviewer")).finish(),
+    )
+    expect refused.text_at("message") == "the allowance has to be at least 2"
+    expect cleo.get("/negotiations").int_at("negotiations.size") == 0
+  })
+}
+
 test "a trade closes the contract" with scenarios {
   with_server(() => {
     desk = new_desk(5)
@@ -252,6 +267,10 @@ test "a round that's refused changes nothing" with scenarios {
 
     expect desk.round(`{"turn": 3}`).status() == 400
     expect desk.round(`{"turn": 2, "answer": "accepted"}`).text_at("error") == "stale_turn"
+    expect desk.round(`{"turn": 4, "answer": "accepted"}`).text_at("error") == "stale_turn"
+
+    off_ladder = `{"turn": 3, "answer": "rejected", "positions": [{"topic": "audit", "rung": 2}]}`
+    expect desk.round(off_ladder).text_at("error") == "not_on_ladder"
     expect desk.ann.get(desk.path).body == before
   })
 }

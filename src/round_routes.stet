@@ -32,6 +32,8 @@ fn record(caller: SignedIn<Text>, request: Request, id: Str, round: Round) -> Re
 }
 
 fn play(edit matter: Matter, round: Round) -> Event {
+  claim if succeeds { round.turn == old matter.turn }
+
   if round.turn != matter.turn {
     fail error.conflict("the negotiation is at turn {matter.turn}", code: "stale_turn")
   }
