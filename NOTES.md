@@ -12,6 +12,9 @@
 - **May a concession that lapsed be offered again?** Not in the same trade. It may come back later
   as a plain counteroffer, which is a different offer, and only once no trade is left to try.
 - **Who chooses which topics are traded?** The service. Counsel can't rule out a pair.
+- **May two rungs of a ladder have the same wording?** No, since the supplier would see one offer
+  twice, and it could have two scores. A negotiation that was already under way with such a ladder
+  carries on, and can still repeat that wording. Counsel can mend the playbook and open a new one.
 
 ## Rules that must always hold
 
@@ -32,8 +35,8 @@
 - Between equally cheap moves, the topic that's first in the playbook goes first. Wording that's off
   the ladder counts as the supplier's riskiest demand.
 - A ladder's points never fall from one rung to the next.
-- A ladder can't have the same wording twice, whatever its case or spacing, and nor can a fallback
-  repeat one. A saved playbook that has such a ladder opens no negotiation until counsel mends it.
+- Wording counts as repeated on a ladder whatever its case or spacing. A playbook with a repeat gets
+  400, and a fallback gets 409. So does opening a negotiation on a saved playbook that has one.
 - A topic is agreed at once if the supplier asks for no more than we've offered outright.
 - If the supplier rejects a counteroffer of the very rung that they asked for, the reviewer is asked
   for their position again.
