@@ -249,6 +249,19 @@ test "a stuck negotiation goes to counsel, and no rejection is forgotten in a cr
   })
 }
 
+test "wording that's pasted from the supplier's draft is found on the ladder" with scenarios {
+  with_server(() => {
+    desk = new_desk(5)
+    _ = desk.round(`
+      {"turn": 0, "positions": [
+        {"topic": "liability", "wording": "Uncapped"}, {"topic": "audit", "wording": "Once a year"}]}
+      `)
+    sheet = desk.ann.get("{desk.path}/sheet")
+    expect sheet.json_at("topics.0.is_agreed") == "true"
+    expect sheet.json_at("topics.1.theirs") == `{"rung":1,"wording":"Once a year"}`
+  })
+}
+
 test "a round that's refused changes nothing" with scenarios {
   with_server(() => {
     desk = new_desk(5)

@@ -2,6 +2,8 @@ import ./samples { playbook_of, term, together, topic_of }
 
 fn asks(topic: Size, rung: Size) -> Heard { Heard { topic, ask: :rung(rung) } }
 
+fn says(topic: Size, wording: Str) -> Heard { Heard { topic, ask: :wording(wording) } }
+
 // Starts a negotiation in which the supplier has asked for these rungs.
 fn heard_all(playbook: Playbook, allowance: Points, rungs: [Size]) -> Negotiation {
   var deal = Negotiation(playbook, allowance)
@@ -57,6 +59,32 @@ test "wording that's off the ladder gets every fallback, and then goes to counse
   deal.record_round(none, [Heard { topic: 0, ask: :wording("No liability at all") }])
   expect stonewall(edit deal) == [counter(0, 0), counter(0, 1)]
   expect deal.next() is :ask_counsel
+}
+
+test "a supplier who asks for a rung in its own words is offered no more than that" {
+  var deal = heard_all(playbook_of([[0, 1, 4]]), 9, [2])
+  deal.record_round(:rejected, [])
+  deal.record_round(:rejected, [says(0, each("rung 0", " Rung  0\n"))])
+  expect deal.next() is :sign and deal.standing == [0]
+}
+
+test "wording that's on the ladder is that rung, whether it's ahead of us or already agreed" {
+  var deal = heard_all(playbook_of([[0, 1], [0, 1, 4]]), 9, [0])
+  deal.record_round(none, [says(0, "rung 0"), says(1, "rung 1")])
+  expect deal.stances == [:agreed, :asks(1)]
+  expect deal.record_round(:rejected, [says(0, each("rung 1", "Theirs"))]) fails :already_agreed
+}
+
+test "once counsel adds the supplier's wording as a fallback, no offer goes beyond it" {
+  var deal = Negotiation(playbook_of([[0]]), 9)
+  deal.record_round(none, [says(0, "Theirs")])
+  deal.add_fallback(0, Position { wording: "Halfway", risk: 1 })
+  expect deal.stances == [:off_ladder("Theirs")]
+
+  deal.add_fallback(0, Position { wording: each("Theirs", "theirs "), risk: 2 })
+  deal.add_fallback(0, Position { wording: "More than theirs", risk: 3 })
+  expect stonewall(edit deal) == [counter(0, 0), counter(0, 1), counter(0, 2)]
+  expect deal.next() == :review(0)
 }
 
 test "a supplier who comes back to a counteroffer that they rejected gets it" {
