@@ -1,9 +1,9 @@
 // One contract's negotiation: where each topic stands, and how a round moves it on.
 import server/store
 import ./changes
-import ./playbook { Playbook, Points, Position, Term, Wording }
+import ./playbook { Playbook, Points, Position, Term, Wording, max_rungs }
 import ./playbook { conceding_never_lowers_risk, new_rungs_rescore_nothing }
-import ./repeats { has_no_repeat }
+import ./repeats { has_no_repeat, is_same_wording }
 import ./strategy
 
 // Where the supplier stands on a topic. Wording that's off the ladder is worse than every rung.
@@ -85,6 +85,11 @@ pub type Negotiation {
     if has_no_repeat(old @playbook.topics) { has_no_repeat(@playbook.topics) }
   }
 
+  // Wording that's on the ladder never comes to be taken as off it.
+  claim every method {
+    if (old self).misses_no_rung() { @misses_no_rung() }
+  }
+
   // Only a round concedes, agrees or rejects anything.
   claim every method except [record_round, accept, reject, hear] {
     @standing == old @standing and @stances == old @stances and @rejected == old @rejected
@@ -143,6 +148,36 @@ pub spec fn Negotiation.is_permitted(self, offer: Offer) -> Bool {
 // Unless an offer is out or a topic is yet to be heard, there's no permitted move at all.
 pub spec fn Negotiation.misses_no_move(self) -> Bool {
   @offer is not none or @stances.has(:unheard) or every offer: Offer { not @is_permitted(offer) }
+}
+
+// Each demand that's recorded as off the ladder really is.
+spec fn Negotiation.misses_no_rung(self) -> Bool {
+  every topic, stance in @stances {
+    if stance is :off_ladder(wording) {
+      every rung in 0..max_rungs { not @names(:wording(wording), Term { topic, rung }) }
+    }
+  }
+}
+
+// Whether the supplier is asking for this term, by its number or in its words.
+spec fn Negotiation.names(self, ask: Ask, term: Term) -> Bool {
+  match ask {
+    :rung(rung) => rung == term.rung
+    :wording(wording) => @playbook.topics.get(term.topic) is some(topic)
+      and topic.ladder.get(term.rung) is some(position)
+      and is_same_wording(position.wording, wording)
+  }
+}
+
+// Whether the topic's stance is what the supplier said.
+spec fn Negotiation.has_heard(self, heard: Heard) -> Bool {
+  topic = heard.topic
+  topic < @stances.size and topic < @standing.size and match @stances[topic] {
+    :unheard => false
+    :asks(rung) => @names(heard.ask, Term { topic, rung })
+    :off_ladder(wording) => heard.ask == :wording(wording)
+    :agreed => @names(heard.ask, Term { topic, rung: @standing[topic] })
+  }
 }
 
 // Whether the supplier would read the same words, whatever the rungs' numbers, and whichever half
@@ -309,6 +344,14 @@ pub fn Negotiation.record_round(edit self, answer: Answer?, positions: [Heard]) 
     if @stances[topic] is :agreed and (old @stances)[topic] is not :agreed {
       positions.has(Heard { topic, ask: :rung(@standing[topic]) })
         or (answer == :accepted and old @offer is some(offer) and offer.is_about(topic))
+    }
+  }
+
+  // The supplier's last word on each topic is recorded.
+  claim if succeeds {
+    every index, heard in positions {
+      @has_heard(heard)
+        or any later in index + 1..positions.size { positions[later].topic == heard.topic }
     }
   }
 

@@ -8,6 +8,8 @@ import ./playbook { Position, Term, Topic }
 // Wording that differs only in case or spacing has the same key.
 fn wording_key(wording: Str) -> Text { unicode.name_key(unicode.words(wording).join(" ")) }
 
+pub spec fn is_same_wording(one: Str, other: Str) -> Bool { wording_key(one) == wording_key(other) }
+
 // No ladder has the same wording twice, word for word.
 pub spec fn has_no_repeat(topics: [Topic]) -> Bool {
   every topic in topics {
