@@ -37,6 +37,8 @@
 - A ladder's points never fall from one rung to the next.
 - Wording counts as repeated on a ladder whatever its case or spacing. A playbook with a repeat gets
   400, and a fallback gets 409. So does opening a negotiation on a saved playbook that has one.
+- A supplier's wording that's on the ladder, whatever its case or spacing, counts as that rung. So
+  does wording that counsel goes on to add as a fallback.
 - A topic is agreed at once if the supplier asks for no more than we've offered outright.
 - If the supplier rejects a counteroffer of the very rung that they asked for, the reviewer is asked
   for their position again.

@@ -90,9 +90,15 @@ pub type Negotiation {
     if (old self).misses_no_rung() { @misses_no_rung() }
   }
 
-  // Only a round concedes, agrees or rejects anything.
+  // Only a round concedes, agrees or rejects anything. A ruling may just find a rung for wording
+  // that had none.
   claim every method except [record_round, accept, reject, hear] {
-    @standing == old @standing and @stances == old @stances and @rejected == old @rejected
+    @standing == old @standing and @rejected == old @rejected and every topic, was in old @stances {
+      @stances.get(topic) == was
+        or (was is :off_ladder(wording)
+          and @stances.get(topic) is some(:asks(rung))
+          and @names(:wording(wording), Term { topic, rung }))
+    }
   }
 
   // No rejection is forgotten, and what's agreed stays agreed.
@@ -342,7 +348,8 @@ pub fn Negotiation.record_round(edit self, answer: Answer?, positions: [Heard]) 
 
   claim every topic in 0..@stances.size {
     if @stances[topic] is :agreed and (old @stances)[topic] is not :agreed {
-      positions.has(Heard { topic, ask: :rung(@standing[topic]) })
+      agreed = Term { topic, rung: @standing[topic] }
+      positions.any(heard => heard.topic == topic and @names(heard.ask, agreed))
         or (answer == :accepted and old @offer is some(offer) and offer.is_about(topic))
     }
   }
@@ -406,12 +413,13 @@ fn Negotiation.hear(edit self, heard: Heard) {
 
   topic = heard.topic
   if topic >= @stances.size { fail Refusal.not_on_ladder }
+  ask = heard.ask.placed_on(@playbook.topics[topic].ladder)
   if @stances[topic] is :agreed {
-    if heard.ask == :rung(@standing[topic]) { return }
+    if ask == :rung(@standing[topic]) { return }
     fail Refusal.already_agreed
   }
 
-  match heard.ask {
+  match ask {
     :wording(wording) => @stances[topic] = :off_ladder(wording)
     :rung(rung) if rung >= @playbook.topics[topic].ladder.size => fail Refusal.not_on_ladder
     :rung(rung) if rung > @standing[topic] => @stances[topic] = :asks(rung)
@@ -422,6 +430,15 @@ fn Negotiation.hear(edit self, heard: Heard) {
       @stances[topic] = :agreed
     }
   }
+}
+
+// To ask for a rung's wording is to ask for that rung.
+fn Ask.placed_on(self, ladder: [Position]) -> Ask {
+  if self is :wording(wording) and repeats.rung_of(ladder, wording) is some(rung) {
+    return :rung(rung)
+  }
+
+  self
 }
 
 // Counsel's rulings. An offer that's out stays out if it still fits, since the supplier may already
@@ -447,12 +464,19 @@ pub fn Negotiation.add_fallback(edit self, topic: Size, take position: Position)
   @check_open()
   if topic >= @stances.size { fail Refusal.not_on_ladder }
   if @stances[topic] is :agreed { fail Refusal.already_agreed }
-  if repeats.has_wording(@playbook.topics[topic].ladder, position.wording) {
+  if repeats.rung_of(@playbook.topics[topic].ladder, position.wording) is not none {
     fail Refusal.repeated_wording
   }
 
   @playbook = @playbook.with_fallback(topic, position) else fail Refusal.fallback_does_not_fit
   proof new_rungs_rescore_nothing(old @playbook, @playbook, @standing)
+
+  // The fallback may be just what the supplier has been asking for.
+  ladder = @playbook.topics[topic].ladder
+  if @stances[topic] is :off_ladder(theirs) and repeats.rung_of(ladder, theirs) == ladder.size - 1 {
+    @stances[topic] = :asks(ladder.size - 1)
+  }
+
   @keep_or_choose_offer()
 }
 

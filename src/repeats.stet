@@ -1,7 +1,7 @@
-// Finds wording that's on a ladder twice. The supplier sees wording and not rung numbers, so to
-// them two such rungs are one offer.
+// Finds wording on a ladder, and wording that's on one twice. The supplier sees wording and not
+// rung numbers, so to them two such rungs are one offer.
 //
-// This isn't part of `Ladder`'s type, since a saved ladder may be older than the rule.
+// Having no repeat isn't part of `Ladder`'s type, since a saved ladder may be older than the rule.
 import unicode
 import ./playbook { Position, Term, Topic }
 
@@ -19,11 +19,15 @@ pub spec fn has_no_repeat(topics: [Topic]) -> Bool {
   }
 }
 
-pub fn has_wording(ladder: [Position], wording: Str) -> Bool {
-  claim result or every position in ladder { position.wording != wording }
+// The first rung that has this wording.
+pub fn rung_of(ladder: [Position], wording: Str) -> Size? {
+  claim match result {
+    some(rung) => rung < ladder.size and is_same_wording(ladder[rung].wording, wording)
+    none => every position in ladder { not is_same_wording(position.wording, wording) }
+  }
 
   key = wording_key(wording)
-  ladder.any(position => wording_key(position.wording) == key)
+  ladder.find_where(position => wording_key(position.wording) == key)
 }
 
 // The first rung that has the wording of an earlier one on its ladder.

@@ -82,11 +82,16 @@ try:
     opened = call(cleo, "POST", "/negotiations", opening | {"allowance": ALLOWANCE})
     path = f"/negotiations/{opened['id']}"
 
-    # The supplier asks for the bottom of every ladder, and rejects everything else.
+    # The supplier asks for the bottom of every ladder, and rejects everything else. They ask in
+    # words, so that every rung has to be searched.
     ann = log_in("ann")
     package = {topic["name"]: 0 for topic in playbook["topics"]}
-    positions = [{"topic": name, "rung": RUNGS - 1} for name in package]
+    bottom = playbook["topics"][0]["ladder"][-1]["wording"]
+    positions = [{"topic": name, "wording": bottom} for name in package]
     briefing = call(ann, "POST", f"{path}/rounds", {"turn": 0, "positions": positions})
+    topics = call(ann, "GET", f"{path}/sheet")["topics"]
+    assert all(topic["theirs"]["rung"] == RUNGS - 1 for topic in topics)
+
     rejected, slowest = set(), 0
     while briefing["status"] == "open" and briefing["turn"] < ROUNDS:
         step = briefing["next"]
