@@ -1,3 +1,4 @@
+import ./playbook { Topic }
 import ./samples { playbook_of, term, together, topic_of }
 
 fn asks(topic: Size, rung: Size) -> Heard { Heard { topic, ask: :rung(rung) } }
@@ -209,6 +210,33 @@ test "counsel's new fallback is offered if it fits, and carries the ladder's pen
 test "no negotiation opens on a ladder that would have a rejected offer made again" {
   payment = topic_of("payment", [("Net 30", 0), ("Net 30", 0), ("Net 10", 2)])
   expect Negotiation(Playbook { name: "Old", topics: [payment] }, 5) fails :repeated_wording
+}
+
+// A negotiation as it was opened before repeats were refused.
+fn saved_with_repeats(take topics: List<Topic>, allowance: Points) -> Negotiation {
+  playbook = Playbook { name: "Old", topics }
+  standing = playbook.preferred_package()
+  stances = List.filled(standing.size, Stance.unheard)
+  Negotiation { playbook, allowance, standing, stances }
+}
+
+fn payment_with_repeat() -> Negotiation {
+  saved_with_repeats([topic_of("payment", [("Net 30", 0), ("Net 30", 0), ("Net 10", 2)])], 5)
+}
+
+test "a negotiation that was saved with a repeat passes over it" {
+  var deal = payment_with_repeat()
+  deal.record_round(none, [asks(0, 2)])
+  expect stonewall(edit deal) == [counter(0, 0), counter(0, 2)]
+}
+
+test "a supplier who asks for a repeat, and has rejected its wording, is offered nothing further" {
+  var deal = payment_with_repeat()
+  deal.record_round(none, [asks(0, 1)])
+  expect stonewall(edit deal) == [counter(0, 0)] and deal.next() is :ask_counsel
+
+  deal.record_round(none, [says(0, "Net 30")])
+  expect deal.next() is :sign
 }
 
 test "a fallback can't bring back wording that was rejected" {
