@@ -85,6 +85,13 @@ pub type Negotiation {
     if has_no_repeat(old @playbook.topics) { has_no_repeat(@playbook.topics) }
   }
 
+  // Even on a ladder with a repeat, no offer is chosen whose words have been rejected.
+  claim every method {
+    if @offer is some(offer) and (old @offer != offer or old @rejected != @rejected) {
+      every earlier in @rejected { not @reads_alike(offer, earlier) }
+    }
+  }
+
   // Wording that's on the ladder never comes to be taken as off it.
   claim every method {
     if (old self).misses_no_rung() { @misses_no_rung() }

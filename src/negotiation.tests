@@ -239,6 +239,30 @@ test "a supplier who asks for a repeat, and has rejected its wording, is offered
   expect deal.next() is :sign
 }
 
+type Words = net_60 | net_30 | net_10
+type WordLadder = List<Words> where 1 <= it.size <= 5
+
+test "whatever the repeats, a supplier who won't move is offered each wording once, in order" (
+  ladders: [WordLadder; 2],
+) {
+  topics = ladders.map(words => topic_of("topic", words.map(word => (word.name, Points(0)))))
+  var deal = saved_with_repeats(topics, 0)
+  deal.record_round(none, [says(0, "Theirs"), says(1, "Theirs")])
+  offers = stonewall(edit deal)
+  for topic, ladder in ladders {
+    var wordings = List<Words>(), counters = List<Words>(), gives = List<Words>()
+    for word in ladder { _ = wordings.push_unique(word) }
+    for offer in offers {
+      conceded = offer.concession()
+      if conceded.topic != topic { continue }
+      word = ladder[conceded.rung]
+      if offer is :counter(_) { counters.push(word) } else { gives.push(word) }
+    }
+
+    expect counters == wordings and gives == wordings[1..]
+  }
+}
+
 test "a fallback can't bring back wording that was rejected" {
   payment = topic_of("payment", [("Net 60", 0), ("Net 30", 1)])
   var deal = Negotiation(Playbook { name: "Terms", topics: [payment] }, 5)
