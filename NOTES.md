@@ -13,8 +13,7 @@
   as a plain counteroffer, which is a different offer, and only once no trade is left to try.
 - **Who chooses which topics are traded?** The service. Counsel can't rule out a pair.
 - **May two rungs of a ladder have the same wording?** No, since the supplier would see one offer
-  twice, and it could have two scores. A negotiation that was already under way with such a ladder
-  carries on, and can still repeat that wording. Counsel can mend the playbook and open a new one.
+  twice, and it could have two scores.
 
 ## Rules that must always hold
 
@@ -37,6 +36,9 @@
 - A ladder's points never fall from one rung to the next.
 - Wording counts as repeated on a ladder whatever its case or spacing. A playbook with a repeat gets
   400, and a fallback gets 409. So does opening a negotiation on a saved playbook that has one.
+- A negotiation that's already under way on such a ladder passes over a rung that repeats an earlier
+  one word for word. If the supplier asks for that rung by number, it offers nothing beyond it. An
+  offer that's already out stays out.
 - A supplier's wording that's on the ladder, whatever its case or spacing, counts as that rung. So
   does wording that counsel goes on to add as a fallback.
 - A topic is agreed at once if the supplier asks for no more than we've offered outright.

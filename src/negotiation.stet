@@ -47,16 +47,15 @@ pub type Negotiation {
   // `require`, or the prover would know nothing about a stored negotiation.
   claim @playbook.fits(@standing, @allowance)
 
-  // The offer that's out keeps it so, and hasn't been rejected before.
+  // The offer that's out keeps it so, hasn't been rejected before, and goes one step at most.
   claim if @offer is some(offer) {
     @is_well_formed(offer)
       and fits_with(@playbook, @standing, offer.concession(), @allowance)
       and not @rejected.has(offer)
-      and offer.concession().rung <= @standing[offer.concession().topic] + 1
+      and @is_small_step(offer.concession())
   }
 
-  // We never offer the supplier more than they ask for: we go one rung at a time, and a topic is
-  // open only while they ask for more than we've offered.
+  // A topic is open only while the supplier asks for more than we've offered.
   claim every topic in 0..@stances.size {
     if @stances[topic] is :asks(rung) { @standing[topic] < rung }
   }
@@ -158,9 +157,40 @@ pub spec fn Negotiation.is_permitted(self, offer: Offer) -> Bool {
   }
 }
 
-// Unless an offer is out or a topic is yet to be heard, there's no permitted move at all.
+// Only a negotiation that was saved before repeats were refused has any.
+pub spec fn Negotiation.is_repeat(self, topic: Int, rung: Int) -> Bool {
+  @playbook.topics.get(topic) is some(written)
+    and 0 <= rung < written.ladder.size
+    and any earlier in 0..rung {
+      written.ladder[earlier].wording == written.ladder[rung].wording
+    }
+}
+
+// Whether the term skips no rung but a repeat, and is no more than the supplier asks for.
+pub spec fn Negotiation.is_small_step(self, term: Term) -> Bool {
+  term.topic < @standing.size
+    and term.topic < @stances.size
+    and (if @stances[term.topic] is :asks(asked) { term.rung <= asked })
+    and every rung in @standing[term.topic] + 1..term.rung { @is_repeat(term.topic, rung) }
+}
+
+// A repeat isn't offered, and nor is anything beyond one that the supplier asks for.
+pub spec fn Negotiation.is_barred_by_repeat(self, term: Term) -> Bool {
+  @is_repeat(term.topic, term.rung)
+    or (@stances.get(term.topic) is some(:asks(asked))
+      and asked < term.rung
+      and @is_repeat(term.topic, asked))
+}
+
+pub spec fn Negotiation.has_no_move(self) -> Bool {
+  every offer: Offer {
+    not @is_permitted(offer) or @is_barred_by_repeat(offer.concession())
+  }
+}
+
+// Unless an offer is out or a topic is yet to be heard, there's no move at all.
 pub spec fn Negotiation.misses_no_move(self) -> Bool {
-  @offer is not none or @stances.has(:unheard) or every offer: Offer { not @is_permitted(offer) }
+  @offer is not none or @stances.has(:unheard) or @has_no_move()
 }
 
 // Each demand that's recorded as off the ladder really is.
@@ -293,9 +323,7 @@ pub fn Negotiation.next(self) -> Next {
     every stance in @stances { stance is :agreed }
   }
 
-  claim if result is :ask_counsel and @misses_no_move() {
-    every offer: Offer { not @is_permitted(offer) }
-  }
+  claim if result is :ask_counsel and @misses_no_move() { @has_no_move() }
 
   // Counsel isn't left out, and a contract that's agreed isn't held up.
   claim if not @is_abandoned and not @stances.has(:unheard) {
@@ -336,11 +364,12 @@ pub fn Negotiation.record_round(edit self, answer: Answer?, positions: [Heard]) 
     every topic in 0..@standing.size { @standing[topic] <= (old @standing)[topic] }
   }
 
-  // Nothing is conceded but the offer that was out, and nothing else is recorded as rejected.
+  // Nothing is conceded beyond the offer that was out, and nothing else is recorded as rejected.
   claim every topic in 0..@standing.size {
     @standing[topic] <= (old @standing)[topic]
       or (old @offer is some(offer)
-        and offer.concession() == Term { topic, rung: @standing[topic] })
+        and offer.concession().topic == topic
+        and @standing[topic] <= offer.concession().rung)
   }
 
   claim every offer in @rejected {
@@ -383,7 +412,20 @@ pub fn Negotiation.record_round(edit self, answer: Answer?, positions: [Heard]) 
     (none, none) => {}
   }
 
-  for heard in positions { @hear(heard) }
+  spec answered = self
+  for index, heard in positions {
+    invariant @offer is none and @playbook == answered.playbook
+    invariant if answered.misses_no_rung() { @misses_no_rung() }
+    invariant every topic in 0..@standing.size { @standing[topic] <= answered.standing[topic] }
+    invariant every topic in 0..@stances.size {
+      if answered.stances[topic] is :agreed {
+        @stances[topic] is :agreed and @standing[topic] == answered.standing[topic]
+      }
+    }
+
+    @hear(heard)
+  }
+
   @offer = strategy.choose_offer(self)
 }
 
@@ -417,6 +459,7 @@ fn Negotiation.hear(edit self, heard: Heard) {
   proved require @offer is none
   claim @offer is none and @allowance == old @allowance and @playbook == old @playbook
   claim every topic in 0..@standing.size { @standing[topic] <= (old @standing)[topic] }
+  claim if succeeds { @has_heard(heard) }
 
   topic = heard.topic
   if topic >= @stances.size { fail Refusal.not_on_ladder }

@@ -19,6 +19,11 @@ pub spec fn has_no_repeat(topics: [Topic]) -> Bool {
   }
 }
 
+// Whether an earlier rung has this one's wording, word for word.
+pub fn is_repeat(ladder: [Position], rung: Size) -> Bool {
+  rung < ladder.size and ladder[..rung].any(earlier => earlier.wording == ladder[rung].wording)
+}
+
 // The first rung that has this wording.
 pub fn rung_of(ladder: [Position], wording: Str) -> Size? {
   claim match result {
