@@ -308,6 +308,9 @@ pub fn Negotiation.risk_with(self, term: Term) -> Int { @playbook.risk(with_term
 pub fn Negotiation.risk(self) -> Int { @playbook.risk(@standing) }
 
 pub fn Negotiation.next(self) -> Next {
+  // The reviewer is shown the very offer that their answer will be applied to.
+  claim if result is :propose(offer) { @offer == offer } else { @offer is none or @is_abandoned }
+
   claim if result is :propose(offer) { @is_permitted(offer) }
   claim if result is :propose(offer) and @stances[offer.concession().topic] is :asks(asked) {
     offer.concession().rung <= asked

@@ -188,7 +188,7 @@ test "a ruling doesn't replace an offer that's out" {
   for _ in 0..3 { deal.record_round(:rejected, []) }
   expect deal.offer == counter(0, 1)
   deal.set_allowance(9)  // This makes room for a trade, which would otherwise go first.
-  expect deal.offer == counter(0, 1)
+  expect deal.offer == counter(0, 1) and deal.next() == :propose(counter(0, 1))
 }
 
 test "counsel's new fallback is offered if it fits, and carries the ladder's penalties" {
