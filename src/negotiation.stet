@@ -107,6 +107,10 @@ pub type Negotiation {
     }
   }
 
+  // Nothing changes the allowance or a ladder along the way.
+  claim every method except [set_allowance] { @allowance == old @allowance }
+  claim every method except [add_fallback] { @playbook == old @playbook }
+
   // No rejection is forgotten, and what's agreed stays agreed.
   claim every method {
     every offer in old @rejected { @rejected.has(offer) }
@@ -244,7 +248,10 @@ spec fn Negotiation.is_same_clause(self, one: Term, other: Term) -> Bool {
 
 pub fn Negotiation.new(take playbook: Playbook, allowance: Points) -> Negotiation {
   claim if succeeds {
-    result.allowance == allowance and result.stances.has(:unheard)
+    result.playbook == old playbook
+      and result.allowance == allowance
+      and result.standing.all(rung => rung == 0)
+      and result.stances.has(:unheard)
   }
 
   claim if succeeds { has_no_repeat(result.playbook.topics) }
@@ -355,7 +362,6 @@ fn Negotiation.check_open(self) {
 // Records the supplier's answer to the offer that's out, and then any positions that they stated.
 // A round that's refused may have been partly applied, so the caller discards the negotiation.
 pub fn Negotiation.record_round(edit self, answer: Answer?, positions: [Heard]) {
-  claim @allowance == old @allowance and @playbook == old @playbook
   claim if succeeds {
     (old self).is_open() and not @is_abandoned and @misses_no_move()
   }
@@ -460,7 +466,7 @@ fn Negotiation.reject(edit self, offer: Offer) {
 
 fn Negotiation.hear(edit self, heard: Heard) {
   proved require @offer is none
-  claim @offer is none and @allowance == old @allowance and @playbook == old @playbook
+  claim @offer is none
   claim every topic in 0..@standing.size { @standing[topic] <= (old @standing)[topic] }
   claim if succeeds { @has_heard(heard) }
 
@@ -503,6 +509,9 @@ pub fn Negotiation.set_allowance(edit self, allowance: Points) {
     (old self).is_open() and @allowance == allowance and @misses_no_move()
   }
 
+  claim if (old self).is_open() and @playbook.exact_risk(@standing) <= allowance { succeeds }
+  claim if old @offer is some(offer) and @can_afford(offer.concession()) { @offer == offer }
+
   @check_open()
   if @risk() > allowance { fail Refusal.allowance_too_low(@risk()) }
   if @offer is some(offer) and @risk_with(offer.concession()) > allowance { @offer = none }
@@ -513,6 +522,15 @@ pub fn Negotiation.set_allowance(edit self, allowance: Points) {
 // Adds a rung to the bottom of a ladder, for this negotiation alone.
 pub fn Negotiation.add_fallback(edit self, topic: Size, take position: Position) {
   claim if succeeds { (old self).is_open() and @misses_no_move() }
+  claim if old @offer is some(offer) { @offer == offer }
+
+  // The rung is as counsel wrote it, and no other ladder changes.
+  claim if succeeds {
+    every index, was in old @playbook.topics {
+      @playbook.topics[index].ladder
+        == if index == topic { was.ladder + [old position] } else { was.ladder }
+    }
+  }
 
   @check_open()
   if topic >= @stances.size { fail Refusal.not_on_ladder }
@@ -542,7 +560,7 @@ pub fn Negotiation.abandon(edit self) {
 }
 
 fn Negotiation.keep_or_choose_offer(edit self) {
-  claim @misses_no_move() and @allowance == old @allowance
+  claim @misses_no_move()
 
   if @offer is none { @offer = strategy.choose_offer(self) }
 }

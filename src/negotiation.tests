@@ -189,6 +189,8 @@ test "a ruling doesn't replace an offer that's out" {
   expect deal.offer == counter(0, 1)
   deal.set_allowance(9)  // This makes room for a trade, which would otherwise go first.
   expect deal.offer == counter(0, 1) and deal.next() == :propose(counter(0, 1))
+  deal.add_fallback(1, Position { wording: "More", risk: 5 })
+  expect deal.offer == counter(0, 1)
 }
 
 test "counsel's new fallback is offered if it fits, and carries the ladder's penalties" {
