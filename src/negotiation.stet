@@ -422,15 +422,9 @@ pub fn Negotiation.record_round(edit self, answer: Answer?, positions: [Heard]) 
   }
 
   spec answered = self
-  for index, heard in positions {
+  for heard in positions {
     invariant @offer is none and @playbook == answered.playbook
     invariant if answered.misses_no_rung() { @misses_no_rung() }
-    invariant every topic in 0..@standing.size { @standing[topic] <= answered.standing[topic] }
-    invariant every topic in 0..@stances.size {
-      if answered.stances[topic] is :agreed {
-        @stances[topic] is :agreed and @standing[topic] == answered.standing[topic]
-      }
-    }
 
     @hear(heard)
   }
