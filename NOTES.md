@@ -2,34 +2,20 @@
 
 ## Open questions about the spec
 
-- **How much may one reviewer store?** There's no quota, as reviewers are the company's own people.
-  One negotiation's rounds can hold about 650 MB, which stays in memory for good, and once memory is
-  full everyone's rounds get 507. The alternatives are a quota, or a history on disk, which Stet
-  calls experimental.
-- **Does the rejection of an offer that counsel has withdrawn count?** It can't be recorded. So if
-  the allowance goes back up, that offer is suggested again. The alternative is to keep it open to a
-  rejection, and to tell the reviewer that it's withdrawn.
-- **Does a rejection outlast its negotiation?** No. A new one with the same supplier starts afresh,
-  even if it's opened to mend a mistake. The alternative is to let counsel carry rejections over.
-- **Whose is the allowance?** Counsel gives it to a reviewer for one contract, when opening the
-  negotiation. It isn't shared between that reviewer's contracts.
-- **What does a package include?** Every topic of the contract: what's agreed, what we've already
-  offered outright on the other topics, and the offer itself. A plain counteroffer stays on the
-  table after it's rejected, since the supplier has seen it, so it goes on using allowance.
-- **Does a combination apply only at the exact rungs that it names?** No, also at any rung further
-  down. Otherwise conceding more could make a penalty go away.
-- **May a concession that lapsed be offered again?** Not in the same trade. It may come back later
-  as a plain counteroffer, which is a different offer, and only once no trade is left to try.
-- **Who chooses which topics are traded?** The service. Counsel can't rule out a pair.
-- **May two rungs of a ladder have the same wording?** No, since the supplier would see one offer
-  twice, and it could have two scores.
+- **Does walking away list the offers that were out as withdrawn?** No, only a lower allowance adds
+  to `withdrawn`, and `walk_away` already says that nothing is on offer. What was listed stays so.
+- **What if a lower allowance withdraws a whole markup?** A new one is chosen at once, as a new offer
+  is at the clause pace. The alternative is to wait for the next round.
+- **Does a trade's own concession count when its other half is chosen?** No. Demands are priced with
+  the markup's earlier offers, but without that concession, as at the clause pace.
 
 ## Rules that must always hold
 
 1. I'm never told to offer a package whose risk, with the penalties for combinations, is over my
-   allowance.
-2. If the supplier refuses their half of a trade, we haven't conceded ours.
-3. I'm never told to make an offer that the supplier has already rejected.
+   allowance. That holds whichever of a markup's offers the supplier accepts, in whatever order.
+2. If either half of a trade is refused, we haven't conceded ours, whatever happens to the other
+   offers.
+3. I'm never told to make an offer that the supplier has already rejected, alone or in a markup.
 4. Counsel is asked when no permitted move remains, and not before.
 5. What has been agreed stays agreed.
 6. Only counsel sets ladders and allowances, and a reviewer sees only their own negotiations.
@@ -37,14 +23,37 @@
 
 ## Other rules
 
+- Counsel gives an allowance to a reviewer for one contract. It isn't shared between their contracts.
+- A package has every topic of the contract: what's agreed, what we've already offered outright, and
+  the offers themselves. A plain counteroffer stays on the table after it's rejected, so it goes on
+  using allowance.
+- A combination applies at the rungs that it names, and at any further down.
+- A concession that lapsed isn't offered again in the same trade. It may come back as a plain
+  counteroffer, once no trade is left to try on the topics that are free.
+- The service chooses which topics are traded. Counsel can't rule out a pair.
+- A negotiation's pace is set when it's opened. It's `clause` unless counsel gives `markup`, and so is
+  that of one saved before there were paces.
+- No topic is in two offers of a markup. They're chosen and listed in this order, each priced as if
+  those before it were accepted, and only if it then fits. Other topics wait.
+  1. Our standing position on each open topic where it hasn't been rejected, in playbook order.
+  2. Trades, while one is possible: the cheapest next fallback that no trade has tried, for our
+     standing position on the supplier's riskiest demand among the remaining topics.
+  3. Counteroffers, cheapest first: next fallbacks that a rejected trade has tried, or whose topic is
+     the only one open.
+- A markup is answered by topic. A trade needs both its topics answered in one round, and is accepted
+  only if both are. Positions are applied after the answers.
+- Offers that a round doesn't answer stay out unchanged, and their topics take no position. A new
+  markup is chosen only when none is out and every topic is heard.
+- The other pace's kind of answer gets 400, even an empty `answers`, and whatever the turn. A round
+  that deserves both `no_offer` and `answer_needed` gets `no_offer`.
 - A permitted move is a counteroffer on an open topic, or a trade of a new concession for our
   standing position on another. It fits the allowance, hasn't been rejected, and takes back nothing
   that we've offered outright. It isn't a repeat, or beyond one that the supplier asks for.
 - Between equally cheap moves, the topic that's first in the playbook goes first. Wording that's off
   the ladder counts as the supplier's riskiest demand.
 - A ladder's points never fall from one rung to the next.
-- Wording counts as repeated on a ladder whatever its case or spacing. A playbook with a repeat gets
-  400, and a fallback gets 409. So does opening a negotiation on a saved playbook that has one.
+- No ladder may have the same wording twice, whatever its case or spacing. A playbook with a repeat
+  gets 400, and a fallback gets 409. So does opening a negotiation on a saved playbook that has one.
 - A negotiation that's already under way on such a ladder passes over a rung that repeats an earlier
   one word for word. If the supplier asks for that rung by number, it offers nothing beyond it. An
   offer that's already out stays out.
@@ -56,9 +65,13 @@
   for their position again.
 - Nobody can undo a round or reopen an agreed topic, though restating the agreed rung is allowed.
   After a mistake, counsel opens a new negotiation.
-- An allowance can't be set below the risk that's already committed. A lower one withdraws an offer
-  that no longer fits, and it's up to the reviewer to tell the supplier. No other ruling replaces an
-  offer that's out, apart from walking away.
+- An allowance can't be set below the risk that's already committed. A lower one, also on a
+  handover, goes through the offers in order, keeps each that fits with those kept before it, and
+  withdraws the rest. No other ruling changes the offers that are out, apart from walking away.
+- A withdrawn offer is listed, in the order withdrawn, until the next round or until it's out again.
+  It takes no answer, and may be suggested again.
+- Rejections end with their negotiation. A new one with the same supplier starts afresh.
+- There's no storage quota. Once memory is full, everyone's rounds get 507.
 - A negotiation that's agreed or abandoned takes no more rounds or rulings, and is never deleted.
 - At its 10,000th turn a negotiation keeps its status, though it takes no more rounds.
 - A negotiation keeps the playbook as it was when it was opened.
