@@ -70,9 +70,9 @@ pub fn Briefing.of(id: Str, matter: Matter) -> Briefing {
 // is a permitted move, with each half in its place and the risk of the package that it would make.
 pub spec fn describes(action: Action, deal: Negotiation) -> Bool {
   match (action, deal.next()) {
-    (:counteroffer(shown), :propose(:counter(term))) =>
+    (:counteroffer(shown), :propose([:counter(term)])) =>
       quotes(shown.offer, deal, term) and shown.package_risk == risk_if_accepted(deal, term)
-    (:trade(shown), :propose(:trade(give, get))) => quotes(shown.give, deal, give)
+    (:trade(shown), :propose([:trade(give, get)])) => quotes(shown.give, deal, give)
       and quotes(shown.get, deal, get)
       and shown.package_risk == risk_if_accepted(deal, give)
     (:review(shown), :review(topic)) => deal.playbook.topics.get(topic)?.name == shown.topic
@@ -97,7 +97,7 @@ fn next_action(deal: Negotiation) -> Action {
     :review(topic) => {
       :review(Review { topic: deal.playbook.topics[topic].name, ladder: rungs(deal, topic) })
     }
-    :propose(offer) => proposal(deal, offer)
+    :propose(offers) => proposal(deal, offers[0])
     :ask_counsel => :ask_counsel(Question { stuck: stuck_topics(deal) })
     :sign => :sign
     :walk_away => :walk_away

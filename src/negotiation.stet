@@ -1,4 +1,6 @@
 // One contract's negotiation: where each topic stands, and how a round moves it on.
+part negotiation_v1
+
 import server/store
 import ./changes
 import ./playbook { Playbook, Points, Position, Term, Wording, max_rungs }
@@ -18,7 +20,7 @@ pub type Ask = rung(Size) | wording(Wording)
 pub data Heard { topic: Size, ask: Ask }
 
 // What the reviewer is to do next.
-pub type Next = review(Size) | propose(Offer) | ask_counsel | sign | walk_away
+pub type Next = review(Size) | propose(List<Offer>) | ask_counsel | sign | walk_away
 
 pub type Refusal =
   | closed
@@ -31,13 +33,13 @@ pub type Refusal =
   | allowance_too_low(Int)  // It holds the least that would do.
 
 // `standing` is the package that we're committed to. For each topic it has the rung that was
-// agreed, or else the furthest one that we've offered outright.
+// agreed, or else the furthest one that we've offered outright. `offers` are those that are out.
 pub type Negotiation {
   pub readonly playbook: Playbook,
   pub readonly allowance: Points,
   pub readonly standing: List<Size>,
   pub readonly stances: List<Stance>,
-  pub readonly offer: Offer? = none,
+  pub readonly offers: List<Offer> = [],
   pub readonly rejected: List<Offer> = [],
   pub readonly is_abandoned: Bool = false,
 }
@@ -47,13 +49,15 @@ pub type Negotiation {
   // `require`, or the prover would know nothing about a stored negotiation.
   claim @playbook.fits(@standing, @allowance)
 
-  // The offer that's out keeps it so, hasn't been rejected before, and goes one step at most.
-  claim if @offer is some(offer) {
-    @is_well_formed(offer)
-      and fits_with(@playbook, @standing, offer.concession(), @allowance)
-      and not @rejected.has(offer)
-      and @is_small_step(offer.concession())
+  // An offer that's out hasn't been rejected before, and goes one step at most.
+  // allow(slow-guard): there's at most one offer out for each of the 100 topics.
+  claim every offer in @offers {
+    @is_well_formed(offer) and not @rejected.has(offer) and @is_small_step(offer.concession())
   }
+
+  // The offers fit the allowance even if all of them are accepted.
+  claim all_fit(@playbook, @standing, @offers, @allowance)
+  claim @offers.size <= 1
 
   // A topic is open only while the supplier asks for more than we've offered.
   claim every topic in 0..@stances.size {
@@ -86,8 +90,11 @@ pub type Negotiation {
 
   // Even on a ladder with a repeat, no offer is chosen whose words have been rejected.
   claim every method {
-    if @offer is some(offer) and (old @offer != offer or old @rejected != @rejected) {
-      every earlier in @rejected { not @reads_alike(offer, earlier) }
+    every offer in @offers {
+      every earlier in @rejected {
+        not @reads_alike(offer, earlier)
+          or ((old @offers).has(offer) and (old @rejected).has(earlier))
+      }
     }
   }
 
@@ -126,7 +133,10 @@ pub type Negotiation {
   // So each change passes the test that's made as it's saved.
   claim every method { changes.keeps_the_past(old self, self) }
 
-pub Negotiation is store.Row
+pub Negotiation is store.Row {
+  version = 2
+  fn upgrade(take old: NegotiationV1) -> Negotiation { old.upgraded() }
+}
 
 // Whether the term is on an open topic's ladder, and takes back nothing that we've offered.
 pub spec fn Negotiation.can_offer(self, term: Term) -> Bool {
@@ -194,7 +204,7 @@ pub spec fn Negotiation.has_no_move(self) -> Bool {
 
 // Unless an offer is out or a topic is yet to be heard, there's no move at all.
 pub spec fn Negotiation.misses_no_move(self) -> Bool {
-  @offer is not none or @stances.has(:unheard) or @has_no_move()
+  not @offers.is_empty() or @stances.has(:unheard) or @has_no_move()
 }
 
 // Each demand that's recorded as off the ladder really is.
@@ -296,37 +306,54 @@ fn with_term(package: [Size], term: Term) -> List<Size> {
   changed
 }
 
-fn fits_with(playbook: Playbook, package: [Size], term: Term, allowance: Int) -> Bool {
-  claim if playbook.is_package(package) and term.topic < package.size {
-    changed = package.with_item_at(term.topic, term.rung)
-    result
-      == (term.rung < playbook.topics[term.topic].ladder.size
-        and playbook.exact_risk(changed) <= allowance)
+// The package, with the concession of each of these offers.
+pub fn with_offers(package: [Size], offers: [Offer]) -> List<Size> {
+  require every offer in offers { offer.concession().topic < package.size }
+
+  var changed = copy package
+  for offer in offers {
+    term = offer.concession()
+    changed[term.topic] = max(changed[term.topic], term.rung)
   }
 
-  playbook.is_package(package)
-    and term.topic < package.size
-    and playbook.fits(with_term(package, term), allowance)
+  changed
+}
+
+pub fn all_fit(playbook: Playbook, package: [Size], offers: [Offer], allowance: Int) -> Bool {
+  offers.all(offer => offer.concession().topic < package.size)
+    and playbook.fits(with_offers(package, offers), allowance)
 }
 
 // The risk of the whole contract, as it would stand with this term in it.
 pub fn Negotiation.risk_with(self, term: Term) -> Int { @playbook.risk(with_term(@standing, term)) }
 
+pub fn Negotiation.risk_if_accepted(self, offers: [Offer]) -> Int {
+  @playbook.risk(with_offers(@standing, offers))
+}
+
 pub fn Negotiation.risk(self) -> Int { @playbook.risk(@standing) }
 
 pub fn Negotiation.next(self) -> Next {
-  // The reviewer is shown the very offer that their answer will be applied to.
-  claim if result is :propose(offer) { @offer == offer } else { @offer is none or @is_abandoned }
+  // The reviewer is shown the very offers that their answers will be applied to.
+  claim if result is :propose(offers) {
+    @offers == offers and not offers.is_empty()
+  } else {
+    @offers.is_empty() or @is_abandoned
+  }
 
-  claim if result is :propose(offer) { @is_permitted(offer) }
-  claim if result is :propose(offer) and @stances[offer.concession().topic] is :asks(asked) {
-    offer.concession().rung <= asked
+  claim if result is :propose(offers) {
+    every offer in offers {
+      term = offer.concession()
+      @is_permitted(offer) and if @stances[term.topic] is :asks(asked) { term.rung <= asked }
+    }
   }
 
   // The supplier is never sent words that they've rejected. Every negotiation opens with no repeat
   // and stays so, apart from one that was saved before repeats were refused.
-  claim if result is :propose(offer) and has_no_repeat(@playbook.topics) {
-    every earlier in @rejected { not @reads_alike(offer, earlier) }
+  claim if result is :propose(offers) and has_no_repeat(@playbook.topics) {
+    every offer in offers {
+      every earlier in @rejected { not @reads_alike(offer, earlier) }
+    }
   }
 
   claim if result is :sign {
@@ -344,7 +371,7 @@ pub fn Negotiation.next(self) -> Next {
   }
 
   if @is_abandoned { return :walk_away }
-  if @offer is some(offer) { return :propose(offer) }
+  if not @offers.is_empty() { return :propose(@offers) }
   if @stances.find(:unheard) is some(topic) { return :review(topic) }
   if @stances.all(stance => stance is :agreed) { :sign } else { :ask_counsel }
 }
@@ -366,36 +393,38 @@ pub fn Negotiation.record_round(edit self, answer: Answer?, positions: [Heard]) 
     (old self).is_open() and not @is_abandoned and @misses_no_move()
   }
 
-  claim if succeeds and answer == :rejected { old @offer is some(offer) and @rejected.has(offer) }
+  claim if succeeds and answer == :rejected {
+    (old @offers).first() is some(offer) and @rejected.has(offer)
+  }
 
   // A rejected trade concedes nothing, whatever positions come with it.
-  claim if old @offer is some(:trade(_, _)) and answer == :rejected {
+  claim if (old @offers).first() is some(:trade(_, _)) and answer == :rejected {
     every topic in 0..@standing.size { @standing[topic] <= (old @standing)[topic] }
   }
 
   // Nothing is conceded beyond the offer that was out, and nothing else is recorded as rejected.
   claim every topic in 0..@standing.size {
     @standing[topic] <= (old @standing)[topic]
-      or (old @offer is some(offer)
+      or ((old @offers).first() is some(offer)
         and offer.concession().topic == topic
         and @standing[topic] <= offer.concession().rung)
   }
 
   claim every offer in @rejected {
-    (old @rejected).has(offer) or (old @offer == offer and answer == :rejected)
+    (old @rejected).has(offer) or ((old @offers).has(offer) and answer == :rejected)
   }
 
   // An accepted offer settles each of its topics as it was offered. No other topic is agreed unless
   // the supplier named that very rung.
   claim if succeeds and answer == :accepted {
-    old @offer is some(offer) and every term in offer.terms() { @has_agreed(term) }
+    (old @offers).first() is some(offer) and every term in offer.terms() { @has_agreed(term) }
   }
 
   claim every topic in 0..@stances.size {
     if @stances[topic] is :agreed and (old @stances)[topic] is not :agreed {
       agreed = Term { topic, rung: @standing[topic] }
       positions.any(heard => heard.topic == topic and @names(heard.ask, agreed))
-        or (answer == :accepted and old @offer is some(offer) and offer.is_about(topic))
+        or (answer == :accepted and (old @offers).first() is some(offer) and offer.is_about(topic))
     }
   }
 
@@ -408,12 +437,12 @@ pub fn Negotiation.record_round(edit self, answer: Answer?, positions: [Heard]) 
   }
 
   // An answer to the offer that's out is always taken.
-  claim if not old @is_abandoned and old @offer is not none and answer is not none {
+  claim if not old @is_abandoned and not (old @offers).is_empty() and answer is not none {
     if positions.is_empty() { succeeds }
   }
 
   @check_open()
-  match (@offer, answer) {
+  match (@offers.first(), answer) {
     (some(offer), some(:accepted)) => @accept(offer)
     (some(offer), some(:rejected)) => @reject(offer)
     (some(_), none) => fail Refusal.answer_needed
@@ -423,19 +452,19 @@ pub fn Negotiation.record_round(edit self, answer: Answer?, positions: [Heard]) 
 
   spec answered = self
   for heard in positions {
-    invariant @offer is none and @playbook == answered.playbook
+    invariant @offers.is_empty() and @playbook == answered.playbook
     invariant if answered.misses_no_rung() { @misses_no_rung() }
 
     @hear(heard)
   }
 
-  @offer = strategy.choose_offer(self)
+  @offers = strategy.choose_offers(self)
 }
 
 fn Negotiation.accept(edit self, offer: Offer) {
-  proved require @offer == offer
+  proved require @offers.has(offer)
 
-  @offer = none
+  @offers = []
   term = offer.concession()
   @standing[term.topic] = term.rung
   @stances[term.topic] = :agreed
@@ -443,9 +472,9 @@ fn Negotiation.accept(edit self, offer: Offer) {
 }
 
 fn Negotiation.reject(edit self, offer: Offer) {
-  proved require @offer == offer
+  proved require @offers.has(offer)
 
-  @offer = none
+  @offers = []
   @rejected.push(offer)
   match offer {
     :counter(term) => {
@@ -459,8 +488,8 @@ fn Negotiation.reject(edit self, offer: Offer) {
 }
 
 fn Negotiation.hear(edit self, heard: Heard) {
-  proved require @offer is none
-  claim @offer is none
+  proved require @offers.is_empty()
+  claim @offers.is_empty()
   claim every topic in 0..@standing.size { @standing[topic] <= (old @standing)[topic] }
   claim if succeeds { @has_heard(heard) }
 
@@ -504,19 +533,21 @@ pub fn Negotiation.set_allowance(edit self, allowance: Points) {
   }
 
   claim if (old self).is_open() and @playbook.exact_risk(@standing) <= allowance { succeeds }
-  claim if old @offer is some(offer) and @can_afford(offer.concession()) { @offer == offer }
+  claim if not (old @offers).is_empty() and all_fit(@playbook, @standing, old @offers, allowance) {
+    @offers == old @offers
+  }
 
   @check_open()
   if @risk() > allowance { fail Refusal.allowance_too_low(@risk()) }
-  if @offer is some(offer) and @risk_with(offer.concession()) > allowance { @offer = none }
+  if @risk_if_accepted(@offers) > allowance { @offers = [] }
   @allowance = allowance
-  @keep_or_choose_offer()
+  @keep_or_choose_offers()
 }
 
 // Adds a rung to the bottom of a ladder, for this negotiation alone.
 pub fn Negotiation.add_fallback(edit self, topic: Size, take position: Position) {
   claim if succeeds { (old self).is_open() and @misses_no_move() }
-  claim if old @offer is some(offer) { @offer == offer }
+  claim if not (old @offers).is_empty() { @offers == old @offers }
 
   // The rung is as counsel wrote it, and no other ladder changes.
   claim if succeeds {
@@ -542,19 +573,19 @@ pub fn Negotiation.add_fallback(edit self, topic: Size, take position: Position)
     @stances[topic] = :asks(ladder.size - 1)
   }
 
-  @keep_or_choose_offer()
+  @keep_or_choose_offers()
 }
 
 pub fn Negotiation.abandon(edit self) {
   claim if succeeds { (old self).is_open() and @is_abandoned }
 
   @check_open()
-  @offer = none
+  @offers = []
   @is_abandoned = true
 }
 
-fn Negotiation.keep_or_choose_offer(edit self) {
+fn Negotiation.keep_or_choose_offers(edit self) {
   claim @misses_no_move()
 
-  if @offer is none { @offer = strategy.choose_offer(self) }
+  if @offers.is_empty() { @offers = strategy.choose_offers(self) }
 }

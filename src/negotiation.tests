@@ -15,7 +15,7 @@ fn heard_all(playbook: Playbook, allowance: Points, rungs: [Size]) -> Negotiatio
 // Has the supplier reject every offer without moving, and returns those offers.
 fn stonewall(edit deal: Negotiation) -> List<Offer> {
   var offers = List<Offer>()
-  while deal.offer is some(offer) {
+  while deal.offers is [offer] {
     offers.push(offer)
     deal.record_round(:rejected, [])
   }
@@ -31,7 +31,7 @@ test "every topic is reviewed before anything is offered" {
   deal.record_round(none, [asks(0, 0), asks(2, 1)])
   expect deal.next() == :review(1) and deal.stances[0] is :agreed
   deal.record_round(none, [asks(1, 1)])
-  expect deal.next() == :propose(counter(1, 0))
+  expect deal.next() == :propose([counter(1, 0)])
 }
 
 test "one topic goes down its ladder until the allowance stops it" {
@@ -43,7 +43,7 @@ test "one topic goes down its ladder until the allowance stops it" {
 test "a penalty counts against the allowance, even with a topic that's already agreed" {
   playbook = playbook_of([[0, 1], [0, 2]], [together([term(0, 1), term(1, 1)], 4)])
   var deal = heard_all(playbook, each(6, 7), [1, 1])
-  while deal.offer is some(offer) {
+  while deal.offers is [offer] {
     is_their_ask = offer is :counter(Term { rung: 1, .. })
     deal.record_round(if is_their_ask { :accepted } else { :rejected }, [])
   }
@@ -117,7 +117,7 @@ test "our positions come first, then trades, and then the cheapest plain fallbac
 fn at_a_trade() -> Negotiation {
   var deal = heard_all(playbook_of([[0, 1], [0, 4], [0, 2, 8]]), 4, [1, 1, 2])
   for _ in 0..3 { deal.record_round(:rejected, []) }
-  expect deal.offer == :trade(term(0, 1), term(2, 0))
+  expect deal.offers == [:trade(term(0, 1), term(2, 0))]
   deal
 }
 
@@ -134,7 +134,7 @@ test "a supplier who takes the concession and refuses the other half gets neithe
 
   // The allowance that it would have used is free again: this trade needs all four points.
   deal.record_round(:rejected, [])
-  expect deal.offer == :trade(term(1, 1), term(2, 0))
+  expect deal.offers == [:trade(term(1, 1), term(2, 0))]
 }
 
 test "a trade can't be recorded as accepted while its other half is refused" {
@@ -170,14 +170,14 @@ test "a larger allowance lets a stuck negotiation go on" {
   deal.set_allowance(4)
   expect deal.next() is :ask_counsel
   deal.set_allowance(5)
-  expect deal.offer == counter(0, 2)
+  expect deal.offers == [counter(0, 2)]
 }
 
 test "a smaller allowance withdraws an offer that no longer fits, but not a concession" {
   var deal = heard_all(playbook_of([[0, 2, 5]]), 9, [2])
   for _ in 0..2 { deal.record_round(:rejected, []) }
   deal.set_allowance(5)
-  expect deal.offer == counter(0, 2)
+  expect deal.offers == [counter(0, 2)]
   deal.set_allowance(4)
   expect deal.next() is :ask_counsel
   expect deal.set_allowance(1) fails :allowance_too_low(2)
@@ -186,11 +186,11 @@ test "a smaller allowance withdraws an offer that no longer fits, but not a conc
 test "a ruling doesn't replace an offer that's out" {
   var deal = heard_all(playbook_of([[0, 1], [0, 4]]), 1, [1, 1])
   for _ in 0..3 { deal.record_round(:rejected, []) }
-  expect deal.offer == counter(0, 1)
+  expect deal.offers == [counter(0, 1)]
   deal.set_allowance(9)  // This makes room for a trade, which would otherwise go first.
-  expect deal.offer == counter(0, 1) and deal.next() == :propose(counter(0, 1))
+  expect deal.offers == [counter(0, 1)] and deal.next() == :propose([counter(0, 1)])
   deal.add_fallback(1, Position { wording: "More", risk: 5 })
-  expect deal.offer == counter(0, 1)
+  expect deal.offers == [counter(0, 1)]
 }
 
 test "counsel's new fallback is offered if it fits, and carries the ladder's penalties" {
@@ -201,7 +201,7 @@ test "counsel's new fallback is offered if it fits, and carries the ladder's pen
   deal.add_fallback(1, Position { wording: "Theirs", risk: 2 })
   expect deal.next() is :ask_counsel
   deal.set_allowance(5)
-  expect deal.offer == counter(1, 1)
+  expect deal.offers == [counter(1, 1)]
 
   less_risky = Position { wording: "Ours", risk: 1 }
   expect deal.add_fallback(1, less_risky) fails :fallback_does_not_fit
@@ -284,7 +284,23 @@ test "a full ladder takes no more fallbacks" {
 test "nothing follows walking away" {
   var deal = at_a_trade()
   deal.abandon()
-  expect deal.next() is :walk_away and deal.offer is none
+  expect deal.next() is :walk_away and deal.offers.is_empty()
   expect deal.record_round(none, [asks(0, 0)]) fails :closed
   expect deal.set_allowance(9) fails :closed
+}
+
+test "a negotiation that was saved with room for one offer goes on as it was" {
+  var deal = at_a_trade()
+  if each(false, true) { deal.abandon() }
+  saved = NegotiationV1 {
+    playbook: deal.playbook,
+    allowance: deal.allowance,
+    standing: deal.standing,
+    stances: deal.stances,
+    offer: deal.offers.first(),
+    rejected: deal.rejected,
+    is_abandoned: deal.is_abandoned,
+  }
+
+  expect saved.upgraded() == deal
 }

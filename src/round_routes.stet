@@ -43,7 +43,7 @@ fn play(edit matter: Matter, round: Round) -> Event {
   }
 
   topics = matter.deal.playbook.topics
-  offer = matter.deal.offer.map(out => history.offer_json(topics, out))
+  offer = matter.deal.offers.first().map(out => history.offer_json(topics, out))
   positions = read_positions(topics, round.positions)
   matter.deal.record_round(round.answer, positions)
   :round(history.Round { offer, answer: round.answer, positions: round.positions })

@@ -60,7 +60,7 @@ pub fn matter_after(rounds: Size) -> Matter {
 
   var matter = new_matter()
   for _ in 0..rounds {
-    match matter.deal.offer {
+    match matter.deal.offers.first() {
       none => matter.deal.record_round(none, opening)
       some(:counter(Term { topic: 1, rung: 1 })) => matter.deal.record_round(:accepted, [])
       some(_) => matter.deal.record_round(:rejected, [])

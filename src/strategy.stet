@@ -5,7 +5,11 @@ import ./repeats
 
 // Returns none until every topic has been heard, so that no allowance is spent on one clause before
 // the rest are known, and when no permitted move remains.
-pub fn choose_offer(deal: Negotiation) -> Offer? {
+pub fn choose_offers(deal: Negotiation) -> List<Offer> {
+  if choose_offer(deal) is some(offer) { [offer] } else { [] }
+}
+
+fn choose_offer(deal: Negotiation) -> Offer? {
   claim if result is some(offer) { is_small_move(deal, offer) }
   claim if result is none and not deal.stances.has(:unheard) { deal.has_no_move() }
 

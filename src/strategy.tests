@@ -74,7 +74,7 @@ fn Referee.check(self, deal: Negotiation) {
   expect deal.standing == @on_table and deal.risk() == @risk([]) and @risk([]) <= @allowance
   expect deal.stances.map(stance => stance is :agreed) == @is_agreed
   match deal.next() {
-    :propose(offer) => {
+    :propose(offers) => for offer in offers {
       expect @is_permitted(terms_of(offer))
       for one in terms_of(offer) {
         if deal.stances[one.topic] is :asks(asked) { expect one.rung <= asked }
@@ -90,7 +90,7 @@ fn Referee.check(self, deal: Negotiation) {
 // Plays one round in both, answering the offer if there is one.
 fn Referee.play(edit self, edit deal: Negotiation, answer: Answer, positions: [Heard]) {
   if deal.next() is :sign { return }
-  offer = deal.offer
+  offer = deal.offers.first()
   if offer is some(made) {
     terms = terms_of(made)
     if answer is :rejected { @refused.push(terms) }
@@ -171,5 +171,5 @@ test "the referee finds no fault in any negotiation" (
     referee.play(edit deal, :rejected, [])
   }
 
-  expect deal.offer is none
+  expect deal.offers.is_empty()
 }
