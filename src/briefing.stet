@@ -16,6 +16,7 @@ pub type Briefing {
   pub readonly allowance: Int,
   pub readonly risk: Int,
   pub readonly next: Action,
+  pub readonly withdrawn: List<ListedOffer>,
 }
   // No briefing shows a risk that's over its allowance.
   claim @risk <= @allowance
@@ -43,6 +44,14 @@ pub data Review { topic: Text, ladder: List<Rung> }
 pub data Counteroffer { offer: Clause, package_risk: Int }
 pub data Trade { give: Clause, get: Clause, package_risk: Int }
 
+// An offer in a list is written as it is alone, but without a risk of its own.
+pub type ListedOffer = counteroffer(ListedCounteroffer) | trade(ListedTrade)
+
+pub ListedOffer is Json { tag = :member("action") }
+
+pub data ListedCounteroffer { offer: Clause }
+pub data ListedTrade { give: Clause, get: Clause }
+
 pub data Question { stuck: List<StuckTopic> }
 
 // `allowance_needed` is for the topic's next fallback, and is left out if there isn't one.
@@ -53,6 +62,7 @@ pub fn Briefing.of(id: Str, matter: Matter) -> Briefing {
   claim result.turn == matter.turn and result.allowance == matter.deal.allowance
   claim result.risk == matter.deal.playbook.exact_risk(matter.deal.standing)
   claim describes(result.next, matter.deal)
+  claim lists(result.withdrawn, matter.deal, matter.deal.withdrawn)
 
   Briefing {
     id,
@@ -63,6 +73,7 @@ pub fn Briefing.of(id: Str, matter: Matter) -> Briefing {
     allowance: matter.deal.allowance,
     risk: matter.deal.risk(),
     next: next_action(matter.deal),
+    withdrawn: listed(matter.deal, matter.deal.withdrawn),
   }
 }
 
@@ -78,6 +89,18 @@ pub spec fn describes(action: Action, deal: Negotiation) -> Bool {
     (:review(shown), :review(topic)) => deal.playbook.topics.get(topic)?.name == shown.topic
     (:ask_counsel(_), :ask_counsel) | (:sign, :sign) | (:walk_away, :walk_away) => true
     else => false
+  }
+}
+
+// Whether these very offers are shown, in order, with each half in its place.
+pub spec fn lists(shown: [ListedOffer], deal: Negotiation, offers: [Offer]) -> Bool {
+  shown.size == offers.size and every index, offer in offers {
+    match (shown[index], offer) {
+      (:counteroffer(counter), :counter(term)) => quotes(counter.offer, deal, term)
+      (:trade(trade), :trade(give, get)) =>
+        quotes(trade.give, deal, give) and quotes(trade.get, deal, get)
+      else => false
+    }
   }
 }
 
@@ -119,6 +142,15 @@ fn proposal(deal: Negotiation, offer: Offer) -> Action {
       :trade(Trade { give: clause(deal, give), get: clause(deal, get), package_risk })
     }
   }
+}
+
+fn listed(deal: Negotiation, offers: [Offer]) -> List<ListedOffer> {
+  claim lists(result, deal, offers)
+
+  offers.map(offer => match offer {
+    :counter(term) => ListedOffer.counteroffer(ListedCounteroffer { offer: clause(deal, term) })
+    :trade(give, get) => :trade(ListedTrade { give: clause(deal, give), get: clause(deal, get) })
+  })
 }
 
 fn clause(deal: Negotiation, term: Term) -> Clause {

@@ -395,6 +395,7 @@ test "a negotiation is handed over with its rejections, and its first reviewer l
     expect bo.get(path).int_at("allowance") == 1 and bo.get(path).text_at("reviewer") == "bo"
     expect cleo.get("/negotiations").text_at("negotiations.0.reviewer") == "bo"
     expect bo.get("{path}/sheet").int_at("rejected_offers.size") == 2
+    expect bo.get("{path}/sheet").text_at("briefing.withdrawn.0.give.topic") == "audit"
     expect bo.get("{path}/sheet.html").body.contains("Reviewer: bo.")
     expect bo.get("{path}/history").json_at("turns.4.event")
       == `{"type":"reassigned","reviewer":"bo","allowance":1}`

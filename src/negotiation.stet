@@ -33,13 +33,15 @@ pub type Refusal =
   | allowance_too_low(Int)  // It holds the least that would do.
 
 // `standing` is the package that we're committed to. For each topic it has the rung that was
-// agreed, or else the furthest one that we've offered outright. `offers` are those that are out.
+// agreed, or else the furthest one that we've offered outright. `offers` are those that are out,
+// and `withdrawn` those that a lower allowance has taken back since the last round.
 pub type Negotiation {
   pub readonly playbook: Playbook,
   pub readonly allowance: Points,
   pub readonly standing: List<Size>,
   pub readonly stances: List<Stance>,
   pub readonly offers: List<Offer> = [],
+  pub readonly withdrawn: List<Offer> = [],
   pub readonly rejected: List<Offer> = [],
   pub readonly is_abandoned: Bool = false,
 }
@@ -393,6 +395,8 @@ pub fn Negotiation.record_round(edit self, answer: Answer?, positions: [Heard]) 
     (old self).is_open() and not @is_abandoned and @misses_no_move()
   }
 
+  claim if succeeds { @withdrawn.is_empty() }
+
   claim if succeeds and answer == :rejected {
     (old @offers).first() is some(offer) and @rejected.has(offer)
   }
@@ -458,7 +462,8 @@ pub fn Negotiation.record_round(edit self, answer: Answer?, positions: [Heard]) 
     @hear(heard)
   }
 
-  @offers = strategy.choose_offers(self)
+  @withdrawn = []
+  @keep_or_choose_offers()
 }
 
 fn Negotiation.accept(edit self, offer: Offer) {
@@ -539,7 +544,7 @@ pub fn Negotiation.set_allowance(edit self, allowance: Points) {
 
   @check_open()
   if @risk() > allowance { fail Refusal.allowance_too_low(@risk()) }
-  if @risk_if_accepted(@offers) > allowance { @offers = [] }
+  if @risk_if_accepted(@offers) > allowance { @withdrawn.append(replace(edit @offers, [])) }
   @allowance = allowance
   @keep_or_choose_offers()
 }
@@ -587,5 +592,8 @@ pub fn Negotiation.abandon(edit self) {
 fn Negotiation.keep_or_choose_offers(edit self) {
   claim @misses_no_move()
 
-  if @offers.is_empty() { @offers = strategy.choose_offers(self) }
+  if not @offers.is_empty() { return }
+  offers = strategy.choose_offers(self)
+  @withdrawn.retain(offer => not offers.has(offer))
+  @offers = offers
 }

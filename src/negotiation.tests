@@ -183,6 +183,31 @@ test "a smaller allowance withdraws an offer that no longer fits, but not a conc
   expect deal.set_allowance(1) fails :allowance_too_low(2)
 }
 
+test "a withdrawn offer is listed until the next round, or until it's out again" {
+  var deal = heard_all(playbook_of([[0, 4], [0, 1]]), 4, [1, 1])
+  for _ in 0..3 { deal.record_round(:rejected, []) }
+  trade = Offer.trade(term(0, 1), term(1, 0))
+  expect deal.offers == [trade] and deal.withdrawn.is_empty()
+
+  deal.set_allowance(1)
+  expect deal.offers == [counter(1, 1)] and deal.withdrawn == [trade]
+  deal.set_allowance(0)
+  deal.add_fallback(1, Position { wording: "More", risk: 5 })
+  expect deal.offers.is_empty() and deal.withdrawn == [trade, counter(1, 1)]
+  deal.set_allowance(4)
+  expect deal.offers == [trade] and deal.withdrawn == [counter(1, 1)]
+  deal.record_round(:accepted, [])
+  expect deal.withdrawn.is_empty()
+}
+
+test "walking away leaves the list of withdrawn offers as it was" {
+  var deal = heard_all(playbook_of([[0, 4], [0, 1]]), 4, [1, 1])
+  for _ in 0..3 { deal.record_round(:rejected, []) }
+  deal.set_allowance(1)
+  deal.abandon()
+  expect deal.withdrawn == [:trade(term(0, 1), term(1, 0))]
+}
+
 test "a ruling doesn't replace an offer that's out" {
   var deal = heard_all(playbook_of([[0, 1], [0, 4]]), 1, [1, 1])
   for _ in 0..3 { deal.record_round(:rejected, []) }

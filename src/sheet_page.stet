@@ -1,6 +1,6 @@
 // The negotiation sheet as a page to print.
 import markup
-import ./briefing { Action, Clause, StuckTopic }
+import ./briefing { Action, Clause, ListedOffer, StuckTopic }
 import ./history { OfferJson }
 import ./playbook_json { CombinationJson, TermJson }
 import ./sheet { Sheet, SheetTopic }
@@ -20,7 +20,7 @@ pub fn render(sheet: Sheet) -> Html {
     <p>Reviewer: {summary.reviewer}. Turn {summary.turn}.
     Committed risk: <b>{summary.risk} of {summary.allowance}</b> points.</p>
     <h2>Next step</h2>
-    <div class="next">{next_step(summary.next)}</div>
+    <div class="next">{next_step(summary.next)}</div>{withdrawn_section(summary.withdrawn)}
     <h2>Topics</h2>
     <table>
     <tr><th>Topic</th><th>Our position</th><th>Supplier's position</th><th>Points</th></tr>
@@ -42,7 +42,7 @@ fn next_step(action: Action) -> Html {
       <p>The package's risk would be {counter.package_risk}.</p>
       """
     :trade(trade) => """
-      <p>Offer {clause(trade.give)}, <b>only if</b> they accept {clause(trade.get)}.</p>
+      <p>Offer {exchange(trade.give, trade.get)}.</p>
       <p>The package's risk would be {trade.package_risk}.</p>
       """
     :ask_counsel(question) => """
@@ -52,6 +52,26 @@ fn next_step(action: Action) -> Html {
     :sign => "<p>Every topic is agreed. The contract is ready to sign.</p>"
     :walk_away => "<p>Counsel has ended this negotiation.</p>"
   }
+}
+
+fn withdrawn_section(offers: [ListedOffer]) -> Html {
+  if offers.is_empty() { return "" }
+  """
+    <h2>Withdrawn offers ({offers.size})</h2>
+    <p>Tell the supplier that we no longer offer:</p>
+    <ol>{offers.map(offer => listed_item(offer))}</ol>
+    """
+}
+
+fn listed_item(offer: ListedOffer) -> Html {
+  match offer {
+    :counteroffer(counter) => "<li>{clause(counter.offer)}.</li>"
+    :trade(trade) => "<li>{exchange(trade.give, trade.get)}.</li>"
+  }
+}
+
+fn exchange(give: Clause, get: Clause) -> Html {
+  "{clause(give)}, <b>only if</b> they accept {clause(get)}"
 }
 
 fn clause(shown: Clause) -> Html { "<q>{shown.wording}</q> on <b>{shown.topic}</b>" }

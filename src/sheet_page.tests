@@ -65,6 +65,16 @@ test "a printed counteroffer has its own risk, and the total leaves it out" {
   expect between(page_of(matter), "Total", "</table>") == "3"
 }
 
+test "the page lists the offers that were withdrawn" {
+  var matter = matter_after(4)
+  matter.deal.set_allowance(1)
+  expect between(page_of(matter), "</div>", "<h2>Topics") == words_of("""
+    Withdrawn offers (1)
+    Tell the supplier that we no longer offer:
+    Once a year on audit , only if they accept Net 60 on payment .
+    """)
+}
+
 test "the page says how a negotiation ended" {
   var signed = matter_after(9), abandoned = matter_after(9)
   signed.deal.record_round(none, [
