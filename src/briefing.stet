@@ -1,7 +1,7 @@
 // Tells the reviewer what to do next.
 import json { Json }
 import ./matter { Matter, Status }
-import ./negotiation { Negotiation, Offer }
+import ./negotiation { Negotiation, Offer, Pace, with_offers }
 import ./playbook { Term }
 import ./strategy
 
@@ -13,6 +13,7 @@ pub type Briefing {
   pub readonly reviewer: Text,
   pub readonly turn: Int,
   pub readonly status: Status,
+  pub readonly pace: Pace,
   pub readonly allowance: Int,
   pub readonly risk: Int,
   pub readonly next: Action,
@@ -22,6 +23,7 @@ pub type Briefing {
   claim @risk <= @allowance
   claim if @next is :counteroffer(counter) { counter.package_risk <= @allowance }
   claim if @next is :trade(trade) { trade.package_risk <= @allowance }
+  claim if @next is :markup(markup) { markup.package_risk <= @allowance }
 
 pub Briefing is Json
 
@@ -29,6 +31,7 @@ pub type Action =
   | review(Review)
   | counteroffer(Counteroffer)
   | trade(Trade)
+  | markup(Markup)
   | ask_counsel(Question)
   | sign
   | walk_away
@@ -43,6 +46,9 @@ pub data Review { topic: Text, ladder: List<Rung> }
 // `package_risk` is that of the whole contract, if the offer is accepted.
 pub data Counteroffer { offer: Clause, package_risk: Int }
 pub data Trade { give: Clause, get: Clause, package_risk: Int }
+
+// Its `package_risk` is for all of its offers together.
+pub data Markup { offers: List<ListedOffer>, package_risk: Int }
 
 // An offer in a list is written as it is alone, but without a risk of its own.
 pub type ListedOffer = counteroffer(ListedCounteroffer) | trade(ListedTrade)
@@ -60,6 +66,7 @@ pub type Obstacle = over_allowance | no_fallback_left
 
 pub fn Briefing.of(id: Str, matter: Matter) -> Briefing {
   claim result.turn == matter.turn and result.allowance == matter.deal.allowance
+  claim result.pace == matter.deal.pace
   claim result.risk == matter.deal.playbook.exact_risk(matter.deal.standing)
   claim describes(result.next, matter.deal)
   claim lists(result.withdrawn, matter.deal, matter.deal.withdrawn)
@@ -70,6 +77,7 @@ pub fn Briefing.of(id: Str, matter: Matter) -> Briefing {
     reviewer: matter.reviewer_name,
     turn: matter.turn,
     status: matter.status(),
+    pace: matter.deal.pace,
     allowance: matter.deal.allowance,
     risk: matter.deal.risk(),
     next: next_action(matter.deal),
@@ -86,6 +94,8 @@ pub spec fn describes(action: Action, deal: Negotiation) -> Bool {
     (:trade(shown), :propose([:trade(give, get)])) => quotes(shown.give, deal, give)
       and quotes(shown.get, deal, get)
       and shown.package_risk == risk_if_accepted(deal, give)
+    (:markup(shown), :propose(offers)) => lists(shown.offers, deal, offers)
+      and shown.package_risk == deal.playbook.exact_risk(with_offers(deal.standing, offers))
     (:review(shown), :review(topic)) => deal.playbook.topics.get(topic)?.name == shown.topic
     (:ask_counsel(_), :ask_counsel) | (:sign, :sign) | (:walk_away, :walk_away) => true
     else => false
@@ -120,7 +130,15 @@ fn next_action(deal: Negotiation) -> Action {
     :review(topic) => {
       :review(Review { topic: deal.playbook.topics[topic].name, ladder: rungs(deal, topic) })
     }
-    :propose(offers) => proposal(deal, offers[0])
+    :propose(offers) => match deal.pace {
+      :clause => proposal(deal, offers[0])
+      :markup => {
+        :markup(Markup {
+          offers: listed(deal, offers),
+          package_risk: deal.risk_if_accepted(offers),
+        })
+      }
+    }
     :ask_counsel => :ask_counsel(Question { stuck: stuck_topics(deal) })
     :sign => :sign
     :walk_away => :walk_away

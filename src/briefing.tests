@@ -1,11 +1,12 @@
 // These compare the JSON that a client is sent.
-import ./samples { matter_after, new_matter }
+import ./samples { markup_matter, matter_after, new_matter }
 
 fn next_of(matter: Matter) -> Text { json.encode(Briefing.of("m", matter).next) }
 
 test "a briefing has the negotiation's particulars" {
   expect json.encode(Briefing.of("m", matter_after(8))).starts_with(
-    `{"id":"m","supplier":"Acme","reviewer":"ann","turn":8,"status":"open","allowance":20,"risk":3,`
+    `{"id":"m","supplier":"Acme","reviewer":"ann","turn":8,"status":"open","pace":"clause",`
+      + `"allowance":20,"risk":3,`
   )
 }
 
@@ -28,6 +29,15 @@ test "a trade's risk has what we give, and not what they were asking" {
     == `{"action":"trade",`
       + `"give":{"topic":"audit","rung":1,"wording":"Once a year"},`
       + `"get":{"topic":"payment","rung":0,"wording":"Net 60"},"package_risk":3}`
+}
+
+test "a markup has its offers in order, and one risk for them all" {
+  expect next_of(markup_matter())
+    == `{"action":"markup","offers":[{"action":"trade",`
+      + `"give":{"topic":"liability","rung":1,"wording":"Twice the fees"},`
+      + `"get":{"topic":"payment","rung":0,"wording":"Net 60"}},`
+      + `{"action":"counteroffer","offer":{"topic":"audit","rung":1,"wording":"Once a year"}}],`
+      + `"package_risk":16}`
 }
 
 test "counsel is told what's in the way on each open topic, and on no other" {

@@ -15,6 +15,9 @@ pub type Stance = unheard | asks(Size) | off_ladder(Wording) | agreed
 pub type Offer = counter(Term) | trade(give: Term, get: Term)
 pub type Answer = accepted | rejected
 
+// Offers go out one to a round, or together in a markup of the whole contract.
+pub type Pace = clause | markup
+
 // A position of the supplier's, as the reviewer records it.
 pub type Ask = rung(Size) | wording(Wording)
 pub data Heard { topic: Size, ask: Ask }
@@ -38,6 +41,7 @@ pub type Refusal =
 pub type Negotiation {
   pub readonly playbook: Playbook,
   pub readonly allowance: Points,
+  pub readonly pace: Pace = :clause,
   pub readonly standing: List<Size>,
   pub readonly stances: List<Stance>,
   pub readonly offers: List<Offer> = [],
@@ -59,7 +63,9 @@ pub type Negotiation {
 
   // The offers fit the allowance even if all of them are accepted.
   claim all_fit(@playbook, @standing, @offers, @allowance)
-  claim @offers.size <= 1
+
+  // allow(slow-guard): there's at most one offer out for each of the 100 topics.
+  claim are_apart(@offers) and (@pace is :markup or @offers.size <= 1)
 
   // A topic is open only while the supplier asks for more than we've offered.
   claim every topic in 0..@stances.size {
@@ -116,7 +122,8 @@ pub type Negotiation {
     }
   }
 
-  // Nothing changes the allowance or a ladder along the way.
+  // Nothing changes the pace, the allowance or a ladder along the way.
+  claim every method { @pace == old @pace }
   claim every method except [set_allowance] { @allowance == old @allowance }
   claim every method except [add_fallback] { @playbook == old @playbook }
 
@@ -258,10 +265,15 @@ spec fn Negotiation.is_same_clause(self, one: Term, other: Term) -> Bool {
     and ladder[one.rung].wording == ladder[other.rung].wording
 }
 
-pub fn Negotiation.new(take playbook: Playbook, allowance: Points) -> Negotiation {
+pub fn Negotiation.new(
+  take playbook: Playbook,
+  allowance: Points,
+  pace: Pace = :clause,
+) -> Negotiation {
   claim if succeeds {
     result.playbook == old playbook
       and result.allowance == allowance
+      and result.pace == pace
       and result.standing.all(rung => rung == 0)
       and result.stances.has(:unheard)
   }
@@ -275,7 +287,7 @@ pub fn Negotiation.new(take playbook: Playbook, allowance: Points) -> Negotiatio
   if risk > allowance { fail Refusal.allowance_too_low(risk) }
 
   stances = List.filled(standing.size, Stance.unheard)
-  Negotiation { playbook, allowance, standing, stances }
+  Negotiation { playbook, allowance, pace, standing, stances }
 }
 
 // The term that the offer would commit us to.
@@ -293,13 +305,32 @@ spec fn Offer.terms(self) -> [Term] {
   }
 }
 
-spec fn Offer.is_about(self, topic: Int) -> Bool { @terms().any(term => term.topic == topic) }
+pub fn Offer.is_about(self, topic: Size) -> Bool {
+  match self {
+    :counter(term) => term.topic == topic
+    :trade(give, get) => give.topic == topic or get.topic == topic
+  }
+}
+
+// No topic is in two of the offers.
+pub spec fn are_apart(offers: [Offer]) -> Bool {
+  every later in 0..offers.size {
+    every earlier in 0..later { not offers[earlier].overlaps(offers[later]) }
+  }
+}
+
+pub spec fn Offer.overlaps(self, other: Offer) -> Bool {
+  match other {
+    :counter(term) => @is_about(term.topic)
+    :trade(give, get) => @is_about(give.topic) or @is_about(get.topic)
+  }
+}
 
 spec fn Negotiation.has_agreed(self, term: Term) -> Bool {
   @stances.get(term.topic) == :agreed and @standing.get(term.topic) == term.rung
 }
 
-fn with_term(package: [Size], term: Term) -> List<Size> {
+pub fn with_term(package: [Size], term: Term) -> List<Size> {
   require term.topic < package.size
   claim result == package.with_item_at(term.topic, term.rung)
 
@@ -446,12 +477,13 @@ pub fn Negotiation.record_round(edit self, answer: Answer?, positions: [Heard]) 
   }
 
   @check_open()
-  match (@offers.first(), answer) {
-    (some(offer), some(:accepted)) => @accept(offer)
-    (some(offer), some(:rejected)) => @reject(offer)
-    (some(_), none) => fail Refusal.answer_needed
-    (none, some(_)) => fail Refusal.no_offer
-    (none, none) => {}
+  if @offers.is_empty() and answer is not none { fail Refusal.no_offer }
+  for offer in copy @offers {
+    match answer {
+      some(:accepted) => @accept(offer)
+      some(:rejected) => @reject(offer)
+      none => fail Refusal.answer_needed
+    }
   }
 
   spec answered = self
@@ -469,7 +501,7 @@ pub fn Negotiation.record_round(edit self, answer: Answer?, positions: [Heard]) 
 fn Negotiation.accept(edit self, offer: Offer) {
   proved require @offers.has(offer)
 
-  @offers = []
+  @offers.retain(out => out != offer)
   term = offer.concession()
   @standing[term.topic] = term.rung
   @stances[term.topic] = :agreed
@@ -479,7 +511,7 @@ fn Negotiation.accept(edit self, offer: Offer) {
 fn Negotiation.reject(edit self, offer: Offer) {
   proved require @offers.has(offer)
 
-  @offers = []
+  @offers.retain(out => out != offer)
   @rejected.push(offer)
   match offer {
     :counter(term) => {
@@ -544,9 +576,22 @@ pub fn Negotiation.set_allowance(edit self, allowance: Points) {
 
   @check_open()
   if @risk() > allowance { fail Refusal.allowance_too_low(@risk()) }
-  if @risk_if_accepted(@offers) > allowance { @withdrawn.append(replace(edit @offers, [])) }
+  kept = @offers_within(allowance)
+  @withdrawn.append(@offers.filter(offer => not kept.has(offer)))
+  @offers = kept
   @allowance = allowance
   @keep_or_choose_offers()
+}
+
+// Goes through the offers in order, and keeps each that fits with those kept before it.
+fn Negotiation.offers_within(self, allowance: Points) -> List<Offer> {
+  var kept = List<Offer>()
+  for offer in @offers {
+    kept.push(offer)
+    if @risk_if_accepted(kept) > allowance { _ = kept.pop() }
+  }
+
+  kept
 }
 
 // Adds a rung to the bottom of a ladder, for this negotiation alone.

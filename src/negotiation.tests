@@ -1,7 +1,5 @@
 import ./playbook { Topic }
-import ./samples { playbook_of, term, together, topic_of }
-
-fn asks(topic: Size, rung: Size) -> Heard { Heard { topic, ask: :rung(rung) } }
+import ./samples { asks, counter, playbook_of, term, together, topic_of }
 
 fn says(topic: Size, wording: Str) -> Heard { Heard { topic, ask: :wording(wording) } }
 
@@ -22,8 +20,6 @@ fn stonewall(edit deal: Negotiation) -> List<Offer> {
 
   offers
 }
-
-fn counter(topic: Size, rung: Size) -> Offer { :counter(term(topic, rung)) }
 
 test "every topic is reviewed before anything is offered" {
   var deal = Negotiation(playbook_of([[0, 1], [0, 1], [0, 1]]), 9)

@@ -1,6 +1,6 @@
 // Playbooks and negotiations for the tests.
 import ./matter { Matter }
-import ./negotiation { Heard, Negotiation }
+import ./negotiation { Heard, Negotiation, Offer, Pace }
 import ./playbook { Combination, Playbook, Points, Position, Term, Topic }
 
 // Makes a playbook from the risk of each rung of each ladder.
@@ -18,6 +18,10 @@ pub fn playbook_of(ladders: [List<Points>], combinations: [Combination] = []) ->
 
 pub fn term(topic: Size, rung: Size) -> Term { Term { topic, rung } }
 
+pub fn asks(topic: Size, rung: Size) -> Heard { Heard { topic, ask: :rung(rung) } }
+
+pub fn counter(topic: Size, rung: Size) -> Offer { :counter(term(topic, rung)) }
+
 pub fn together(terms: [Term], penalty: Points) -> Combination {
   Combination { reason: "worse together", terms: copy terms, penalty }
 }
@@ -28,7 +32,7 @@ pub fn topic_of(name: Str, rungs: [(Str, Points)]) -> Topic {
 
 // Ann's negotiation with Acme, before its first round. Its names and numbers all differ, so that
 // none can be shown in place of another.
-pub fn new_matter() -> Matter {
+pub fn new_matter(pace: Pace = :clause) -> Matter {
   playbook = Playbook {
     name: "Supply",
     topics: [
@@ -43,14 +47,14 @@ pub fn new_matter() -> Matter {
     ],
   }
 
-  deal = Negotiation(playbook, 20) catch _ { panic("the preferred package fits") }
+  deal = Negotiation(playbook, 20, pace) catch _ { panic("the preferred package fits") }
   Matter { supplier: "Acme", reviewer_id: "id of ann", reviewer_name: "ann", deal }
 }
 
 // The same, after this many rounds. The supplier takes our position on law, holds out on the rest,
 // and accepts only the plain offer of a yearly audit. Round 4 brings a trade, and round 9 leaves
 // no move.
-pub fn matter_after(rounds: Size) -> Matter {
+pub fn matter_after(rounds: Size, pace: Pace = :clause) -> Matter {
   opening = [
     Heard { topic: 0, ask: :rung(2) },
     Heard { topic: 1, ask: :rung(1) },
@@ -58,7 +62,7 @@ pub fn matter_after(rounds: Size) -> Matter {
     Heard { topic: 3, ask: :rung(0) },
   ]
 
-  var matter = new_matter()
+  var matter = new_matter(pace)
   for _ in 0..rounds {
     match matter.deal.offers.first() {
       none => matter.deal.record_round(none, opening)
@@ -71,3 +75,6 @@ pub fn matter_after(rounds: Size) -> Matter {
 
   matter
 }
+
+// The same supplier by markups, when a trade and a counteroffer are out.
+pub fn markup_matter() -> Matter { matter_after(3, :markup) }

@@ -45,6 +45,11 @@ fn next_step(action: Action) -> Html {
       <p>Offer {exchange(trade.give, trade.get)}.</p>
       <p>The package's risk would be {trade.package_risk}.</p>
       """
+    :markup(contract) => """
+      <p>Send a markup that offers:</p>
+      <ol>{contract.offers.map(offer => listed_item(offer))}</ol>
+      <p>If all are accepted, the package's risk would be {contract.package_risk}.</p>
+      """
     :ask_counsel(question) => """
       <p>Ask counsel. No permitted move remains.</p>
       <ul>{question.stuck.map(stuck => stuck_item(stuck))}</ul>

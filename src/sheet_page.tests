@@ -1,6 +1,6 @@
 import ./matter { Matter }
 import ./negotiation { Heard }
-import ./samples { matter_after, new_matter }
+import ./samples { markup_matter, matter_after, new_matter }
 
 fn page_of(matter: Matter) -> Text { render(Sheet.of("m", matter)).into_text() }
 
@@ -63,6 +63,15 @@ test "a printed counteroffer has its own risk, and the total leaves it out" {
   matter = matter_after(8)
   expect next_step_of(matter) == "Offer Net 30 on payment . The package's risk would be 14."
   expect between(page_of(matter), "Total", "</table>") == "3"
+}
+
+test "a printed markup has each of its offers" {
+  expect next_step_of(markup_matter()) == words_of("""
+    Send a markup that offers:
+    Twice the fees on liability , only if they accept Net 60 on payment .
+    Once a year on audit .
+    If all are accepted, the package's risk would be 16.
+    """)
 }
 
 test "the page lists the offers that were withdrawn" {

@@ -1,56 +1,81 @@
-// Chooses the next offer: concede as little, and as late, as the supplier allows.
-import ./negotiation { Negotiation, Offer }
+// Chooses the next offers: concede as little, and as late, as the supplier allows.
+import ./negotiation { Negotiation, Offer, with_offers, with_term }
 import ./playbook { Term }
 import ./repeats
 
-// Returns none until every topic has been heard, so that no allowance is spent on one clause before
-// the rest are known, and when no permitted move remains.
+// What may be offered, before any of it is priced. Each list is in the playbook's order.
+data Moves { positions: List<Term>, for_trades: List<Term>, for_counters: List<Term> }
+
+// Returns a markup, or at the clause pace just its first offer. There's none until every topic has
+// been heard, so that no allowance is spent on one clause before the rest are known, or when no
+// permitted move remains.
 pub fn choose_offers(deal: Negotiation) -> List<Offer> {
-  if choose_offer(deal) is some(offer) { [offer] } else { [] }
-}
+  claim every offer in result { is_small_move(deal, offer) }
+  claim if result.is_empty() and not deal.stances.has(:unheard) { deal.has_no_move() }
 
-fn choose_offer(deal: Negotiation) -> Offer? {
-  claim if result is some(offer) { is_small_move(deal, offer) }
-  claim if result is none and not deal.stances.has(:unheard) { deal.has_no_move() }
-
-  if deal.stances.has(:unheard) { return none }
-  if untried_position(deal) is some(offer) { return offer }
-
-  // A rejected trade costs nothing and a rejected counteroffer does, so every trade goes first.
-  fallbacks = affordable_fallbacks(deal)
-  cheapest_trade(deal, fallbacks) else cheapest_counter(deal, fallbacks)
-}
-
-// Our standing position on the first open topic where the supplier hasn't rejected it yet.
-fn untried_position(deal: Negotiation) -> Offer? {
-  claim if result is some(offer) { is_small_move(deal, offer) }
-  claim if result is none {
-    every term: Term {
-      if deal.is_permitted(:counter(term)) and not deal.is_barred_by_repeat(term) {
-        term.rung > deal.standing[term.topic]
-      }
-    }
+  if deal.stances.has(:unheard) { return [] }
+  moves = moves_in(deal)
+  var chosen = List<Offer>()
+  while next_offer(deal, moves, chosen) is some(offer) {
+    chosen.push(offer)
+    if deal.pace is :clause { break }
   }
 
-  for topic, stance in deal.stances {
-    rung = deal.standing[topic]
-    if repeats.is_repeat(deal.playbook.topics[topic].ladder, rung) { continue }
-    offer = Offer.counter(Term { topic, rung })
-    if stance is not :agreed and not deal.rejected.has(offer) { return offer }
-  }
-
-  none
+  chosen
 }
 
 // Each fallback is tried in one trade, so that a supplier who won't trade isn't sent every pair.
-fn cheapest_trade(deal: Negotiation, fallbacks: [Term]) -> Offer? {
-  proved require every term in fallbacks { is_affordable_fallback(deal, term) }
-  claim if result is some(offer) { is_small_move(deal, offer) }
+// It's offered outright only after that, or if there's nothing left to trade it for.
+fn moves_in(deal: Negotiation) -> Moves {
+  var moves = Moves { positions: [], for_trades: [], for_counters: [] }
+  for topic, stance in deal.stances {
+    if stance is :agreed { continue }
+    if untried_position(deal, topic) is some(term) { moves.positions.push(term) }
+    term = next_fallback(deal, topic) else continue
+    if was_traded(deal, term) or is_only_open(deal, topic) {
+      moves.for_counters.push(term)
+    } else {
+      moves.for_trades.push(term)
+    }
+  }
 
-  untraded = fallbacks.filter(term => not was_traded(deal, term))
-  give = try untraded.min_by(term => deal.risk_with(term))
-  topic = try worst_demand(deal, give.topic)
-  :trade(give, Term { topic, rung: deal.standing[topic] })
+  moves
+}
+
+// The next offer on the topics that `chosen` leaves free, priced as if those were all accepted.
+fn next_offer(deal: Negotiation, moves: Moves, chosen: [Offer]) -> Offer? {
+  if moves.positions.first_where(term => is_free(chosen, term.topic)) is some(term) {
+    return :counter(term)
+  }
+
+  // A rejected trade costs nothing and a rejected counteroffer does, so every trade goes first.
+  if cheapest(deal, chosen, moves.for_trades) is some(give)
+      and worst_demand(deal, chosen, give.topic) is some(topic) {
+    return :trade(give, Term { topic, rung: deal.standing[topic] })
+  }
+
+  :counter(try cheapest(deal, chosen, moves.for_counters))
+}
+
+fn is_free(chosen: [Offer], topic: Size) -> Bool { not chosen.any(offer => offer.is_about(topic)) }
+
+fn is_only_open(deal: Negotiation, topic: Size) -> Bool {
+  every other, stance in deal.stances { other == topic or stance is :agreed }
+}
+
+// Our standing position on the topic, unless the supplier has rejected it.
+fn untried_position(deal: Negotiation, topic: Size) -> Term? {
+  term = Term { topic, rung: deal.standing[topic] }
+  if repeats.is_repeat(deal.playbook.topics[topic].ladder, term.rung) { return none }
+  if deal.rejected.has(:counter(term)) { none } else { term }
+}
+
+// The cheapest of these fallbacks whose topic is free, if it fits the allowance.
+fn cheapest(deal: Negotiation, chosen: [Offer], fallbacks: [Term]) -> Term? {
+  package = with_offers(deal.standing, chosen)
+  free = fallbacks.filter(term => is_free(chosen, term.topic))
+  term = try free.min_by(one => deal.playbook.risk(with_term(package, one)))
+  if deal.playbook.fits(with_term(package, term), deal.allowance) { term } else { none }
 }
 
 // Whether this much, or more, has been offered in a trade.
@@ -60,20 +85,21 @@ fn was_traded(deal: Negotiation, term: Term) -> Bool {
   })
 }
 
-// The open topic, other than `except`, where giving in to the supplier would add the most risk.
-// Wording that counsel hasn't scored counts as the worst.
-fn worst_demand(deal: Negotiation, except: Size) -> Size? {
+// The free open topic, other than `except`, where giving in to the supplier would add the most
+// risk. Wording that counsel hasn't scored counts as the worst.
+fn worst_demand(deal: Negotiation, chosen: [Offer], except: Size) -> Size? {
   claim if result is some(topic) {
     topic != except and topic < deal.stances.size and deal.stances[topic] is not :agreed
   }
 
+  package = with_offers(deal.standing, chosen)
   var worst: Size? = none, worst_risk = -1
   for topic, stance in deal.stances {
-    if topic == except { continue }
+    if topic == except or not is_free(chosen, topic) { continue }
     match stance {
       :off_ladder(_) => return topic
       :asks(rung) => {
-        risk = deal.risk_with(Term { topic, rung })
+        risk = deal.playbook.risk(with_term(package, Term { topic, rung }))
         if risk > worst_risk {
           worst = topic
           worst_risk = risk
@@ -84,44 +110,6 @@ fn worst_demand(deal: Negotiation, except: Size) -> Size? {
   }
 
   worst
-}
-
-fn cheapest_counter(deal: Negotiation, fallbacks: [Term]) -> Offer? {
-  proved require every term in fallbacks { is_affordable_fallback(deal, term) }
-  claim if result is some(offer) { is_small_move(deal, offer) } else { fallbacks.is_empty() }
-
-  :counter(try fallbacks.min_by(term => deal.risk_with(term)))
-}
-
-// The next fallback on each open topic, where that fits the allowance.
-fn affordable_fallbacks(deal: Negotiation) -> List<Term> {
-  claim every term in result { is_affordable_fallback(deal, term) }
-  claim if result.is_empty() {
-    every term: Term { not (is_fallback(deal, term) and deal.can_afford(term)) }
-  }
-
-  var fallbacks = List<Term>()
-  for topic, stance in deal.stances {
-    invariant if fallbacks.is_empty() {
-      every term: Term {
-        not (term.topic < topic and is_fallback(deal, term) and deal.can_afford(term))
-      }
-    }
-
-    if stance is :agreed { continue }
-    term = next_fallback(deal, topic) else continue
-    prove every later: Term {
-      if later.topic == topic and later.rung >= term.rung and deal.can_afford(later) {
-        deal.can_afford(term)
-      }
-    } by {
-      earlier_rung_is_cheaper(deal, term, later)
-    }
-
-    if deal.risk_with(term) <= deal.allowance { fallbacks.push(term) }
-  }
-
-  fallbacks
 }
 
 // A permitted move that goes down by at most one wording, and whose words haven't been rejected.
@@ -136,18 +124,6 @@ pub spec fn is_fallback(deal: Negotiation, term: Term) -> Bool {
   term.topic < deal.standing.size
     and deal.standing[term.topic] < term.rung < deal.playbook.topics[term.topic].ladder.size
     and not deal.is_barred_by_repeat(term)
-}
-
-spec fn is_affordable_fallback(deal: Negotiation, term: Term) -> Bool {
-  is_fallback(deal, term) and deal.is_small_step(term) and deal.can_afford(term)
-}
-
-// If the next fallback doesn't fit the allowance, no later one does, since conceding never lowers
-// risk.
-proof fn earlier_rung_is_cheaper(deal: Negotiation, term: Term, later: Term) {
-  claim if deal.can_offer(term) and later.topic == term.topic and later.rung >= term.rung {
-    if deal.can_afford(later) { deal.can_afford(term) }
-  }
 }
 
 // The next rung down that has new wording. Returns none at the bottom of the topic's ladder, and
