@@ -1,6 +1,7 @@
 // Negotiations that go by markups.
-import ./negotiation { Negotiation, Offer }
+import ./negotiation { Answer, Negotiation, Offer }
 import ./playbook { Points }
+import ./replies { Reply }
 import ./samples { asks, counter, playbook_of, term, together }
 
 const liability = 0
@@ -21,7 +22,7 @@ fn after_markups(count: Size, allowance: Points = 8) -> Negotiation {
 
   var deal = Negotiation(playbook, allowance, :markup)
   deal.record_round(none, [asks(liability, 2), asks(audit, 1), asks(payment, 2), asks(renewal, 1)])
-  for _ in 0..count { deal.record_round(:rejected, []) }
+  for _ in 0..count { deal.record_round(:to_all(:rejected), []) }
   deal
 }
 
@@ -46,7 +47,7 @@ test "the riskiest demand is priced with the offers before it too" {
 
   var deal = Negotiation(playbook, 9, :markup)
   deal.record_round(none, List.filled_by(5, topic => asks(topic, 1)))
-  deal.record_round(:rejected, [])
+  deal.record_round(:to_all(:rejected), [])
 
   // Topic 3 waits. It fits, but no trade has tried it and no topic is left to trade it for.
   expect deal.shows([trade(0, 1, 1, 0), trade(2, 1, 4, 0)], 3)
@@ -54,9 +55,9 @@ test "the riskiest demand is priced with the offers before it too" {
 
 test "a markup that's accepted is signed, and one that's rejected leaves only its counteroffers" {
   var accepted = after_markups(2), rejected = after_markups(2)
-  accepted.record_round(:accepted, [])
+  accepted.record_round(:to_all(:accepted), [])
   expect accepted.next() is :sign and accepted.risk() == 8
-  rejected.record_round(:rejected, [])
+  rejected.record_round(:to_all(:rejected), [])
   expect rejected.next() == :review(renewal) and rejected.risk() == 2
 }
 
@@ -84,4 +85,68 @@ test "a markup that was all withdrawn comes back with its allowance" {
   expect deal.next() is :ask_counsel and deal.withdrawn == was.offers
   deal.set_allowance(8)
   expect deal == was
+}
+
+fn answers(accepted: [Size] = [], rejected: [Size] = []) -> Reply {
+  var by_topic = Map<Size, Answer>()
+  for topic in accepted { by_topic[topic] = :accepted }
+  for topic in rejected { by_topic[topic] = :rejected }
+  :by_topic(by_topic)
+}
+
+test "a trade lapses if either half is refused" {
+  (taken, refused) = each((payment, liability), (liability, payment))
+  var deal = after_markups(1)
+  deal.record_round(answers(accepted: [taken], rejected: [refused, renewal, audit]), [])
+  expect deal == after_markups(2) and deal.risk() == 0 and not deal.stances.has(:agreed)
+}
+
+test "asking for the concession of a trade that lapsed doesn't get it" {
+  var deal = after_markups(1)
+  reply = answers(accepted: [payment, renewal, audit], rejected: [liability])
+  deal.record_round(reply, [asks(payment, 1)])
+  expect deal.standing == [0, 0, 0, 1] and deal.stances[payment] == :asks(1)
+}
+
+test "the offers that aren't answered stay out, and the next markup waits for them" {
+  var deal = after_markups(1)
+  deal.record_round(answers(accepted: [payment, liability]), [])
+  expect deal.stances == [:agreed, :asks(1), :agreed, :asks(1)] and deal.risk() == 1
+  expect deal.shows([trade(renewal, 1, audit, 0)], 2)
+  deal.record_round(answers(rejected: [renewal, audit]), [])
+  expect deal.shows([trade(audit, 1, renewal, 0)], 7)
+}
+
+test "a topic is reviewed again only once the rest of the markup is answered" {
+  var deal = after_markups(2)
+  deal.record_round(answers(rejected: [renewal]), [])
+  expect deal.shows([trade(audit, 1, liability, 0), counter(payment, 1)], 8)
+  deal.record_round(answers(accepted: [audit, liability, payment]), [])
+  expect deal.next() == :review(renewal)
+}
+
+test "a round may give only a position, on a topic that's waiting" {
+  var deal = after_markups(2)
+  deal.set_allowance(3)
+  deal.record_round(each(none, some(answers())), [asks(payment, 0)])
+  expect deal.stances[payment] is :agreed and deal.withdrawn.is_empty()
+  expect deal.shows([trade(audit, 1, liability, 0), counter(renewal, 1)], 3)
+}
+
+test "a round can't answer half a trade, or give a position on an offer that stays out" {
+  var deal = after_markups(1)
+  expect deal.record_round(answers(accepted: [each(0..4)]), []) fails :answer_needed
+  expect deal.record_round(answers(rejected: [payment]), []) fails :answer_needed
+  expect deal.record_round(none, [asks(liability, 0)]) fails :answer_needed
+  first_trade = answers(accepted: [payment, liability])
+  expect deal.record_round(first_trade, [asks(each(audit, renewal), 1)]) fails :answer_needed
+}
+
+test "an offer that's withdrawn or already answered takes no answer" {
+  var deal = after_markups(2)
+  deal.set_allowance(3)
+  expect deal.record_round(answers(accepted: [payment]), []) fails :no_offer
+  expect deal.record_round(answers(rejected: [audit, payment]), []) fails :no_offer
+  deal.record_round(answers(rejected: [renewal]), [])
+  expect deal.record_round(answers(accepted: [renewal]), []) fails :no_offer
 }

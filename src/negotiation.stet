@@ -6,6 +6,7 @@ import ./changes
 import ./playbook { Playbook, Points, Position, Term, Wording, max_rungs }
 import ./playbook { conceding_never_lowers_risk, new_rungs_rescore_nothing }
 import ./repeats { has_no_repeat, is_same_wording }
+import ./replies { Reply, answer_on, outcome }
 import ./strategy
 
 // Where the supplier stands on a topic. Wording that's off the ladder is worse than every rung.
@@ -312,6 +313,19 @@ pub fn Offer.is_about(self, topic: Size) -> Bool {
   }
 }
 
+// Whether none of the offers is about the topic.
+pub fn is_free(offers: [Offer], topic: Size) -> Bool {
+  not offers.any(offer => offer.is_about(topic))
+}
+
+spec fn Offer.is_accepted_in(self, reply: Reply?) -> Bool {
+  every term in @terms() { answer_on(reply, term.topic) == :accepted }
+}
+
+spec fn Offer.is_refused_in(self, reply: Reply?) -> Bool {
+  any term in @terms() { answer_on(reply, term.topic) == :rejected }
+}
+
 // No topic is in two of the offers.
 pub spec fn are_apart(offers: [Offer]) -> Bool {
   every later in 0..offers.size {
@@ -419,47 +433,50 @@ fn Negotiation.check_open(self) {
   if not @is_open() { fail Refusal.closed }
 }
 
-// Records the supplier's answer to the offer that's out, and then any positions that they stated.
-// A round that's refused may have been partly applied, so the caller discards the negotiation.
-pub fn Negotiation.record_round(edit self, answer: Answer?, positions: [Heard]) {
+// Records the supplier's answers to the offers that are out, and then any positions that they
+// stated. A round that's refused may have been partly applied, so the caller discards the
+// negotiation.
+pub fn Negotiation.record_round(edit self, reply: Reply?, positions: [Heard]) {
   claim if succeeds {
-    (old self).is_open() and not @is_abandoned and @misses_no_move()
+    (old self).is_open() and not @is_abandoned and @misses_no_move() and @withdrawn.is_empty()
   }
 
-  claim if succeeds { @withdrawn.is_empty() }
-
-  claim if succeeds and answer == :rejected {
-    (old @offers).first() is some(offer) and @rejected.has(offer)
-  }
-
-  // A rejected trade concedes nothing, whatever positions come with it.
-  claim if (old @offers).first() is some(:trade(_, _)) and answer == :rejected {
-    every topic in 0..@standing.size { @standing[topic] <= (old @standing)[topic] }
-  }
-
-  // Nothing is conceded beyond the offer that was out, and nothing else is recorded as rejected.
-  claim every topic in 0..@standing.size {
-    @standing[topic] <= (old @standing)[topic]
-      or ((old @offers).first() is some(offer)
-        and offer.concession().topic == topic
-        and @standing[topic] <= offer.concession().rung)
+  // An offer is rejected if any of its topics is, and nothing else is recorded as rejected.
+  claim if succeeds {
+    every offer in old @offers {
+      if offer.is_refused_in(reply) { @rejected.has(offer) }
+    }
   }
 
   claim every offer in @rejected {
-    (old @rejected).has(offer) or ((old @offers).has(offer) and answer == :rejected)
+    (old @rejected).has(offer) or ((old @offers).has(offer) and offer.is_refused_in(reply))
+  }
+
+  // Nothing is conceded beyond an offer that was out and was answered. A trade concedes nothing
+  // unless both of its halves are accepted, whatever else the round has.
+  claim every topic in 0..@standing.size {
+    @standing[topic] <= (old @standing)[topic] or any offer in old @offers {
+      offer.concession().topic == topic
+        and @standing[topic] <= offer.concession().rung
+        and (offer.is_accepted_in(reply) or (offer is :counter(_) and offer.is_refused_in(reply)))
+    }
   }
 
   // An accepted offer settles each of its topics as it was offered. No other topic is agreed unless
   // the supplier named that very rung.
-  claim if succeeds and answer == :accepted {
-    (old @offers).first() is some(offer) and every term in offer.terms() { @has_agreed(term) }
+  claim if succeeds {
+    every offer in old @offers {
+      if offer.is_accepted_in(reply) {
+        every term in offer.terms() { @has_agreed(term) }
+      }
+    }
   }
 
   claim every topic in 0..@stances.size {
     if @stances[topic] is :agreed and (old @stances)[topic] is not :agreed {
       agreed = Term { topic, rung: @standing[topic] }
       positions.any(heard => heard.topic == topic and @names(heard.ask, agreed))
-        or (answer == :accepted and (old @offers).first() is some(offer) and offer.is_about(topic))
+        or (old @offers).any(offer => offer.is_about(topic) and offer.is_accepted_in(reply))
     }
   }
 
@@ -471,24 +488,24 @@ pub fn Negotiation.record_round(edit self, answer: Answer?, positions: [Heard]) 
     }
   }
 
-  // An answer to the offer that's out is always taken.
-  claim if not old @is_abandoned and not (old @offers).is_empty() and answer is not none {
+  // An answer to all that's out is always taken.
+  claim if not old @is_abandoned and not (old @offers).is_empty() and reply is some(:to_all(_)) {
     if positions.is_empty() { succeeds }
   }
 
   @check_open()
-  if @offers.is_empty() and answer is not none { fail Refusal.no_offer }
+  @check_answers(reply, positions)
   for offer in copy @offers {
-    match answer {
+    match outcome(reply, offer) {
       some(:accepted) => @accept(offer)
       some(:rejected) => @reject(offer)
-      none => fail Refusal.answer_needed
+      none => {}
     }
   }
 
   spec answered = self
   for heard in positions {
-    invariant @offers.is_empty() and @playbook == answered.playbook
+    invariant @offers == answered.offers and @playbook == answered.playbook
     invariant if answered.misses_no_rung() { @misses_no_rung() }
 
     @hear(heard)
@@ -496,6 +513,26 @@ pub fn Negotiation.record_round(edit self, answer: Answer?, positions: [Heard]) 
 
   @withdrawn = []
   @keep_or_choose_offers()
+}
+
+// Each answer needs an offer. Only a markup's offers may be left out, and then the round has to say
+// nothing about their topics.
+fn Negotiation.check_answers(self, reply: Reply?, positions: [Heard]) {
+  has_stray_answer = match reply {
+    some(:to_all(_)) => @offers.is_empty()
+    some(:by_topic(answers)) => answers.any((topic, _) => is_free(@offers, topic))
+    none => false
+  }
+
+  if has_stray_answer { fail Refusal.no_offer }
+  for offer in @offers {
+    if outcome(reply, offer) is not none { continue }
+    is_half_answered = offer is :trade(give, get)
+      and (answer_on(reply, give.topic) is not none or answer_on(reply, get.topic) is not none)
+    if @pace is :clause or is_half_answered or positions.any(heard => offer.is_about(heard.topic)) {
+      fail Refusal.answer_needed
+    }
+  }
 }
 
 fn Negotiation.accept(edit self, offer: Offer) {
@@ -525,8 +562,8 @@ fn Negotiation.reject(edit self, offer: Offer) {
 }
 
 fn Negotiation.hear(edit self, heard: Heard) {
-  proved require @offers.is_empty()
-  claim @offers.is_empty()
+  proved require is_free(@offers, heard.topic)
+  claim @offers == old @offers
   claim every topic in 0..@standing.size { @standing[topic] <= (old @standing)[topic] }
   claim if succeeds { @has_heard(heard) }
 

@@ -15,7 +15,7 @@ fn stonewall(edit deal: Negotiation) -> List<Offer> {
   var offers = List<Offer>()
   while deal.offers is [offer] {
     offers.push(offer)
-    deal.record_round(:rejected, [])
+    deal.record_round(:to_all(:rejected), [])
   }
 
   offers
@@ -41,7 +41,7 @@ test "a penalty counts against the allowance, even with a topic that's already a
   var deal = heard_all(playbook, each(6, 7), [1, 1])
   while deal.offers is [offer] {
     is_their_ask = offer is :counter(Term { rung: 1, .. })
-    deal.record_round(if is_their_ask { :accepted } else { :rejected }, [])
+    deal.record_round(:to_all(if is_their_ask { :accepted } else { :rejected }), [])
   }
 
   if deal.allowance == 7 {
@@ -60,8 +60,8 @@ test "wording that's off the ladder gets every fallback, and then goes to counse
 
 test "a supplier who asks for a rung in its own words is offered no more than that" {
   var deal = heard_all(playbook_of([[0, 1, 4]]), 9, [2])
-  deal.record_round(:rejected, [])
-  deal.record_round(:rejected, [says(0, each("rung 0", " Rung  0\n"))])
+  deal.record_round(:to_all(:rejected), [])
+  deal.record_round(:to_all(:rejected), [says(0, each("rung 0", " Rung  0\n"))])
   expect deal.next() is :sign and deal.standing == [0]
 }
 
@@ -69,7 +69,9 @@ test "wording that's on the ladder is that rung, whether it's ahead of us or alr
   var deal = heard_all(playbook_of([[0, 1], [0, 1, 4]]), 9, [0])
   deal.record_round(none, [says(0, "rung 0"), says(1, "rung 1")])
   expect deal.stances == [:agreed, :asks(1)]
-  expect deal.record_round(:rejected, [says(0, each("rung 1", "Theirs"))]) fails :already_agreed
+  expect deal.record_round(:to_all(:rejected), [
+    says(0, each("rung 1", "Theirs")),
+  ]) fails :already_agreed
 }
 
 test "once counsel adds the supplier's wording as a fallback, no offer goes beyond it" {
@@ -112,30 +114,30 @@ test "our positions come first, then trades, and then the cheapest plain fallbac
 // Returns a negotiation whose offer is topic 0's first fallback for our position on topic 2.
 fn at_a_trade() -> Negotiation {
   var deal = heard_all(playbook_of([[0, 1], [0, 4], [0, 2, 8]]), 4, [1, 1, 2])
-  for _ in 0..3 { deal.record_round(:rejected, []) }
+  for _ in 0..3 { deal.record_round(:to_all(:rejected), []) }
   expect deal.offers == [:trade(term(0, 1), term(2, 0))]
   deal
 }
 
 test "an accepted trade settles both of its topics" {
   var deal = at_a_trade()
-  deal.record_round(:accepted, [])
+  deal.record_round(:to_all(:accepted), [])
   expect deal.standing == [1, 0, 0] and deal.stances == [:agreed, :asks(1), :agreed]
 }
 
 test "a supplier who takes the concession and refuses the other half gets neither" {
   var deal = at_a_trade()
-  deal.record_round(:rejected, [asks(0, 1), asks(2, 2)])
+  deal.record_round(:to_all(:rejected), [asks(0, 1), asks(2, 2)])
   expect deal.standing == [0, 0, 0] and deal.stances[0] == :asks(1) and deal.risk() == 0
 
   // The allowance that it would have used is free again: this trade needs all four points.
-  deal.record_round(:rejected, [])
+  deal.record_round(:to_all(:rejected), [])
   expect deal.offers == [:trade(term(1, 1), term(2, 0))]
 }
 
 test "a trade can't be recorded as accepted while its other half is refused" {
   var deal = at_a_trade()
-  expect deal.record_round(:accepted, [asks(2, 2)]) fails :already_agreed
+  expect deal.record_round(:to_all(:accepted), [asks(2, 2)]) fails :already_agreed
 }
 
 test "a trade asks first for the topic whose wording is off the ladder" {
@@ -146,13 +148,13 @@ test "a trade asks first for the topic whose wording is off the ladder" {
 
 test "a round has to fit the negotiation" {
   var deal = heard_all(playbook_of([[0, 1], [0, 1]]), 5, [0])
-  expect deal.record_round(:accepted, []) fails :no_offer
+  expect deal.record_round(:to_all(:accepted), []) fails :no_offer
   expect deal.record_round(none, [asks(0, 1)]) fails :already_agreed
   expect deal.record_round(none, [asks(1, 2)]) fails :not_on_ladder
   expect deal.record_round(none, [asks(2, 0)]) fails :not_on_ladder
   deal.record_round(none, [asks(0, 0), asks(1, 1)])  // Restating what's agreed does no harm.
   expect deal.record_round(none, []) fails :answer_needed
-  deal.record_round(:accepted, [])
+  deal.record_round(:to_all(:accepted), [])
   expect deal.record_round(none, [asks(0, 0)]) fails :closed
 }
 
@@ -171,7 +173,7 @@ test "a larger allowance lets a stuck negotiation go on" {
 
 test "a smaller allowance withdraws an offer that no longer fits, but not a concession" {
   var deal = heard_all(playbook_of([[0, 2, 5]]), 9, [2])
-  for _ in 0..2 { deal.record_round(:rejected, []) }
+  for _ in 0..2 { deal.record_round(:to_all(:rejected), []) }
   deal.set_allowance(5)
   expect deal.offers == [counter(0, 2)]
   deal.set_allowance(4)
@@ -181,7 +183,7 @@ test "a smaller allowance withdraws an offer that no longer fits, but not a conc
 
 test "a withdrawn offer is listed until the next round, or until it's out again" {
   var deal = heard_all(playbook_of([[0, 4], [0, 1]]), 4, [1, 1])
-  for _ in 0..3 { deal.record_round(:rejected, []) }
+  for _ in 0..3 { deal.record_round(:to_all(:rejected), []) }
   trade = Offer.trade(term(0, 1), term(1, 0))
   expect deal.offers == [trade] and deal.withdrawn.is_empty()
 
@@ -192,13 +194,13 @@ test "a withdrawn offer is listed until the next round, or until it's out again"
   expect deal.offers.is_empty() and deal.withdrawn == [trade, counter(1, 1)]
   deal.set_allowance(4)
   expect deal.offers == [trade] and deal.withdrawn == [counter(1, 1)]
-  deal.record_round(:accepted, [])
+  deal.record_round(:to_all(:accepted), [])
   expect deal.withdrawn.is_empty()
 }
 
 test "walking away leaves the list of withdrawn offers as it was" {
   var deal = heard_all(playbook_of([[0, 4], [0, 1]]), 4, [1, 1])
-  for _ in 0..3 { deal.record_round(:rejected, []) }
+  for _ in 0..3 { deal.record_round(:to_all(:rejected), []) }
   deal.set_allowance(1)
   deal.abandon()
   expect deal.withdrawn == [:trade(term(0, 1), term(1, 0))]
@@ -206,7 +208,7 @@ test "walking away leaves the list of withdrawn offers as it was" {
 
 test "a ruling doesn't replace an offer that's out" {
   var deal = heard_all(playbook_of([[0, 1], [0, 4]]), 1, [1, 1])
-  for _ in 0..3 { deal.record_round(:rejected, []) }
+  for _ in 0..3 { deal.record_round(:to_all(:rejected), []) }
   expect deal.offers == [counter(0, 1)]
   deal.set_allowance(9)  // This makes room for a trade, which would otherwise go first.
   expect deal.offers == [counter(0, 1)] and deal.next() == :propose([counter(0, 1)])

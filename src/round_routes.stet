@@ -8,6 +8,7 @@ import ./matter { Matter }
 import ./negotiation { Answer, Ask, Heard }
 import ./playbook { Name, Topic, Wording }
 import ./refusals { bad_field }
+import ./replies { Reply }
 import ./state { database }
 import ./topic_names { TopicNames }
 import ./turns
@@ -45,7 +46,7 @@ fn play(edit matter: Matter, round: Round) -> Event {
   topics = matter.deal.playbook.topics
   offer = matter.deal.offers.first().map(out => history.offer_json(topics, out))
   positions = read_positions(topics, round.positions)
-  matter.deal.record_round(round.answer, positions)
+  matter.deal.record_round(round.answer.map(answer => Reply.to_all(answer)), positions)
   :round(history.Round { offer, answer: round.answer, positions: round.positions })
 }
 

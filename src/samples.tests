@@ -66,8 +66,8 @@ pub fn matter_after(rounds: Size, pace: Pace = :clause) -> Matter {
   for _ in 0..rounds {
     match matter.deal.offers.first() {
       none => matter.deal.record_round(none, opening)
-      some(:counter(Term { topic: 1, rung: 1 })) => matter.deal.record_round(:accepted, [])
-      some(_) => matter.deal.record_round(:rejected, [])
+      some(:counter(Term { topic: 1, rung: 1 })) => matter.deal.record_round(:to_all(:accepted), [])
+      some(_) => matter.deal.record_round(:to_all(:rejected), [])
     }
 
     matter.turn += 1

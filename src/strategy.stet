@@ -1,5 +1,5 @@
 // Chooses the next offers: concede as little, and as late, as the supplier allows.
-import ./negotiation { Negotiation, Offer, with_offers, with_term }
+import ./negotiation { Negotiation, Offer, is_free, with_offers, with_term }
 import ./playbook { Term }
 import ./repeats
 
@@ -56,8 +56,6 @@ fn next_offer(deal: Negotiation, moves: Moves, chosen: [Offer]) -> Offer? {
 
   :counter(try cheapest(deal, chosen, moves.for_counters))
 }
-
-fn is_free(chosen: [Offer], topic: Size) -> Bool { not chosen.any(offer => offer.is_about(topic)) }
 
 fn is_only_open(deal: Negotiation, topic: Size) -> Bool {
   every other, stance in deal.stances { other == topic or stance is :agreed }

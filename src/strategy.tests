@@ -1,6 +1,7 @@
 // Generated negotiations, watched by a referee who keeps separate books from the spec's words.
 import ./negotiation { Answer, Heard }
 import ./playbook { Combination, Points, Position }
+import ./replies { Reply }
 import ./samples { playbook_of, term, together }
 
 // Few values, so that topics, rungs and limits often meet.
@@ -108,7 +109,7 @@ fn Referee.play(edit self, edit deal: Negotiation, answer: Answer, positions: [H
     }
   }
 
-  deal.record_round(offer.map(_ => answer), open)
+  deal.record_round(offer.map(_ => Reply.to_all(answer)), open)
   @check(deal)
 }
 
