@@ -21,8 +21,16 @@ pub data Assignment { reviewer: Text, allowance: Points }
 pub data Allowance is Json { allowance: Points }
 pub data Fallback is Json { topic: Name, wording: Wording, risk: Points }
 
-// `offer` is the one that `answer` answers.
-pub data Round { offer: OfferJson?, answer: Answer?, positions: List<PositionJson> }
+// At the clause pace, `offer` is the one that `answer` answers. A markup's round has `answered`
+// in their place.
+pub data Round {
+  offer: OfferJson?,
+  answer: Answer?,
+  answered: List<AnsweredOffer>? = none,
+  positions: List<PositionJson>,
+}
+
+pub data AnsweredOffer { offer: OfferJson, outcome: Answer }
 
 // A supplier's position is a rung of the ladder, or else their own wording.
 pub data PositionJson { topic: Name, rung: Size? = none, wording: Wording? = none }

@@ -440,6 +440,238 @@ test "the sheet lists the penalties, and escapes the supplier's wording" with sc
   })
 }
 
+const four_topics = `
+  {
+    "name": "Four topics",
+    "topics": [
+      {"name": "liability", "ladder": [
+        {"wording": "Uncapped", "risk": 0},
+        {"wording": "Twice the fees", "risk": 3},
+        {"wording": "The fees", "risk": 6}]},
+      {"name": "audit", "ladder": [
+        {"wording": "At any time", "risk": 0}, {"wording": "Once a year", "risk": 2}]},
+      {"name": "payment", "ladder": [
+        {"wording": "Net 60", "risk": 0},
+        {"wording": "Net 30", "risk": 1},
+        {"wording": "Net 10", "risk": 2}]},
+      {"name": "renewal", "ladder": [
+        {"wording": "By agreement", "risk": 0}, {"wording": "Automatic", "risk": 1}]}],
+    "combinations": [
+      {"reason": "Unchecked bills", "penalty": 4,
+       "terms": [{"topic": "payment", "rung": 1}, {"topic": "audit", "rung": 1}]}]
+  }
+  `
+
+const four_demands = `
+  {"turn": 0, "positions": [
+    {"topic": "liability", "rung": 2}, {"topic": "audit", "rung": 1},
+    {"topic": "payment", "rung": 2}, {"topic": "renewal", "rung": 1}]}
+  `
+
+const all_four = "liability audit payment renewal"
+
+// `pace` is JSON, or none to leave it out.
+fn open_four_topics(cleo: TestClient, reviewer_id: Str, pace: Str?) -> Reply {
+  playbook = cleo.post("/playbooks", four_topics).text_at("id")
+  opening = json.object().put("supplier", "Acme").put("playbook", playbook)
+  body = opening.put("reviewer", reviewer_id).put("allowance", 8).finish()
+  cleo.post(
+    "/negotiations",
+    if pace is some(given) { `{"pace":` + given + "," + body[1..] } else { body },
+  )
+}
+
+// The supplier has asked for the bottom of each of the four ladders.
+fn four_topic_desk(pace: Str?) -> Desk {
+  cleo = log_in("cleo")
+  opened = open_four_topics(cleo, add_person(cleo, "ann", "reviewer"), pace)
+  desk = Desk { cleo, ann: log_in("ann"), path: "/negotiations/{opened.text_at("id")}" }
+  _ = desk.round(four_demands)
+  desk
+}
+
+// Payment 1 for liability 0 is out, and so is renewal 1 for audit 0.
+fn desk_with_trades() -> Desk {
+  desk = four_topic_desk(`"markup"`)
+  _ = desk.round(answers(1, rejected: all_four))
+  desk
+}
+
+// A round's body. The topics are separated by spaces.
+fn answers(turn: Int, accepted: Str = "", rejected: Str = "") -> Text {
+  var given = List<Text>()
+  for (topics, answer) in [(accepted, "accepted"), (rejected, "rejected")] {
+    for topic in topics.words() {
+      given.push(json.object().put("topic", topic).put("answer", answer).finish())
+    }
+  }
+
+  `{"turn": ` + "{turn}" + `, "answers": [` + given.join(", ") + "]}"
+}
+
+// The offers at this path, as in "payment 1 for liability 0, renewal 1".
+fn offers_at(reply: Reply, path: Str) -> Text {
+  List
+    .filled_by(reply.int_at("{path}.size"), index => {
+      is_trade = reply.text_at("{path}.{index}.action") == "trade"
+      halves: List<Text> = if is_trade { ["give", "get"] } else { ["offer"] }
+      paths = halves.map(half => "{path}.{index}.{half}")
+      paths.map(at => "{reply.text_at("{at}.topic")} {reply.int_at("{at}.rung")}").join(" for ")
+    })
+    .join(", ")
+}
+
+fn markup_of(reply: Reply) -> (Text, Int) {
+  expect reply.text_at("next.action") == "markup"
+  (offers_at(reply, "next.offers"), reply.int_at("next.package_risk"))
+}
+
+test "counsel chooses a negotiation's pace" with scenarios {
+  with_server(() => {
+    cleo = log_in("cleo")
+    id = add_person(cleo, "ann", "reviewer")
+    expect open_four_topics(cleo, id, none).text_at("pace") == "clause"
+    for pace in [`"clause"`, `"markup"`] {
+      expect open_four_topics(cleo, id, pace).json_at("pace") == pace
+    }
+
+    for pace in [`"fast"`, `"Markup"`, `""`, "null", "1", `["markup"]`, `{"markup":[]}`] {
+      expect open_four_topics(cleo, id, pace).status() == 400
+    }
+  })
+}
+
+test "a contract goes by markups until it's signed" with scenarios {
+  with_server(() => {
+    desk = four_topic_desk(`"markup"`)
+    first = desk.ann.get(desk.path)
+    expect markup_of(first) == ("liability 0, audit 0, payment 0, renewal 0", 0)
+    expect first.json_at("withdrawn") == "[]"
+    expect markup_of(desk.round(answers(1, rejected: all_four)))
+      == ("payment 1 for liability 0, renewal 1 for audit 0", 2)
+
+    lapsed = desk.round(answers(2, accepted: "payment", rejected: "liability renewal audit"))
+    expect markup_of(lapsed) == ("audit 1 for liability 0, renewal 1, payment 1", 8)
+    expect lapsed.int_at("risk") == 0
+
+    signed = desk.round(answers(3, accepted: "RENEWAL payment audit liability"))
+    expect signed.text_at("next.action") == "sign" and signed.int_at("risk") == 8
+  })
+}
+
+test "the rest of a markup stays out through a restart" with scenarios {
+  with_server(() => {
+    desk = desk_with_trades()
+    partly = desk.round(answers(2, accepted: "payment liability"))
+    expect markup_of(partly) == ("renewal 1 for audit 0", 2) and partly.int_at("risk") == 1
+    kill()
+    start([])
+    expect desk.ann.get(desk.path).body == partly.body
+    expect desk.round(answers(3, accepted: "payment")).text_at("error") == "no_offer"
+    expect markup_of(desk.round(answers(3, rejected: "renewal audit")))
+      == ("audit 1 for renewal 0", 7)
+  })
+}
+
+test "a markup's round that's refused changes nothing" with scenarios {
+  with_server(() => {
+    desk = desk_with_trades()
+    before = desk.ann.get(desk.path).body
+    with_position = answers(2, accepted: "payment liability")
+      .replace("]}", `], "positions": [{"topic": "audit", "rung": 1}]}`)
+    for body in [answers(2, accepted: "payment"), with_position] {
+      refused = desk.round(body)
+      expect refused.status() == 409 and refused.text_at("error") == "answer_needed"
+    }
+
+    expect desk.round(with_position.replace("audit", "liability")).text_at("error")
+      == "already_agreed"
+    mistakes: List<Text> = [
+      answers(2, accepted: "payment liability Payment"),
+      answers(2, accepted: "payment liability tax"),
+      answers(2),
+      `{"turn": 2}`,
+      `{"turn": 2, "answer": "rejected"}`,
+    ]
+    for body in mistakes { expect desk.round(body).status() == 400 }
+    expect desk.ann.get(desk.path).body == before
+  })
+}
+
+test "a handover withdraws part of a markup, and the sheet shows both parts" with scenarios {
+  with_server(() => {
+    desk = desk_with_trades()
+    Desk { cleo, path, .. } = desk
+    _ = desk.round(answers(2, rejected: all_four))
+    handover = json.object().put("reviewer", add_person(cleo, "bo", "reviewer")).put("allowance", 1)
+    expect markup_of(cleo.put("{path}/reviewer", handover.finish())) == ("renewal 1", 1)
+    kill()
+    start([])
+
+    bo = log_in("bo")
+    sheet = bo.get("{path}/sheet")
+    expect offers_at(sheet, "briefing.next.offers") == "renewal 1"
+    expect offers_at(sheet, "briefing.withdrawn") == "audit 1 for liability 0, payment 1"
+    expect bo.get("{path}/sheet.html").body.contains("<li><q>Net 30</q> on <b>payment</b>.</li>")
+    expect bo.post("{path}/rounds", answers(4, accepted: "payment")).text_at("error") == "no_offer"
+  })
+}
+
+test "the clause pace takes no answers by topic, and lists what's withdrawn" with scenarios {
+  with_server(() => {
+    desk = four_topic_desk(none)
+    for _ in 0..4 { _ = desk.answer("rejected") }
+    trade = desk.ann.get(desk.path)
+    expect trade.json_at("next")
+      == `{"action":"trade","give":{"topic":"payment","rung":1,"wording":"Net 30"},`
+        + `"get":{"topic":"liability","rung":0,"wording":"Uncapped"},"package_risk":1}`
+    expect desk.round(answers(5, accepted: "payment liability")).status() == 400
+    expect desk.round(`{"turn": 5, "answer": "accepted", "answers": []}`).status() == 400
+    position = `{"turn": 5, "positions": [{"topic": "audit", "rung": 0}]}`
+    expect desk.round(position).text_at("error") == "answer_needed"
+
+    lowered = desk.cleo.put("{desk.path}/allowance", `{"allowance": 0}`)
+    expect lowered.text_at("next.action") == "ask_counsel"
+    expect offers_at(lowered, "withdrawn") == "payment 1 for liability 0"
+  })
+}
+
+test "the history has each offer of a markup that a round answered" with scenarios {
+  with_server(() => {
+    desk = desk_with_trades()
+    _ = desk.round(answers(2, accepted: "payment", rejected: "liability"))
+    _ = desk.round(answers(3, accepted: "audit renewal"))
+    history = desk.ann.get("{desk.path}/history")
+    expect history.int_at("turns.1.event.answered.size") == 0
+    expect history.int_at("turns.2.event.answered.size") == 4
+    expect history.json_at("turns.3.event")
+      == `{"type":"round","answered":[{"offer":{"give":{"topic":"payment","rung":1},`
+        + `"get":{"topic":"liability","rung":0}},"outcome":"rejected"}],"positions":[]}`
+    expect history.text_at("turns.4.event.answered.0.outcome") == "accepted"
+  })
+}
+
+test "of two rounds and a ruling on one markup at once, only what fits is taken" with scenarios {
+  with_server(() => {
+    desk = desk_with_trades()
+    statuses = simulate(only: [], () => tasks.map_index(3, i => match i {
+      0 => desk.round(answers(2, accepted: "payment liability")).status()
+      1 => desk.round(answers(2, accepted: "renewal audit")).status()
+      else => desk.cleo.put("{desk.path}/allowance", `{"allowance": 1}`).status()
+    }))
+
+    now = desk.ann.get(desk.path)
+    rounds = statuses[..2].count(status => status == 200)
+    expect rounds + statuses.count(status => status == 409) == 2 and statuses[2] == 200
+    expect rounds <= 1 and now.int_at("risk") == rounds and now.int_at("turn") == 3 + rounds
+    if rounds == 0 {
+      expect markup_of(now) == ("payment 1 for liability 0", 1)
+    } else {
+      expect now.text_at("next.action") == "ask_counsel"
+    }
+  })
+}
+
 // To the next two tests, each reviewer is a customer, and counsel are the staff who serve them all.
 // They find every route by themselves.
 fn set_up_reviewer(name: Str) -> Customer {
@@ -452,6 +684,10 @@ fn set_up_reviewer(name: Str) -> Customer {
   _ = cleo.post("{path}/fallbacks", `{"topic": "audit", "wording": "Never", "risk": 3}`)
   _ = cleo.put("{path}/reviewer", json.object().put("reviewer", id).put("allowance", 9).finish())
   _ = cleo.put("/playbooks/{cleo.get("/playbooks").text_at("playbooks.0.id")}", supply_playbook)
+
+  by_markups = "/negotiations/{open_four_topics(cleo, id, `"markup"`).text_at("id")}/rounds"
+  _ = desk.ann.post(by_markups, four_demands)
+  _ = desk.ann.post(by_markups, answers(1, accepted: "audit", rejected: "payment"))
 
   spare = log_in(name)
   Customer {

@@ -10,7 +10,7 @@ import ./access
 import ./briefing { Briefing }
 import ./history { Assignment, Entry, Event }
 import ./matter { Matter, Status }
-import ./negotiation { Negotiation }
+import ./negotiation { Negotiation, Pace }
 import ./paging { PageSize, Paging }
 import ./playbook { Name, Points }
 import ./refusals
@@ -29,7 +29,13 @@ pub fn add_routes(edit router: http.Router<Text>) {
 }
 
 // `playbook` and `reviewer` are ids.
-data Opening is Json { supplier: Name, playbook: Text, reviewer: Text, allowance: Points }
+data Opening is Json {
+  supplier: Name,
+  playbook: Text,
+  reviewer: Text,
+  allowance: Points,
+  pace: Pace = :clause,
+}
 
 // The negotiation gets its own copy of the playbook, so later edits can't rescore what's been
 // offered.
@@ -37,7 +43,10 @@ fn open(counsel: Staff<Text>, request: Request, sent: Opening) -> Response {
   database.write(request, counsel, (state, tx) => {
     playbook = access.playbook(state, counsel, sent.playbook)
     reviewer = active_person(tx, sent.reviewer)
-    deal = Negotiation(playbook, sent.allowance) catch refusal { fail refusals.to_error(refusal) }
+    deal = Negotiation(playbook, sent.allowance, sent.pace) catch refusal {
+      fail refusals.to_error(refusal)
+    }
+
     matter = Matter {
       supplier: sent.supplier,
       reviewer_id: reviewer.id,

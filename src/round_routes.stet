@@ -3,12 +3,12 @@ import error
 import json { Json }
 import server/http { Request, Response, SignedIn }
 import server/verbs { Verbs }
-import ./history { Event, PositionJson }
+import ./history { AnsweredOffer, Event, PositionJson, offer_json }
 import ./matter { Matter }
-import ./negotiation { Answer, Ask, Heard }
+import ./negotiation { Answer, Ask, Heard, Negotiation, Pace }
 import ./playbook { Name, Topic, Wording }
 import ./refusals { bad_field }
-import ./replies { Reply }
+import ./replies { Reply, outcome }
 import ./state { database }
 import ./topic_names { TopicNames }
 import ./turns
@@ -20,13 +20,19 @@ pub fn add_routes(edit router: http.Router<Text>) {
 // This bounds what one negotiation stores. The largest playbook has fewer than 4,000 offers.
 const max_turns = 10_000
 
-data Round is Json { turn: Size, answer: Answer? = none, positions: List<PositionJson> = [] }
+// `answer` is for the clause pace, and `answers` for a markup.
+data Round is Json {
+  turn: Size,
+  answer: Answer? = none,
+  answers: List<TopicAnswer>? = none,
+  positions: List<PositionJson> = [],
+}
+
+data TopicAnswer { topic: Name, answer: Answer }
 
 fn record(caller: SignedIn<Text>, request: Request, id: Str, round: Round) -> Response {
-  error.check(
-    round.answer is not none or not round.positions.is_empty(),
-    "a round needs an answer or a position",
-  )
+  has_answer = round.answer is not none or round.answers is some([_, ..])
+  error.check(has_answer or not round.positions.is_empty(), "a round needs an answer or a position")
   database.write(request, caller, (state, tx) => {
     turns.take_turn(edit state, tx, id, matter => play(edit matter, round))
   })
@@ -35,6 +41,7 @@ fn record(caller: SignedIn<Text>, request: Request, id: Str, round: Round) -> Re
 fn play(edit matter: Matter, round: Round) -> Event {
   claim if succeeds { round.turn == old matter.turn }
 
+  check_pace(matter.deal.pace, round)
   if round.turn != matter.turn {
     fail error.conflict("the negotiation is at turn {matter.turn}", code: "stale_turn")
   }
@@ -43,15 +50,51 @@ fn play(edit matter: Matter, round: Round) -> Event {
     fail error.conflict("the negotiation has had too many turns", code: "too_many_turns")
   }
 
-  topics = matter.deal.playbook.topics
-  offer = matter.deal.offers.first().map(out => history.offer_json(topics, out))
-  positions = read_positions(topics, round.positions)
-  matter.deal.record_round(round.answer.map(answer => Reply.to_all(answer)), positions)
-  :round(history.Round { offer, answer: round.answer, positions: round.positions })
+  names = TopicNames(matter.deal.playbook.topics)
+  reply = read_reply(names, round)
+  positions = read_positions(names, round.positions)
+  entry = history_of(matter.deal, reply, round)
+  matter.deal.record_round(reply, positions)
+  :round(entry)
 }
 
-fn read_positions(topics: [Topic], sent: [PositionJson]) -> List<Heard> {
-  names = TopicNames(topics)
+fn check_pace(pace: Pace, round: Round) {
+  match pace {
+    :clause => if round.answers is not none { fail bad_field("answers", "is only for a markup") }
+    :markup => if round.answer is not none { fail bad_field("answer", "isn't for a markup") }
+  }
+}
+
+fn read_reply(names: TopicNames, round: Round) -> Reply? {
+  if round.answer is some(answer) { return :to_all(answer) }
+  var answers = Map<Size, Answer>()
+  for index, sent in try round.answers {
+    field = "answers[{index}].topic"
+    topic = names.index_of(sent.topic, field)
+    if answers.has(topic) { fail bad_field(field, "is named twice") }
+    answers[topic] = sent.answer
+  }
+
+  :by_topic(answers)
+}
+
+// `deal` is as it was before the round.
+fn history_of(deal: Negotiation, reply: Reply?, round: Round) -> history.Round {
+  answered = deal.offers.filter_map(offer => {
+    AnsweredOffer {
+      offer: offer_json(deal.playbook.topics, offer),
+      outcome: try outcome(reply, offer),
+    }
+  })
+
+  positions = round.positions
+  match deal.pace {
+    :clause => history.Round { offer: answered.first()?.offer, answer: round.answer, positions }
+    :markup => history.Round { offer: none, answer: none, answered, positions }
+  }
+}
+
+fn read_positions(names: TopicNames, sent: [PositionJson]) -> List<Heard> {
   var positions = List<Heard>()
   for index, position in sent {
     field = "positions[{index}]"
