@@ -1,5 +1,5 @@
 // Generated negotiations, watched by a referee who keeps separate books from the spec's words.
-import ./negotiation { Answer, Heard }
+import ./negotiation { Answer, Heard, Pace }
 import ./playbook { Combination, Points, Position }
 import ./replies { Reply }
 import ./samples { playbook_of, term, together }
@@ -14,6 +14,8 @@ type Pairs = List<(Index, Index, Index, Index, Small)> where it.size <= 4
 type Step =
   | accept
   | reject(times: Small)
+  | answer([Answer?; 4])
+  | answer_and_demand(answers: [Answer?; 4], topic: Index, rung: Index)
   | demand(topic: Index, rung: Index)
   | own_wording(topic: Index)
   | allow(Budget)
@@ -26,6 +28,9 @@ type Referee {
   on_table: List<Size> = [0, 0, 0, 0],
   is_agreed: List<Bool> = [false, false, false, false],
   refused: List<List<Term>> = [],
+  traded: List<Term> = [],
+  out: List<Offer> = [],
+  withdrawn: List<Offer> = [],
 }
 
 // An offer as the supplier reads it, without our labels for its halves.
@@ -71,7 +76,70 @@ fn Referee.has_move(self) -> Bool {
   false
 }
 
-fn Referee.check(self, deal: Negotiation) {
+fn Referee.risk_of(self, offers: [Offer]) -> Int {
+  @risk(offers.flat_map(offer => terms_of(offer)))
+}
+
+// The open topics that aren't in any of the offers.
+fn Referee.remaining(self, offers: [Offer]) -> List<Size> {
+  taken = offers.flat_map(offer => terms_of(offer)).map(one => one.topic)
+  topics: List<Size> = [0, 1, 2, 3]
+  topics.filter(topic => not @is_agreed[topic] and not taken.has(topic))
+}
+
+// The next fallbacks that would fit after these offers, cheapest first.
+fn Referee.fallbacks(self, offers: [Offer]) -> List<Term> {
+  @remaining(offers)
+    .map(topic => term(topic, @on_table[topic] + 1))
+    .filter(one => one.rung < @ladders[one.topic].size and @price(offers, one) <= @allowance)
+    .sorted_by(one => @price(offers, one))
+}
+
+fn Referee.price(self, offers: [Offer], one: Term) -> Int {
+  @risk(offers.flat_map(offer => terms_of(offer)) + [one])
+}
+
+// The markup, in the three steps that NOTES.md gives.
+fn Referee.markup(self, deal: Negotiation) -> List<Offer> {
+  open = @remaining([])
+  positions = open.map(topic => term(topic, @on_table[topic]))
+  var offers = positions.filter(one => not @refused.has([one])).map(one => Offer.counter(one))
+  while @fallbacks(offers).first_where(one => not @traded.has(one)) is some(give) {
+    others = @remaining(offers).filter(topic => topic != give.topic)
+    riskiest_first = others.sorted_by(topic => match deal.stances[topic] {
+      :asks(rung) => -@price(offers, term(topic, rung))
+      else => Int.min_value()
+    })
+
+    get = riskiest_first.first() else break
+    offers.push(:trade(give, term(get, @on_table[get])))
+  }
+
+  while @fallbacks(offers).first_where(one => @traded.has(one) or open.size == 1) is some(give) {
+    offers.push(:counter(give))
+  }
+
+  offers
+}
+
+fn Referee.check(edit self, deal: Negotiation) {
+  if @out.is_empty() and not deal.stances.has(:unheard) {
+    @out = @markup(deal)
+    if deal.pace is :clause { @out.truncate(1) }
+    @withdrawn = @withdrawn.filter(offer => not @out.has(offer))
+  }
+
+  expect deal.offers == @out and deal.withdrawn == @withdrawn
+  expect deal.risk_if_accepted(@out) == @risk_of(@out)
+  for choice in 0..1 << @out.size {
+    var accepted = List<Offer>()
+    for index, offer in @out {
+      if ((choice >> index) & 1) == 1 { accepted.push(offer) }
+    }
+
+    expect @risk_of(accepted) <= @allowance
+  }
+
   expect deal.standing == @on_table and deal.risk() == @risk([]) and @risk([]) <= @allowance
   expect deal.stances.map(stance => stance is :agreed) == @is_agreed
   match deal.next() {
@@ -88,20 +156,38 @@ fn Referee.check(self, deal: Negotiation) {
   }
 }
 
-// Plays one round in both, answering the offer if there is one.
+// Plays one round in both, with the same answer to every offer that's out.
 fn Referee.play(edit self, edit deal: Negotiation, answer: Answer, positions: [Heard]) {
+  @play_by_topic(edit deal, [some(answer); 4], positions)
+}
+
+// The same, but it answers just the offers that have an answer for each of their topics.
+fn Referee.play_by_topic(
+  edit self,
+  edit deal: Negotiation,
+  answers: [Answer?],
+  positions: [Heard],
+) {
   if deal.next() is :sign { return }
-  offer = deal.offers.first()
-  if offer is some(made) {
+  var by_topic = Map<Size, Answer>(), to_all: Reply? = none
+  for made in copy @out {
     terms = terms_of(made)
-    if answer is :rejected { @refused.push(terms) }
+    if terms.any(one => answers[one.topic] is none) { continue }
+    is_accepted = terms.all(one => answers[one.topic] == :accepted)
+    to_all = :to_all(if is_accepted { :accepted } else { :rejected })
+    @out.retain(offer => offer != made)
+    if not is_accepted { @refused.push(terms) }
+    if not is_accepted and made is :trade(give, _) { @traded.push(give) }
     for one in terms {
-      if answer is :accepted or terms.size == 1 { @on_table[one.topic] = one.rung }
-      if answer is :accepted { @is_agreed[one.topic] = true }
+      by_topic[one.topic] = answers[one.topic] else panic("it was answered")
+      if is_accepted or terms.size == 1 { @on_table[one.topic] = one.rung }
+      if is_accepted { @is_agreed[one.topic] = true }
     }
   }
 
-  open = positions.filter(heard => not @is_agreed[heard.topic])
+  if deal.pace is :clause and not @out.is_empty() { return }
+  @withdrawn = []
+  open = positions.filter(heard => @remaining(@out).has(heard.topic))
   for heard in open {
     if heard.ask is :rung(rung) and rung <= @on_table[heard.topic] {
       @on_table[heard.topic] = rung
@@ -109,7 +195,7 @@ fn Referee.play(edit self, edit deal: Negotiation, answer: Answer, positions: [H
     }
   }
 
-  deal.record_round(offer.map(_ => Reply.to_all(answer)), open)
+  deal.record_round(if deal.pace is :clause { to_all } else { :by_topic(by_topic) }, open)
   @check(deal)
 }
 
@@ -118,6 +204,11 @@ fn Referee.take_step(edit self, edit deal: Negotiation, step: Step) {
   match step {
     :accept => @play(edit deal, :accepted, [])
     :reject(times) => for _ in 0..=times { @play(edit deal, :rejected, []) }
+    :answer(answers) => @play_by_topic(edit deal, answers, [])
+    :answer_and_demand(answers, topic, rung) => {
+      heard = Heard { topic, ask: :rung(rung % @ladders[topic].size) }
+      @play_by_topic(edit deal, answers, [heard])
+    }
     :demand(topic, rung) => {
       heard = Heard { topic, ask: :rung(rung % @ladders[topic].size) }
       @play(edit deal, :rejected, [heard])
@@ -129,6 +220,10 @@ fn Referee.take_step(edit self, edit deal: Negotiation, step: Step) {
     :allow(allowance) => {
       deal.set_allowance(allowance)
       @allowance = allowance
+      for offer in replace(edit @out, []) {
+        is_kept = @risk_of(copy @out + [offer]) <= allowance
+        if is_kept { @out.push(offer) } else { @withdrawn.push(offer) }
+      }
     }
     :fallback(topic, rise) => if not @is_agreed[topic] and @ladders[topic].size < 20 {
       risk = @ladders[topic][@ladders[topic].size - 1] + rise
@@ -157,7 +252,7 @@ test "the referee finds no fault in any negotiation" (
     together([term(a, max(rung_a, 1)), term(b, rung_b)], penalty)
   })
 
-  var deal = Negotiation(playbook_of(ladders, combinations), allowance)
+  var deal = Negotiation(playbook_of(ladders, combinations), allowance, each(Pace.all))
   var referee = Referee { ladders, combinations, allowance }
 
   // The supplier opens at the bottom of every ladder.
