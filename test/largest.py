@@ -1,5 +1,5 @@
 #!/usr/bin/env python3
-"""Takes the largest playbook through the built server, with a kill partway."""
+"""Takes the largest playbook through the built server, at each pace, with a kill partway."""
 import http.client
 import json
 import os
@@ -69,6 +69,63 @@ def risk_of(playbook, package):
     )
 
 
+def terms_of(offer):
+    clauses = [offer[half] for half in ("offer", "give", "get") if half in offer]
+    return {clause["topic"]: clause["rung"] for clause in clauses}
+
+
+def play_by_markups(cleo, ann, path, playbook, positions):
+    """Plays the same supplier to the end. Counsel withdraws part of each markup along the way."""
+    times = []
+
+    def timed(token, method, suffix, body=None):
+        began = time.monotonic()
+        reply = call(token, method, path + suffix, body)
+        times.append(time.monotonic() - began)
+        return reply
+
+    package = {topic["name"]: 0 for topic in playbook["topics"]}
+    rejected = set()
+    briefing = timed(ann, "POST", "/rounds", {"turn": 0, "positions": positions})
+    while briefing["status"] == "open":
+        markup = briefing["next"]
+        offers = [terms_of(offer) for offer in markup["offers"]]
+        whole = {topic: rung for terms in offers for topic, rung in terms.items()}
+        assert len(whole) == sum(len(terms) for terms in offers)
+        assert markup["package_risk"] == risk_of(playbook, package | whole) <= ALLOWANCE
+        assert not any(frozenset(terms.items()) in rejected for terms in offers)
+
+        if markup["package_risk"] > briefing["risk"]:
+            lowered = timed(cleo, "PUT", "/allowance", {"allowance": briefing["risk"]})
+            assert all(offer in markup["offers"] for offer in lowered["withdrawn"])
+            assert lowered["withdrawn"] and "Withdrawn" in timed(ann, "GET", "/sheet.html")
+            briefing = timed(cleo, "PUT", "/allowance", {"allowance": ALLOWANCE})
+            assert briefing["next"] == markup and not briefing["withdrawn"]
+
+        answers = []
+        for terms in offers:
+            answer = "accepted" if list(terms.values()) == [RUNGS - 1] else "rejected"
+            answers += [{"topic": topic, "answer": answer} for topic in terms]
+            if answer == "rejected":
+                rejected.add(frozenset(terms.items()))
+            if len(terms) == 1:
+                package |= terms
+
+        briefing = timed(ann, "POST", "/rounds", {"turn": briefing["turn"], "answers": answers})
+        assert briefing["risk"] == risk_of(playbook, package)
+
+    assert briefing["status"] == "agreed"
+    page, turns = {"next": ""}, []
+    while "next" in page:
+        page = timed(ann, "GET", f"/history?limit=200&from={page['next']}")
+        turns += page["turns"]
+    assert len(turns) == briefing["turn"] + 1
+    answered = [one for turn in turns for one in turn["event"].get("answered", [])]
+    assert sum(one["outcome"] == "rejected" for one in answered) == len(rejected)
+    print(f"{len(times)} requests by markups, the slowest in {max(times) * 1000:.0f} ms")
+    assert max(times) < 1
+
+
 server = start()
 try:
     cleo = log_in("cleo")
@@ -95,8 +152,7 @@ try:
     rejected, slowest = set(), 0
     while briefing["status"] == "open" and briefing["turn"] < ROUNDS:
         step = briefing["next"]
-        clauses = [step[half] for half in ("offer", "give", "get") if half in step]
-        terms = {clause["topic"]: clause["rung"] for clause in clauses}
+        terms = terms_of(step)
         assert step["package_risk"] == risk_of(playbook, package | terms) <= ALLOWANCE
         assert frozenset(terms.items()) not in rejected
 
@@ -115,6 +171,10 @@ try:
 
     assert briefing["turn"] == ROUNDS or briefing["status"] == "agreed"
     print(f"{briefing['turn']} rounds, the slowest in {slowest * 1000:.0f} ms")
+
+    by_markups = opening | {"allowance": ALLOWANCE, "pace": "markup"}
+    opened = call(cleo, "POST", "/negotiations", by_markups)
+    play_by_markups(cleo, ann, f"/negotiations/{opened['id']}", playbook, positions)
 
     server.kill()
     server.wait()
