@@ -68,6 +68,9 @@ pub type Negotiation {
   // allow(slow-guard): there's at most one offer out for each of the 100 topics.
   claim are_apart(@offers) and (@pace is :markup or @offers.size <= 1)
 
+  // allow(slow-guard): there's at most one offer out for each of the 100 topics.
+  claim every offer in @offers { not @withdrawn.has(offer) }
+
   // A topic is open only while the supplier asks for more than we've offered.
   claim every topic in 0..@stances.size {
     if @stances[topic] is :asks(rung) { @standing[topic] < rung }
@@ -114,7 +117,7 @@ pub type Negotiation {
 
   // Only a round concedes, agrees or rejects anything. A ruling may just find a rung for wording
   // that had none.
-  claim every method except [record_round, accept, reject, hear] {
+  claim every method except [record_round, apply_answers, accept, reject, hear_all, hear] {
     @standing == old @standing and @rejected == old @rejected and every topic, was in old @stances {
       @stances.get(topic) == was
         or (was is :off_ladder(wording)
@@ -127,6 +130,14 @@ pub type Negotiation {
   claim every method { @pace == old @pace }
   claim every method except [set_allowance] { @allowance == old @allowance }
   claim every method except [add_fallback] { @playbook == old @playbook }
+
+  // Only an allowance withdraws an offer, which stays listed until a round or until it's out again.
+  claim every method except [set_allowance] {
+    every offer in @withdrawn { (old @withdrawn).has(offer) }
+  }
+  claim every method except [record_round] {
+    every offer in old @withdrawn { @withdrawn.has(offer) or @offers.has(offer) }
+  }
 
   // No rejection is forgotten, and what's agreed stays agreed.
   claim every method {
@@ -326,6 +337,10 @@ spec fn Offer.is_refused_in(self, reply: Reply?) -> Bool {
   any term in @terms() { answer_on(reply, term.topic) == :rejected }
 }
 
+spec fn Offer.is_left_out_of(self, reply: Reply?) -> Bool {
+  every term in @terms() { answer_on(reply, term.topic) is none }
+}
+
 // No topic is in two of the offers.
 pub spec fn are_apart(offers: [Offer]) -> Bool {
   every later in 0..offers.size {
@@ -356,6 +371,14 @@ pub fn with_term(package: [Size], term: Term) -> List<Size> {
 // The package, with the concession of each of these offers.
 pub fn with_offers(package: [Size], offers: [Offer]) -> List<Size> {
   require every offer in offers { offer.concession().topic < package.size }
+  claim result.size == package.size
+  claim every topic in 0..package.size {
+    result[topic] == package[topic]
+      or (result[topic] > package[topic]
+        and any offer in offers { offer.concession() == Term { topic, rung: result[topic] } })
+  }
+
+  claim every offer in offers { offer.concession().rung <= result[offer.concession().topic] }
 
   var changed = copy package
   for offer in offers {
@@ -369,6 +392,47 @@ pub fn with_offers(package: [Size], offers: [Offer]) -> List<Size> {
 pub fn all_fit(playbook: Playbook, package: [Size], offers: [Offer], allowance: Int) -> Bool {
   offers.all(offer => offer.concession().topic < package.size)
     and playbook.fits(with_offers(package, offers), allowance)
+}
+
+// Whether `less` concedes nothing that isn't in `package` or in one of the offers.
+pub spec fn is_within(less: [Size], package: [Size], offers: [Offer]) -> Bool {
+  less.size == package.size and every topic in 0..less.size {
+    less[topic] <= package[topic] or any offer in offers {
+      offer.concession().topic == topic and less[topic] <= offer.concession().rung
+    }
+  }
+}
+
+// Whichever of the offers the supplier takes, the contract is within the allowance.
+pub proof fn any_choice_fits(deal: Negotiation, contract: [Size]) {
+  require is_within(contract, deal.standing, deal.offers)
+  claim deal.playbook.exact_risk(contract) <= deal.allowance
+
+  less_fits(deal.playbook, deal.standing, deal.offers, contract, deal.allowance)
+}
+
+proof fn less_fits(
+  playbook: Playbook,
+  package: [Size],
+  offers: [Offer],
+  less: [Size],
+  allowance: Int,
+) {
+  require all_fit(playbook, package, offers, allowance), is_within(less, package, offers)
+  claim playbook.is_package(less) and playbook.exact_risk(less) <= allowance
+
+  conceding_never_lowers_risk(playbook, less, with_offers(package, offers))
+}
+
+// So a round leaves room for the offers that stay out.
+proof fn the_rest_fit(was: Negotiation, standing: [Size], rest: [Offer]) {
+  require is_within(standing, was.standing, was.offers),
+    every offer in rest { was.offers.has(offer) }
+  claim was.playbook.fits(standing, was.allowance)
+  claim all_fit(was.playbook, standing, rest, was.allowance)
+
+  less_fits(was.playbook, was.standing, was.offers, standing, was.allowance)
+  less_fits(was.playbook, was.standing, was.offers, with_offers(standing, rest), was.allowance)
 }
 
 // The risk of the whole contract, as it would stand with this term in it.
@@ -417,6 +481,10 @@ pub fn Negotiation.next(self) -> Next {
     }
   }
 
+  prove every offer in @offers { @can_afford(offer.concession()) } by {
+    any_choice_fits(self, @standing.with_item_at(offer.concession().topic, offer.concession().rung))
+  }
+
   if @is_abandoned { return :walk_away }
   if not @offers.is_empty() { return :propose(@offers) }
   if @stances.find(:unheard) is some(topic) { return :review(topic) }
@@ -452,8 +520,14 @@ pub fn Negotiation.record_round(edit self, reply: Reply?, positions: [Heard]) {
     (old @rejected).has(offer) or ((old @offers).has(offer) and offer.is_refused_in(reply))
   }
 
-  // Nothing is conceded beyond an offer that was out and was answered. A trade concedes nothing
-  // unless both of its halves are accepted, whatever else the round has.
+  // If either half of a trade is refused, we haven't conceded ours, whatever else the round has.
+  claim every offer in old @offers {
+    if offer is :trade(give, _) and offer.is_refused_in(reply) {
+      @standing[give.topic] <= (old @standing)[give.topic] < give.rung
+    }
+  }
+
+  // Nothing is conceded beyond an offer that was out, and was accepted or else made outright.
   claim every topic in 0..@standing.size {
     @standing[topic] <= (old @standing)[topic] or any offer in old @offers {
       offer.concession().topic == topic
@@ -488,6 +562,13 @@ pub fn Negotiation.record_round(edit self, reply: Reply?, positions: [Heard]) {
     }
   }
 
+  // The offers that aren't answered stay out, and no other joins them.
+  claim if succeeds and any offer in old @offers { offer.is_left_out_of(reply) } {
+    every offer: Offer {
+      @offers.has(offer) == ((old @offers).has(offer) and offer.is_left_out_of(reply))
+    }
+  }
+
   // An answer to all that's out is always taken.
   claim if not old @is_abandoned and not (old @offers).is_empty() and reply is some(:to_all(_)) {
     if positions.is_empty() { succeeds }
@@ -495,22 +576,8 @@ pub fn Negotiation.record_round(edit self, reply: Reply?, positions: [Heard]) {
 
   @check_open()
   @check_answers(reply, positions)
-  for offer in copy @offers {
-    match outcome(reply, offer) {
-      some(:accepted) => @accept(offer)
-      some(:rejected) => @reject(offer)
-      none => {}
-    }
-  }
-
-  spec answered = self
-  for heard in positions {
-    invariant @offers == answered.offers and @playbook == answered.playbook
-    invariant if answered.misses_no_rung() { @misses_no_rung() }
-
-    @hear(heard)
-  }
-
+  @apply_answers(reply)
+  @hear_all(positions)
   @withdrawn = []
   @keep_or_choose_offers()
 }
@@ -518,6 +585,16 @@ pub fn Negotiation.record_round(edit self, reply: Reply?, positions: [Heard]) {
 // Each answer needs an offer. Only a markup's offers may be left out, and then the round has to say
 // nothing about their topics.
 fn Negotiation.check_answers(self, reply: Reply?, positions: [Heard]) {
+  claim if succeeds {
+    every offer in @offers {
+      if outcome(reply, offer) is none {
+        offer.is_left_out_of(reply) and every heard in positions { not offer.is_about(heard.topic) }
+      }
+    }
+  }
+
+  claim if reply is some(:to_all(_)) and not @offers.is_empty() { succeeds }
+
   has_stray_answer = match reply {
     some(:to_all(_)) => @offers.is_empty()
     some(:by_topic(answers)) => answers.any((topic, _) => is_free(@offers, topic))
@@ -535,6 +612,56 @@ fn Negotiation.check_answers(self, reply: Reply?, positions: [Heard]) {
   }
 }
 
+fn Negotiation.apply_answers(edit self, reply: Reply?) {
+  claim @follows_from(old self, reply, old @offers)
+
+  spec was = self
+  for done, offer in copy @offers {
+    invariant @follows_from(was, reply, was.offers[..done])
+    invariant every later in done..was.offers.size { @offers.has(was.offers[later]) }
+    invariant @playbook == was.playbook and @allowance == was.allowance and @pace == was.pace
+    invariant @withdrawn == was.withdrawn
+    invariant if was.misses_no_rung() { @misses_no_rung() }
+    invariant changes.keeps_the_past(was, self)
+
+    match outcome(reply, offer) {
+      some(:accepted) => @accept(offer)
+      some(:rejected) => @reject(offer)
+      none => {}
+    }
+  }
+}
+
+// Whether this is `was` with the reply applied to the offers in `done`, and nothing else.
+spec fn Negotiation.follows_from(self, was: Negotiation, reply: Reply?, done: [Offer]) -> Bool {
+  @is_abandoned == was.is_abandoned
+    and @stances.size == was.stances.size
+    and (every offer in @offers { was.offers.has(offer) })
+    and (every offer in done {
+      match outcome(reply, offer) {
+        some(:accepted) => not @offers.has(offer)
+          and every term in offer.terms() { @has_agreed(term) }
+        some(:rejected) => @rejected.has(offer)
+        none => @offers.has(offer)
+      }
+    })
+    and (every offer in @rejected {
+      was.rejected.has(offer) or (done.has(offer) and outcome(reply, offer) == :rejected)
+    })
+    and (every topic in 0..@standing.size {
+      @standing[topic] == was.standing[topic] or any offer in done {
+        offer.concession() == Term { topic, rung: @standing[topic] }
+          and (outcome(reply, offer) == :accepted
+            or (offer is :counter(_) and outcome(reply, offer) == :rejected))
+      }
+    })
+    and every topic, stance in @stances {
+      stance is not :agreed
+        or was.stances[topic] is :agreed
+        or any offer in done { offer.is_about(topic) and outcome(reply, offer) == :accepted }
+    }
+}
+
 fn Negotiation.accept(edit self, offer: Offer) {
   proved require @offers.has(offer)
 
@@ -543,6 +670,7 @@ fn Negotiation.accept(edit self, offer: Offer) {
   @standing[term.topic] = term.rung
   @stances[term.topic] = :agreed
   if offer is :trade(_, get) { @stances[get.topic] = :agreed }
+  proof the_rest_fit(old self, @standing, @offers)
 }
 
 fn Negotiation.reject(edit self, offer: Offer) {
@@ -558,6 +686,37 @@ fn Negotiation.reject(edit self, offer: Offer) {
       if @stances[term.topic] == :asks(term.rung) { @stances[term.topic] = :unheard }
     }
     :trade(_, _) => {}  // Its concession lapses, so we stand where we stood.
+  }
+
+  proof the_rest_fit(old self, @standing, @offers)
+}
+
+fn Negotiation.hear_all(edit self, positions: [Heard]) {
+  proved require every heard in positions { is_free(@offers, heard.topic) }
+  claim @offers == old @offers and @rejected == old @rejected and @is_abandoned == old @is_abandoned
+  claim every topic in 0..@standing.size { @standing[topic] <= (old @standing)[topic] }
+  claim if positions.is_empty() { succeeds }
+  claim every topic in 0..@stances.size {
+    if @stances[topic] is :agreed and (old @stances)[topic] is not :agreed {
+      agreed = Term { topic, rung: @standing[topic] }
+      positions.any(heard => heard.topic == topic and @names(heard.ask, agreed))
+    }
+  }
+
+  claim if succeeds {
+    every index, heard in positions {
+      @has_heard(heard)
+        or any later in index + 1..positions.size { positions[later].topic == heard.topic }
+    }
+  }
+
+  spec was = self
+  for heard in positions {
+    invariant @offers == was.offers and @playbook == was.playbook
+    invariant @withdrawn == was.withdrawn
+    invariant if was.misses_no_rung() { @misses_no_rung() }
+
+    @hear(heard)
   }
 }
 
@@ -581,7 +740,7 @@ fn Negotiation.hear(edit self, heard: Heard) {
     :rung(rung) if rung > @standing[topic] => @stances[topic] = :asks(rung)
     :rung(rung) => {
       // They ask for no more than we've already put on the table.
-      proof conceding_never_lowers_risk(@playbook, @standing.with_item_at(topic, rung), @standing)
+      proof the_rest_fit(self, @standing.with_item_at(topic, rung), @offers)
       @standing[topic] = rung
       @stances[topic] = :agreed
     }
@@ -611,6 +770,15 @@ pub fn Negotiation.set_allowance(edit self, allowance: Points) {
     @offers == old @offers
   }
 
+  // The reviewer is told of each offer that's no longer out, and of no other.
+  claim every offer in old @offers { @offers.has(offer) or @withdrawn.has(offer) }
+  claim every offer in @withdrawn { (old @withdrawn).has(offer) or (old @offers).has(offer) }
+
+  // While any of the offers still fits, no new one goes out.
+  claim if any offer in old @offers { @can_afford(offer.concession()) } {
+    not @offers.is_empty() and every offer in @offers { (old @offers).has(offer) }
+  }
+
   @check_open()
   if @risk() > allowance { fail Refusal.allowance_too_low(@risk()) }
   kept = @offers_within(allowance)
@@ -622,13 +790,48 @@ pub fn Negotiation.set_allowance(edit self, allowance: Points) {
 
 // Goes through the offers in order, and keeps each that fits with those kept before it.
 fn Negotiation.offers_within(self, allowance: Points) -> List<Offer> {
+  proved require @playbook.fits(@standing, allowance)
+  claim are_apart(result) and result.size <= @offers.size
+  claim every offer in result { @offers.has(offer) }
+  claim all_fit(@playbook, @standing, result, allowance)
+  claim if all_fit(@playbook, @standing, @offers, allowance) { result == @offers }
+  claim if result.is_empty() {
+    every offer in @offers { not @fits_alone(offer, allowance) }
+  }
+
   var kept = List<Offer>()
-  for offer in @offers {
+  prove with_offers(@standing, kept) == @standing
+  for done, offer in @offers {
+    invariant are_apart(kept) and kept.size <= done
+    invariant every one in kept { @offers[..done].has(one) }
+    invariant all_fit(@playbook, @standing, kept, allowance)
+    invariant if all_fit(@playbook, @standing, @offers, allowance) { kept == @offers[..done] }
+    invariant if kept.is_empty() {
+      every one in @offers[..done] { not @fits_alone(one, allowance) }
+    }
+
     kept.push(offer)
+    prove if all_fit(@playbook, @standing, @offers, allowance) {
+      @playbook.exact_risk(with_offers(@standing, kept)) <= allowance
+    } by {
+      less_fits(@playbook, @standing, @offers, with_offers(@standing, kept), allowance)
+    }
+
+    spec term = offer.concession()
+    prove if kept.size == 1 {
+      with_offers(@standing, kept) == @standing.with_item_at(term.topic, term.rung)
+    }
+
     if @risk_if_accepted(kept) > allowance { _ = kept.pop() }
   }
 
   kept
+}
+
+spec fn Negotiation.fits_alone(self, offer: Offer, allowance: Int) -> Bool {
+  term = offer.concession()
+  term.topic < @standing.size
+    and @playbook.exact_risk(@standing.with_item_at(term.topic, term.rung)) <= allowance
 }
 
 // Adds a rung to the bottom of a ladder, for this negotiation alone.
@@ -653,6 +856,7 @@ pub fn Negotiation.add_fallback(edit self, topic: Size, take position: Position)
 
   @playbook = @playbook.with_fallback(topic, position) else fail Refusal.fallback_does_not_fit
   proof new_rungs_rescore_nothing(old @playbook, @playbook, @standing)
+  proof new_rungs_rescore_nothing(old @playbook, @playbook, with_offers(@standing, @offers))
 
   // The fallback may be just what the supplier has been asking for.
   ladder = @playbook.topics[topic].ladder

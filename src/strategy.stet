@@ -1,5 +1,5 @@
 // Chooses the next offers: concede as little, and as late, as the supplier allows.
-import ./negotiation { Negotiation, Offer, is_free, with_offers, with_term }
+import ./negotiation { Negotiation, Offer, all_fit, are_apart, is_free, with_offers, with_term }
 import ./playbook { Term }
 import ./repeats
 
@@ -11,13 +11,22 @@ data Moves { positions: List<Term>, for_trades: List<Term>, for_counters: List<T
 // permitted move remains.
 pub fn choose_offers(deal: Negotiation) -> List<Offer> {
   claim every offer in result { is_small_move(deal, offer) }
+  claim are_apart(result) and (deal.pace is :markup or result.size <= 1)
+  claim all_fit(deal.playbook, deal.standing, result, deal.allowance)
   claim if result.is_empty() and not deal.stances.has(:unheard) { deal.has_no_move() }
 
+  prove with_offers(deal.standing, []) == deal.standing
   if deal.stances.has(:unheard) { return [] }
   moves = moves_in(deal)
   var chosen = List<Offer>()
   while next_offer(deal, moves, chosen) is some(offer) {
+    invariant every one in chosen { is_small_move(deal, one) }
+    invariant are_apart(chosen) and (deal.pace is :markup or chosen.is_empty())
+    invariant all_fit(deal.playbook, deal.standing, chosen, deal.allowance)
+
+    spec before = chosen
     chosen.push(offer)
+    proof one_more_fits(deal, before, offer, chosen)
     if deal.pace is :clause { break }
   }
 
@@ -27,11 +36,23 @@ pub fn choose_offers(deal: Negotiation) -> List<Offer> {
 // Each fallback is tried in one trade, so that a supplier who won't trade isn't sent every pair.
 // It's offered outright only after that, or if there's nothing left to trade it for.
 fn moves_in(deal: Negotiation) -> Moves {
+  claim result.are_sound(deal) and result.cover(deal, deal.stances.size)
+
   var moves = Moves { positions: [], for_trades: [], for_counters: [] }
   for topic, stance in deal.stances {
+    invariant moves.are_sound(deal) and moves.cover(deal, topic)
+
     if stance is :agreed { continue }
     if untried_position(deal, topic) is some(term) { moves.positions.push(term) }
     term = next_fallback(deal, topic) else continue
+    prove every later: Term {
+      if later.topic == topic and later.rung >= term.rung and deal.can_afford(later) {
+        deal.can_afford(term)
+      }
+    } by {
+      earlier_rung_is_cheaper(deal, term, later)
+    }
+
     if was_traded(deal, term) or is_only_open(deal, topic) {
       moves.for_counters.push(term)
     } else {
@@ -44,13 +65,27 @@ fn moves_in(deal: Negotiation) -> Moves {
 
 // The next offer on the topics that `chosen` leaves free, priced as if those were all accepted.
 fn next_offer(deal: Negotiation, moves: Moves, chosen: [Offer]) -> Offer? {
+  proved require moves.are_sound(deal) and moves.cover(deal, deal.stances.size)
+  proved require not deal.stances.has(:unheard)
+  proved require all_fit(deal.playbook, deal.standing, chosen, deal.allowance)
+  claim if result is some(offer) { is_small_move(deal, offer) }
+  claim if result is some(offer) {
+    every earlier in chosen { not earlier.overlaps(offer) }
+  }
+
+  claim if result is some(offer) { fits_after(deal, chosen, offer.concession()) }
+  claim if result is none and chosen.is_empty() { deal.has_no_move() }
+
   if moves.positions.first_where(term => is_free(chosen, term.topic)) is some(term) {
+    prove with_offers(deal.standing, chosen).with_item_at(term.topic, term.rung)
+      == with_offers(deal.standing, chosen)
     return :counter(term)
   }
 
   // A rejected trade costs nothing and a rejected counteroffer does, so every trade goes first.
   if cheapest(deal, chosen, moves.for_trades) is some(give)
       and worst_demand(deal, chosen, give.topic) is some(topic) {
+    proof new_trade_is_small(deal, give, Term { topic, rung: deal.standing[topic] })
     return :trade(give, Term { topic, rung: deal.standing[topic] })
   }
 
@@ -63,6 +98,14 @@ fn is_only_open(deal: Negotiation, topic: Size) -> Bool {
 
 // Our standing position on the topic, unless the supplier has rejected it.
 fn untried_position(deal: Negotiation, topic: Size) -> Term? {
+  proved require topic < deal.stances.size and deal.stances[topic] is not :agreed
+  claim if result is some(term) {
+    is_position(deal, term)
+  } else {
+    standing = Term { topic, rung: deal.standing[topic] }
+    deal.rejected.has(:counter(standing)) or deal.is_barred_by_repeat(standing)
+  }
+
   term = Term { topic, rung: deal.standing[topic] }
   if repeats.is_repeat(deal.playbook.topics[topic].ladder, term.rung) { return none }
   if deal.rejected.has(:counter(term)) { none } else { term }
@@ -70,7 +113,18 @@ fn untried_position(deal: Negotiation, topic: Size) -> Term? {
 
 // The cheapest of these fallbacks whose topic is free, if it fits the allowance.
 fn cheapest(deal: Negotiation, chosen: [Offer], fallbacks: [Term]) -> Term? {
+  proved require all_fit(deal.playbook, deal.standing, chosen, deal.allowance)
+  proved require every term in fallbacks { deal.can_offer(term) }
+  claim if result is some(term) {
+    fallbacks.has(term) and is_free(chosen, term.topic) and fits_after(deal, chosen, term)
+  }
+
+  claim if result is none and chosen.is_empty() {
+    every term in fallbacks { not deal.can_afford(term) }
+  }
+
   package = with_offers(deal.standing, chosen)
+  prove if chosen.is_empty() { package == deal.standing }
   free = fallbacks.filter(term => is_free(chosen, term.topic))
   term = try free.min_by(one => deal.playbook.risk(with_term(package, one)))
   if deal.playbook.fits(with_term(package, term), deal.allowance) { term } else { none }
@@ -90,9 +144,19 @@ fn worst_demand(deal: Negotiation, chosen: [Offer], except: Size) -> Size? {
     topic != except and topic < deal.stances.size and deal.stances[topic] is not :agreed
   }
 
+  claim if result is some(topic) { is_free(chosen, topic) }
+  claim if result is none and chosen.is_empty() and not deal.stances.has(:unheard) {
+    is_only_open(deal, except)
+  }
+
   package = with_offers(deal.standing, chosen)
   var worst: Size? = none, worst_risk = -1
   for topic, stance in deal.stances {
+    invariant if worst is none { worst_risk == -1 }
+    invariant if worst is none and chosen.is_empty() {
+      every done in 0..topic { done == except or deal.stances[done] is :agreed | :unheard }
+    }
+
     if topic == except or not is_free(chosen, topic) { continue }
     match stance {
       :off_ladder(_) => return topic
@@ -110,11 +174,78 @@ fn worst_demand(deal: Negotiation, chosen: [Offer], except: Size) -> Size? {
   worst
 }
 
-// A permitted move that goes down by at most one wording, and whose words haven't been rejected.
+// A move that goes down by at most one wording, and whose words haven't been rejected.
 pub spec fn is_small_move(deal: Negotiation, offer: Offer) -> Bool {
-  deal.is_permitted(offer)
+  deal.is_well_formed(offer)
+    and not deal.rejected.has(offer)
     and deal.is_small_step(offer.concession())
     and every earlier in deal.rejected { not deal.reads_alike(offer, earlier) }
+}
+
+spec fn fits_after(deal: Negotiation, chosen: [Offer], term: Term) -> Bool {
+  all_fit(deal.playbook, deal.standing, chosen, deal.allowance)
+    and term.topic < deal.standing.size
+    and deal.playbook.exact_risk(
+      with_offers(deal.standing, chosen).with_item_at(term.topic, term.rung)
+    ) <= deal.allowance
+}
+
+spec fn is_position(deal: Negotiation, term: Term) -> Bool {
+  is_small_move(deal, :counter(term)) and term.rung == deal.standing[term.topic]
+}
+
+spec fn is_next_fallback(deal: Negotiation, term: Term) -> Bool {
+  deal.can_offer(term) and is_fallback(deal, term) and deal.is_small_step(term)
+}
+
+spec fn Moves.are_sound(self, deal: Negotiation) -> Bool {
+  (every term in @positions { is_position(deal, term) })
+    and (every term in @for_counters { is_next_fallback(deal, term) })
+    and every term in @for_trades {
+      is_next_fallback(deal, term)
+        and not was_traded(deal, term)
+        and not is_only_open(deal, term.topic)
+    }
+}
+
+// Whether the lists have a move for each permitted one on the topics before `end`.
+spec fn Moves.cover(self, deal: Negotiation, end: Int) -> Bool {
+  every term: Term {
+    if term.topic < end and deal.can_afford(term) and not deal.is_barred_by_repeat(term) {
+      if term.rung == deal.standing[term.topic] {
+        deal.rejected.has(:counter(term)) or not @positions.is_empty()
+      } else {
+        @for_trades.any(one => deal.can_afford(one))
+          or @for_counters.any(one => deal.can_afford(one))
+      }
+    }
+  }
+}
+
+proof fn new_trade_is_small(deal: Negotiation, give: Term, get: Term) {
+  require is_next_fallback(deal, give),
+    not was_traded(deal, give),
+    deal.is_well_formed(:trade(give, get))
+  claim is_small_move(deal, :trade(give, get))
+}
+
+proof fn one_more_fits(deal: Negotiation, chosen: [Offer], offer: Offer, longer: [Offer]) {
+  require fits_after(deal, chosen, offer.concession()), deal.is_well_formed(offer)
+  require every earlier in chosen { not earlier.overlaps(offer) }
+  require longer == chosen + [offer], longer.size <= 1 << 48
+  claim all_fit(deal.playbook, deal.standing, longer, deal.allowance)
+
+  term = offer.concession()
+  prove with_offers(deal.standing, longer)
+    == with_offers(deal.standing, chosen).with_item_at(term.topic, term.rung)
+}
+
+// If the next fallback doesn't fit the allowance, no later one does, since conceding never lowers
+// risk.
+proof fn earlier_rung_is_cheaper(deal: Negotiation, term: Term, later: Term) {
+  claim if deal.can_offer(term) and later.topic == term.topic and later.rung >= term.rung {
+    if deal.can_afford(later) { deal.can_afford(term) }
+  }
 }
 
 // Any rung below ours that a repeat doesn't bar.
