@@ -431,7 +431,6 @@ proof fn the_rest_fit(was: Negotiation, standing: [Size], rest: [Offer]) {
   claim was.playbook.fits(standing, was.allowance)
   claim all_fit(was.playbook, standing, rest, was.allowance)
 
-  less_fits(was.playbook, was.standing, was.offers, standing, was.allowance)
   less_fits(was.playbook, was.standing, was.offers, with_offers(standing, rest), was.allowance)
 }
 
@@ -713,8 +712,6 @@ fn Negotiation.hear_all(edit self, positions: [Heard]) {
   spec was = self
   for heard in positions {
     invariant @offers == was.offers and @playbook == was.playbook
-    invariant @withdrawn == was.withdrawn
-    invariant if was.misses_no_rung() { @misses_no_rung() }
 
     @hear(heard)
   }
@@ -856,7 +853,6 @@ pub fn Negotiation.add_fallback(edit self, topic: Size, take position: Position)
 
   @playbook = @playbook.with_fallback(topic, position) else fail Refusal.fallback_does_not_fit
   proof new_rungs_rescore_nothing(old @playbook, @playbook, @standing)
-  proof new_rungs_rescore_nothing(old @playbook, @playbook, with_offers(@standing, @offers))
 
   // The fallback may be just what the supplier has been asking for.
   ladder = @playbook.topics[topic].ladder

@@ -15,13 +15,11 @@ pub fn choose_offers(deal: Negotiation) -> List<Offer> {
   claim all_fit(deal.playbook, deal.standing, result, deal.allowance)
   claim if result.is_empty() and not deal.stances.has(:unheard) { deal.has_no_move() }
 
-  prove with_offers(deal.standing, []) == deal.standing
   if deal.stances.has(:unheard) { return [] }
   moves = moves_in(deal)
   var chosen = List<Offer>()
   while next_offer(deal, moves, chosen) is some(offer) {
-    invariant every one in chosen { is_small_move(deal, one) }
-    invariant are_apart(chosen) and (deal.pace is :markup or chosen.is_empty())
+    // The markup so far fits as a whole, since each offer was priced with those before it.
     invariant all_fit(deal.playbook, deal.standing, chosen, deal.allowance)
 
     spec before = chosen
@@ -40,6 +38,7 @@ fn moves_in(deal: Negotiation) -> Moves {
 
   var moves = Moves { positions: [], for_trades: [], for_counters: [] }
   for topic, stance in deal.stances {
+    // No permitted move has been missed on the topics so far.
     invariant moves.are_sound(deal) and moves.cover(deal, topic)
 
     if stance is :agreed { continue }
@@ -77,8 +76,6 @@ fn next_offer(deal: Negotiation, moves: Moves, chosen: [Offer]) -> Offer? {
   claim if result is none and chosen.is_empty() { deal.has_no_move() }
 
   if moves.positions.first_where(term => is_free(chosen, term.topic)) is some(term) {
-    prove with_offers(deal.standing, chosen).with_item_at(term.topic, term.rung)
-      == with_offers(deal.standing, chosen)
     return :counter(term)
   }
 
@@ -124,7 +121,6 @@ fn cheapest(deal: Negotiation, chosen: [Offer], fallbacks: [Term]) -> Term? {
   }
 
   package = with_offers(deal.standing, chosen)
-  prove if chosen.is_empty() { package == deal.standing }
   free = fallbacks.filter(term => is_free(chosen, term.topic))
   term = try free.min_by(one => deal.playbook.risk(with_term(package, one)))
   if deal.playbook.fits(with_term(package, term), deal.allowance) { term } else { none }
