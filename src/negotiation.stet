@@ -288,6 +288,7 @@ pub fn Negotiation.new(
       and result.pace == pace
       and result.standing.all(rung => rung == 0)
       and result.stances.has(:unheard)
+      and result.withdrawn.is_empty()
   }
 
   claim if succeeds { has_no_repeat(result.playbook.topics) }
@@ -318,6 +319,8 @@ spec fn Offer.terms(self) -> [Term] {
 }
 
 pub fn Offer.is_about(self, topic: Size) -> Bool {
+  claim result == @terms().any(term => term.topic == topic)
+
   match self {
     :counter(term) => term.topic == topic
     :trade(give, get) => give.topic == topic or get.topic == topic

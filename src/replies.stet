@@ -5,6 +5,11 @@ import ./negotiation { Answer, Offer }
 pub type Reply = to_all(Answer) | by_topic(Map<Size, Answer>)
 
 pub fn answer_on(reply: Reply?, topic: Size) -> Answer? {
+  // The claims of a round are in terms of this, so it's pinned down here.
+  claim if reply is some(:to_all(answer)) { result == answer }
+  claim if reply is some(:by_topic(answers)) { result == answers.get(topic) }
+  claim if reply is none { result is none }
+
   match try reply {
     :to_all(answer) => answer
     :by_topic(answers) => try answers.get(topic)
