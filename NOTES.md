@@ -2,12 +2,13 @@
 
 ## Open questions about the spec
 
-- **Does walking away list the offers that were out as withdrawn?** No, only a lower allowance adds
-  to `withdrawn`, and `walk_away` already says that nothing is on offer. What was listed stays so.
-- **What if a lower allowance withdraws a whole markup?** A new one is chosen at once, as a new offer
-  is at the clause pace. The alternative is to wait for the next round.
-- **Does a trade's own concession count when its other half is chosen?** No. Demands are priced with
-  the markup's earlier offers, but without that concession, as at the clause pace.
+- **Should counsel be asked as soon as one trade of a held-back rung is refused?** Not by rule 4,
+  since other trades of it are still permitted. So it's offered for each other open topic, and then
+  so is each rung below it, up to what the supplier asks for. With many marks that's many rounds:
+  ten topics with a marked rung each make 90 trades. Counsel can release a topic at any time.
+- **Should those further trades go before counteroffers on other topics?** They don't. The usual
+  order is kept, and they come only when counsel would otherwise be asked. Trying them sooner might
+  concede less outright, but would take more rounds.
 
 ## Rules that must always hold
 
@@ -20,6 +21,9 @@
 5. What has been agreed stays agreed.
 6. Only counsel sets ladders and allowances, and a reviewer sees only their own negotiations.
 7. A round that I recorded isn't lost, counted twice, or applied to an offer that I hadn't seen.
+8. Until counsel releases a topic, I'm never told to offer its marked rung, or one further down,
+   without something in return.
+9. A negotiation with no marks goes exactly as it did before there were marks.
 
 ## Other rules
 
@@ -29,7 +33,8 @@
   using allowance.
 - A combination applies at the rungs that it names, and at any further down.
 - A concession that lapsed isn't offered again in the same trade. It may come back as a plain
-  counteroffer, once no trade is left to try on the topics that are free.
+  counteroffer, once no trade is left to try on the topics that are free, unless it's held back.
+- A rung is held back if it, or one above it on its ladder, is marked `trade_only`.
 - The service chooses which topics are traded. Counsel can't rule out a pair.
 - A negotiation's pace is set when it's opened. It's `clause` unless counsel gives `markup`, and so is
   that of one saved before there were paces.
@@ -37,9 +42,14 @@
   those before it were accepted, and only if it then fits. Other topics wait.
   1. Our standing position on each open topic where it hasn't been rejected, in playbook order.
   2. Trades, while one is possible: the cheapest next fallback that no trade has tried, for our
-     standing position on the supplier's riskiest demand among the remaining topics.
+     standing position on the supplier's riskiest demand among the remaining topics. Demands are
+     priced without the trade's own concession.
   3. Counteroffers, cheapest first: next fallbacks that a rejected trade has tried, or whose topic is
-     the only one open.
+     the only one open, and that aren't held back.
+- If those steps give nothing, held-back rungs go into further trades, at either pace. A topic whose
+  next fallback is held back gives its first rung that hasn't been refused for our standing position
+  on every other open topic. They're taken cheapest first, by what each would cost alone, and each
+  asks for the riskiest free demand that it hasn't been refused for.
 - A markup is answered by topic. A trade needs both its topics answered in one round, and is accepted
   only if both are. Positions are applied after the answers.
 - Offers that a round doesn't answer stay out unchanged, and their topics take no position. A new
@@ -48,7 +58,8 @@
   that deserves both `no_offer` and `answer_needed` gets `no_offer`.
 - A permitted move is a counteroffer on an open topic, or a trade of a new concession for our
   standing position on another. It fits the allowance, hasn't been rejected, and takes back nothing
-  that we've offered outright. It isn't a repeat, or beyond one that the supplier asks for.
+  that we've offered outright. It isn't a repeat, or beyond one that the supplier asks for. A
+  held-back rung is permitted only in a trade, and only up to the rung that the supplier asks for.
 - Between equally cheap moves, the topic that's first in the playbook goes first. Wording that's off
   the ladder counts as the supplier's riskiest demand.
 - A ladder's points never fall from one rung to the next.
@@ -67,7 +78,10 @@
   After a mistake, counsel opens a new negotiation.
 - An allowance can't be set below the risk that's already committed. A lower one, also on a
   handover, goes through the offers in order, keeps each that fits with those kept before it, and
-  withdraws the rest. No other ruling changes the offers that are out, apart from walking away.
+  withdraws the rest. If it keeps none, new ones are chosen at once. No other ruling changes the
+  offers that are out, apart from walking away, which adds nothing to `withdrawn`.
+- A release removes the marks that the ladder has then. A marked fallback that's added later is held
+  back until the next release. The history names the topic as the playbook spells it.
 - A withdrawn offer is listed, in the order withdrawn, until the next round or until it's out again.
   It takes no answer, and may be suggested again.
 - Rejections end with their negotiation. A new one with the same supplier starts afresh.
