@@ -2,7 +2,7 @@
 import json { Json }
 import ./matter { Matter, Status }
 import ./negotiation { Negotiation, Offer, Pace, with_offers }
-import ./playbook { Term }
+import ./playbook { Position, Term }
 import ./strategy
 
 // `risk` is that of the package that we're already committed to. The fields are read-only, so that
@@ -38,7 +38,9 @@ pub type Action =
 
 pub Action is Json { tag = :member("action") }
 
-pub data Rung is Json { rung: Int, wording: Text, risk: Int }
+pub data Rung { rung: Int, wording: Text, risk: Int, trade_only: Bool = false }
+pub Rung is Json { omits_defaults = true }
+
 pub data Clause { topic: Text, rung: Int, wording: Text }
 
 pub data Review { topic: Text, ladder: List<Rung> }
@@ -148,7 +150,8 @@ fn next_action(deal: Negotiation) -> Action {
 pub fn rungs(deal: Negotiation, topic: Size) -> List<Rung> {
   ladder = deal.playbook.topics[topic].ladder
   List.filled_by(ladder.size, rung => {
-    Rung { rung, wording: ladder[rung].wording, risk: ladder[rung].risk }
+    Position { wording, risk, trade_only } = ladder[rung]
+    Rung { rung, wording, risk, trade_only }
   })
 }
 

@@ -19,7 +19,9 @@ pub Event is Json { tag = :member("type") }
 
 pub data Assignment { reviewer: Text, allowance: Points }
 pub data Allowance is Json { allowance: Points }
-pub data Fallback is Json { topic: Name, wording: Wording, risk: Points }
+
+pub data Fallback { topic: Name, wording: Wording, risk: Points, trade_only: Bool = false }
+pub Fallback is Json { omits_defaults = true }
 
 // At the clause pace, `offer` is the one that `answer` answers. A markup's round has `answered`
 // in their place.

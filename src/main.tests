@@ -672,6 +672,90 @@ test "of two rounds and a ruling on one markup at once, only what fits is taken"
   })
 }
 
+const marked_playbook = `
+  {
+    "name": "Marked",
+    "topics": [
+      {"name": "liability", "ladder": [
+        {"wording": "Uncapped", "risk": 0},
+        {"wording": "Twice the fees", "risk": 3},
+        {"wording": "The fees", "risk": 6}]},
+      {"name": "audit", "ladder": [
+        {"wording": "At any time", "risk": 0},
+        {"wording": "Once a year", "risk": 2, "trade_only": true}]}]
+  }
+  `
+
+fn marked_desk(allowance: Int = 8, pace: Str = "clause", playbook: Str = marked_playbook) -> Desk {
+  cleo = log_in("cleo")
+  opening = json.object()
+    .put("supplier", "Acme")
+    .put("playbook", cleo.post("/playbooks", playbook).text_at("id"))
+    .put("reviewer", add_person(cleo, "ann", "reviewer"))
+  opened =
+    cleo.post("/negotiations", opening.put("allowance", allowance).put("pace", pace).finish())
+  Desk { cleo, ann: log_in("ann"), path: "/negotiations/{opened.text_at("id")}" }
+}
+
+fn Desk.saved_playbook(self) -> Reply {
+  @cleo.get("/playbooks/{@cleo.get("/playbooks").text_at("playbooks.0.id")}")
+}
+
+test "a marked rung shows its mark wherever its ladder is sent, and no other rung does"
+    with scenarios {
+  with_server(() => {
+    desk = marked_desk()
+    review = desk.round(`{"turn": 0, "positions": [{"topic": "liability", "rung": 2}]}`)
+    ladders = [
+      (desk.saved_playbook(), "topics.1.ladder"),
+      (review, "next.ladder"),
+      (desk.ann.get("{desk.path}/sheet"), "topics.1.ladder"),
+    ]
+    for (reply, ladder) in ladders {
+      expect reply.json_at("{ladder}.1.trade_only") == "true"
+      expect not reply.json_at("{ladder}.0").contains("trade_only")
+      expect not reply.body.contains(`"trade_only":false`)
+    }
+
+    expect desk.saved_playbook().body.count("trade_only") == 1
+  })
+}
+
+test "a mark is true or false, and isn't on rung 0" with scenarios {
+  with_server(() => {
+    Desk { cleo, path, .. } = marked_desk()
+    on_first = marked_playbook.replace(`"At any time",`, `"At any time", "trade_only": true,`)
+    refused = cleo.post("/playbooks", on_first)
+    expect refused.status() == 400 and refused.text_at("field") == "topics[1].ladder"
+    expect cleo.post("/playbooks", on_first.replace("true", "false")).status() == 201
+
+    fallback = `{"topic": "audit", "wording": "Never", "risk": 4, "trade_only": true}`
+    for value in [`"yes"`, `"true"`, "1", "null"] {
+      expect cleo.post("/playbooks", marked_playbook.replace("true", value)).status() == 400
+      expect cleo.post("{path}/fallbacks", fallback.replace("true", value)).status() == 400
+    }
+  })
+}
+
+test "a fallback's mark is on its ladder and in the history" with scenarios {
+  with_server(() => {
+    Desk { cleo, path, .. } = marked_desk()
+    fields = [
+      `"topic":"audit","wording":"Seldom","risk":3}`,
+      `"topic":"audit","wording":"Never","risk":4,"trade_only":true}`,
+    ]
+    for index, sent in fields {
+      _ = cleo.post("{path}/fallbacks", `{` + sent)
+      expect cleo.get("{path}/history").json_at("turns.{index + 1}.event")
+        == `{"type":"fallback_added",` + sent
+    }
+
+    sheet = cleo.get("{path}/sheet")
+    expect sheet.json_at("topics.1.ladder.2") == `{"rung":2,"wording":"Seldom","risk":3}`
+    expect sheet.json_at("topics.1.ladder.3.trade_only") == "true"
+  })
+}
+
 // To the next two tests, each reviewer is a customer, and counsel are the staff who serve them all.
 // They find every route by themselves.
 fn set_up_reviewer(name: Str) -> Customer {
@@ -684,6 +768,12 @@ fn set_up_reviewer(name: Str) -> Customer {
   _ = cleo.post("{path}/fallbacks", `{"topic": "audit", "wording": "Never", "risk": 3}`)
   _ = cleo.put("{path}/reviewer", json.object().put("reviewer", id).put("allowance", 9).finish())
   _ = cleo.put("/playbooks/{cleo.get("/playbooks").text_at("playbooks.0.id")}", supply_playbook)
+  for mark in ["false", "true"] {
+    playbook = marked_playbook.replace("true", mark)
+    _ = cleo.put("/playbooks/{cleo.post("/playbooks", playbook).text_at("id")}", playbook)
+    fallback = `{"topic": "audit", "wording": "Marked: MARK", "risk": 3, "trade_only": MARK}`
+    _ = cleo.post("{path}/fallbacks", fallback.replace("MARK", mark))
+  }
 
   by_markups = "/negotiations/{open_four_topics(cleo, id, `"markup"`).text_at("id")}/rounds"
   _ = desk.ann.post(by_markups, four_demands)

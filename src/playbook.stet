@@ -10,12 +10,15 @@ pub type Points = Int where 0 <= it <= 1_000_000
 pub type Name = Text where not it.is_blank() and it.size <= 200, "must have 1 to 200 bytes"
 pub type Wording = Text where not it.is_blank() and it.size <= 10_000, "must have 1 to 10,000 bytes"
 
-pub data Position is Json { wording: Wording, risk: Points }
+// `trade_only` marks a position that counsel gives only for something in return.
+pub data Position { wording: Wording, risk: Points, trade_only: Bool = false }
+pub Position is Json { omits_defaults = true }
 
 // Rung 0 is the position that we prefer, and each later rung concedes more.
 pub type Ladder = List<Position>
   where 1 <= it.size <= max_rungs and never_falls(it),
-    "must have 1 to 20 positions, each at least as risky as the one before"
+    "must have 1 to 20 positions, each at least as risky as the one before",
+    not it[0].trade_only, "can't have rung 0 marked trade_only"
 
 fn never_falls(ladder: [Position]) -> Bool {
   every later in 0..ladder.size {

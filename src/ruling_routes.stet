@@ -29,7 +29,8 @@ fn add_fallback(counsel: Staff<Text>, request: Request, id: Str, sent: Fallback)
   database.write(request, counsel, (state, tx) => {
     turns.take_turn(edit state, tx, id, matter => {
       topic = TopicNames(matter.deal.playbook.topics).index_of(sent.topic, "topic")
-      matter.deal.add_fallback(topic, Position { wording: sent.wording, risk: sent.risk })
+      position = Position { wording: sent.wording, risk: sent.risk, trade_only: sent.trade_only }
+      matter.deal.add_fallback(topic, position)
       Event.fallback_added(sent)
     })
   })
