@@ -62,9 +62,9 @@ pub data ListedTrade { give: Clause, get: Clause }
 
 pub data Question { stuck: List<StuckTopic> }
 
-// `allowance_needed` is for the topic's next fallback, and is left out if there isn't one.
+// `allowance_needed` is for the topic's next fallback, and is given only with `over_allowance`.
 pub data StuckTopic { topic: Text, reason: Obstacle, allowance_needed: Int? = none }
-pub type Obstacle = over_allowance | no_fallback_left
+pub type Obstacle = over_allowance | trade_only | no_fallback_left
 
 pub fn Briefing.of(id: Str, matter: Matter) -> Briefing {
   claim result.turn == matter.turn and result.allowance == matter.deal.allowance
@@ -181,12 +181,21 @@ fn clause(deal: Negotiation, term: Term) -> Clause {
 
 fn stuck_topics(deal: Negotiation) -> List<StuckTopic> {
   var stuck = List<StuckTopic>()
-  for index, topic in deal.playbook.topics {
-    if deal.stances[index] is :agreed { continue }
-    allowance_needed = strategy.next_fallback(deal, index).map(term => deal.risk_with(term))
-    reason: Obstacle = if allowance_needed is none { :no_fallback_left } else { :over_allowance }
-    stuck.push(StuckTopic { topic: topic.name, reason, allowance_needed })
+  for topic, stance in deal.stances {
+    if stance is not :agreed { stuck.push(stuck_topic(deal, topic)) }
   }
 
   stuck
+}
+
+fn stuck_topic(deal: Negotiation, index: Size) -> StuckTopic {
+  topic = deal.playbook.topics[index].name
+  term = strategy.next_fallback(deal, index)
+    else return StuckTopic { topic, reason: :no_fallback_left }
+  allowance_needed = deal.risk_with(term)
+  if allowance_needed <= deal.allowance and deal.playbook.holds_back(term) {
+    StuckTopic { topic, reason: :trade_only }
+  } else {
+    StuckTopic { topic, reason: :over_allowance, allowance_needed }
+  }
 }

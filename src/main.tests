@@ -756,6 +756,53 @@ test "a fallback's mark is on its ladder and in the history" with scenarios {
   })
 }
 
+const audit_is_held = `{"topic":"audit","reason":"trade_only"}`
+
+test "a marked rung is given in a trade, at its usual points" with scenarios {
+  with_server(() => {
+    desk = marked_desk()
+    expect desk.stonewall(2).json_at("next")
+      == `{"action":"trade","give":{"topic":"audit","rung":1,"wording":"Once a year"},`
+        + `"get":{"topic":"liability","rung":0,"wording":"Uncapped"},"package_risk":2}`
+
+    signed = desk.answer("accepted")
+    expect signed.text_at("next.action") == "sign" and signed.int_at("risk") == 2
+  })
+}
+
+test "a marked rung isn't offered for nothing once its trade is refused" with scenarios {
+  with_server(() => {
+    desk = marked_desk(allowance: 2)
+    stuck = desk.stonewall(3)
+    expect stuck.text_at("next.action") == "ask_counsel" and stuck.int_at("risk") == 0
+    expect stuck.json_at("next.stuck")
+      == `[{"topic":"liability","reason":"over_allowance","allowance_needed":3},`
+        + "{audit_is_held}]"
+    expect desk.ann.get("{desk.path}/sheet.html").body.contains(
+      "<li><b>audit</b>: the next fallback is trade only, until counsel releases it.</li>"
+    )
+  })
+}
+
+// The supplier takes our position on liability, asks for audit 1, and rejects the first markup.
+fn Desk.reject_audit(self) -> Reply {
+  expect markup_of(@round(hard_opening.replace(`"rung": 2`, `"rung": 0`))) == ("audit 0", 0)
+  @round(answers(1, rejected: "audit"))
+}
+
+test "a markup has no marked rung alone, and counsel hears first of an allowance that's short"
+    with scenarios {
+  (allowance, reason) = each(
+    (8, audit_is_held),
+    (1, `{"topic":"audit","reason":"over_allowance","allowance_needed":2}`),
+  )
+  with_server(() => {
+    stuck = marked_desk(allowance, "markup").reject_audit()
+    expect stuck.text_at("next.action") == "ask_counsel"
+    expect stuck.json_at("next.stuck") == "[{reason}]"
+  })
+}
+
 // To the next two tests, each reviewer is a customer, and counsel are the staff who serve them all.
 // They find every route by themselves.
 fn set_up_reviewer(name: Str) -> Customer {

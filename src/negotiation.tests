@@ -1,5 +1,5 @@
 import ./playbook { Topic }
-import ./samples { asks, counter, playbook_of, term, together, topic_of }
+import ./samples { asks, counter, playbook_of, term, together, topic_of, with_marks }
 
 fn says(topic: Size, wording: Str) -> Heard { Heard { topic, ask: :wording(wording) } }
 
@@ -297,6 +297,12 @@ test "a fallback can't bring back wording that was rejected" {
   again = Position { wording: each("Net 60", "Net 30", "net  30 "), risk: 2 }
   expect deal.add_fallback(0, again) fails :repeated_wording
   expect deal.next() is :ask_counsel
+}
+
+test "counteroffers stop above a marked rung" {
+  var deal = heard_all(with_marks(playbook_of([[0, 1, 2, 3]]), [term(0, 2)]), 9, [3])
+  expect stonewall(edit deal) == [counter(0, 0), counter(0, 1)]
+  expect deal.next() is :ask_counsel and deal.risk() == 1
 }
 
 test "a full ladder takes no more fallbacks" {

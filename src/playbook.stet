@@ -47,6 +47,12 @@ pub fn Playbook.is_package(self, package: [Size]) -> Bool {
 
 pub fn Playbook.preferred_package(self) -> List<Size> { List.filled(@topics.size, 0) }
 
+// Whether the term may be given only in a trade. A mark holds back the rungs below it too, since
+// they concede even more.
+pub fn Playbook.holds_back(self, term: Term) -> Bool {
+  @topics[term.topic].ladder[..=term.rung].any(position => position.trade_only)
+}
+
 // A rung below the one that a term names concedes that term too, so conceding more never removes a
 // penalty.
 pub fn Combination.applies_to(self, package: [Size]) -> Bool {

@@ -16,6 +16,17 @@ pub fn playbook_of(ladders: [List<Points>], combinations: [Combination] = []) ->
   Playbook { name: "Sample", topics, combinations: copy combinations }
 }
 
+// The same playbook, with these rungs marked as trade-only.
+pub fn with_marks(take playbook: Playbook, marks: [Term]) -> Playbook {
+  for mark in marks {
+    var ladder: List<Position> = copy playbook.topics[mark.topic].ladder
+    ladder[mark.rung].trade_only = true
+    playbook.topics[mark.topic].ladder = ladder
+  }
+
+  playbook
+}
+
 pub fn term(topic: Size, rung: Size) -> Term { Term { topic, rung } }
 
 pub fn asks(topic: Size, rung: Size) -> Heard { Heard { topic, ask: :rung(rung) } }

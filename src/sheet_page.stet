@@ -85,6 +85,8 @@ fn stuck_item(stuck: StuckTopic) -> Html {
   match stuck.allowance_needed {
     some(needed) =>
       "<li><b>{stuck.topic}</b>: the next fallback needs an allowance of {needed}.</li>"
+    none if stuck.reason is :trade_only =>
+      "<li><b>{stuck.topic}</b>: the next fallback is trade only, until counsel releases it.</li>"
     none => "<li><b>{stuck.topic}</b>: there's no fallback left.</li>"
   }
 }

@@ -32,7 +32,8 @@ pub fn choose_offers(deal: Negotiation) -> List<Offer> {
 }
 
 // Each fallback is tried in one trade, so that a supplier who won't trade isn't sent every pair.
-// It's offered outright only after that, or if there's nothing left to trade it for.
+// It's offered outright only after that, or if there's nothing left to trade it for, and never if
+// it's held back.
 fn moves_in(deal: Negotiation) -> Moves {
   claim result.are_sound(deal) and result.cover(deal, deal.stances.size)
 
@@ -52,10 +53,10 @@ fn moves_in(deal: Negotiation) -> Moves {
       earlier_rung_is_cheaper(deal, term, later)
     }
 
-    if was_traded(deal, term) or is_only_open(deal, topic) {
-      moves.for_counters.push(term)
-    } else {
+    if not was_traded(deal, term) and not is_only_open(deal, topic) {
       moves.for_trades.push(term)
+    } else if not deal.playbook.holds_back(term) {
+      moves.for_counters.push(term)
     }
   }
 
