@@ -2,6 +2,7 @@
 // values, so they also stop a negotiation from being replaced by a fresh or an earlier one.
 import ./matter { Matter }
 import ./negotiation { Negotiation }
+import ./playbook { Position }
 
 // Whether everything that counsel decides is as it was.
 pub fn keeps_rulings(was: Matter, now: Matter) -> Bool {
@@ -34,9 +35,17 @@ fn keeps_rungs(was: Negotiation, now: Negotiation) -> Bool {
   now.playbook.combinations == was.playbook.combinations
     and topics.size == was.playbook.topics.size
     and every index, topic in was.playbook.topics {
-      topics[index].name == topic.name
-        and topics[index].ladder.first_items(topic.ladder.size) == topic.ladder
+      topics[index].name == topic.name and keeps_ladder(topic.ladder, topics[index].ladder)
     }
+}
+
+// All that can change in a rung is that it loses its mark.
+fn keeps_ladder(was: [Position], now: [Position]) -> Bool {
+  now.size >= was.size and every rung, position in was {
+    now[rung].wording == position.wording
+      and now[rung].risk == position.risk
+      and (position.trade_only or not now[rung].trade_only)
+  }
 }
 
 // A negotiation that's over takes no more turns.

@@ -14,11 +14,13 @@ pub type Event =
   | fallback_added(Fallback)
   | reassigned(Assignment)
   | walked_away
+  | released(Release)
 
 pub Event is Json { tag = :member("type") }
 
 pub data Assignment { reviewer: Text, allowance: Points }
 pub data Allowance is Json { allowance: Points }
+pub data Release is Json { topic: Name }
 
 pub data Fallback { topic: Name, wording: Wording, risk: Points, trade_only: Bool = false }
 pub Fallback is Json { omits_defaults = true }

@@ -803,6 +803,99 @@ test "a markup has no marked rung alone, and counsel hears first of an allowance
   })
 }
 
+fn Desk.release(self, topic: Str) -> Reply {
+  @cleo.post("{@path}/releases", json.object().put("topic", topic).finish())
+}
+
+fn is_conflict(reply: Reply, code: Str) -> Bool {
+  reply.status() == 409 and reply.text_at("error") == code
+}
+
+test "counsel releases a topic, for one contract" with scenarios {
+  with_server(() => {
+    desk = marked_desk(allowance: 2)
+    Desk { cleo, ann, path } = desk
+    opening = json.object()
+      .put("supplier", "Bolts")
+      .put("playbook", cleo.get("/playbooks").text_at("playbooks.0.id"))
+      .put("reviewer", add_person(cleo, "bo", "reviewer"))
+    other = cleo.post("/negotiations", opening.put("allowance", 2).finish()).text_at("id")
+
+    stuck = desk.stonewall(3)
+    expect ann.post("{path}/releases", `{"topic": "audit"}`).status() == 403
+    expect is_conflict(desk.release("liability"), "not_marked")
+    expect desk.release("tax").status() == 400
+    expect ann.get(path).body == stuck.body
+
+    released = desk.release(" Audit")
+    expect released.int_at("turn") == stuck.int_at("turn") + 1
+    expect released.json_at("next")
+      == `{"action":"counteroffer",`
+        + `"offer":{"topic":"audit","rung":1,"wording":"Once a year"},"package_risk":2}`
+    kill()
+    start([])
+
+    expect ann.get(path).body == released.body
+    expect ann.get("{path}/history").json_at("turns.5.event")
+      == `{"type":"released","topic":"audit"}`
+    expect not ann.get("{path}/sheet").contains("trade_only")
+    for kept in [desk.saved_playbook(), cleo.get("/negotiations/{other}/sheet")] {
+      expect kept.json_at("topics.1.ladder.1.trade_only") == "true"
+    }
+
+    _ = desk.cleo.post("{path}/walk-away", "")
+    expect is_conflict(desk.release("audit"), "closed")
+  })
+}
+
+test "an unmarked fallback doesn't get round a mark above it" with scenarios {
+  with_server(() => {
+    desk = marked_desk(pace: "markup")
+    stuck = desk.reject_audit()
+    fallback = `{"topic": "audit", "wording": "Never", "risk": 4}`
+    expect desk.cleo.post("{desk.path}/fallbacks", fallback).json_at("next")
+      == stuck.json_at("next")
+    expect is_conflict(desk.release("liability"), "already_agreed")
+    expect markup_of(desk.release("audit")) == ("audit 1", 2)
+  })
+}
+
+test "a marked fallback waits for its release" with scenarios {
+  with_server(() => {
+    desk = marked_desk(playbook: marked_playbook.replace(`, "trade_only": true`, ""))
+    _ = desk.round(`
+      {"turn": 0, "positions": [
+        {"topic": "liability", "rung": 0}, {"topic": "audit", "wording": "No audits"}]}
+      `)
+    _ = desk.answer("rejected")
+    expect desk.answer("rejected").text_at("next.stuck.0.reason") == "no_fallback_left"
+
+    fallback = `{"topic": "audit", "wording": "On notice", "risk": 4, "trade_only": true}`
+    stuck = desk.cleo.post("{desk.path}/fallbacks", fallback)
+    expect stuck.json_at("next.stuck") == "[{audit_is_held}]" and stuck.int_at("risk") == 2
+    expect desk.release("audit").json_at("next")
+      == `{"action":"counteroffer",`
+        + `"offer":{"topic":"audit","rung":2,"wording":"On notice"},"package_risk":4}`
+  })
+}
+
+test "of two releases and a round at once, one release counts, and the round only in its turn"
+    with scenarios {
+  with_server(() => {
+    desk = marked_desk(allowance: 2)
+    _ = desk.stonewall(2)
+    statuses = simulate(only: [], () => tasks.map_index(3, i => match i {
+      0 => desk.round(`{"turn": 3, "answer": "rejected"}`).status()
+      else => desk.release("audit").status()
+    }))
+
+    expect statuses[1..].sorted() == [200, 409]
+    now = desk.ann.get(desk.path)
+    expect (statuses[0], now.int_at("turn"), now.text_at("next.action")) is (200, 5, "counteroffer")
+      | (409, 4, "trade")
+  })
+}
+
 // To the next two tests, each reviewer is a customer, and counsel are the staff who serve them all.
 // They find every route by themselves.
 fn set_up_reviewer(name: Str) -> Customer {
@@ -822,6 +915,12 @@ fn set_up_reviewer(name: Str) -> Customer {
     _ = cleo.post("{path}/fallbacks", fallback.replace("MARK", mark))
   }
 
+  _ = desk.release("audit")
+  _ = cleo.post(
+    "{path}/fallbacks",
+    `{"topic": "audit", "wording": "Held", "risk": 3, "trade_only": true}`,
+  )
+
   by_markups = "/negotiations/{open_four_topics(cleo, id, `"markup"`).text_at("id")}/rounds"
   _ = desk.ann.post(by_markups, four_demands)
   _ = desk.ann.post(by_markups, answers(1, accepted: "audit", rejected: "payment"))
@@ -836,6 +935,7 @@ fn set_up_reviewer(name: Str) -> Customer {
       "POST /negotiations",
       "/negotiations/:id/allowance",
       "/negotiations/:id/fallbacks",
+      "/negotiations/:id/releases",
       "/negotiations/:id/reviewer",
       "/negotiations/:id/walk-away",
     ],

@@ -34,6 +34,7 @@ pub type Refusal =
   | already_agreed
   | fallback_does_not_fit
   | repeated_wording
+  | not_marked
   | allowance_too_low(Int)  // It holds the least that would do.
 
 // `standing` is the package that we're committed to. For each topic it has the rung that was
@@ -863,6 +864,19 @@ pub fn Negotiation.add_fallback(edit self, topic: Size, take position: Position)
     @stances[topic] = :asks(ladder.size - 1)
   }
 
+  @keep_or_choose_offers()
+}
+
+// Removes the marks from a ladder, for this negotiation alone.
+pub fn Negotiation.release(edit self, topic: Size) {
+  @check_open()
+  if topic >= @stances.size { fail Refusal.not_on_ladder }
+  if @stances[topic] is :agreed { fail Refusal.already_agreed }
+  if not @playbook.topics[topic].ladder.any(position => position.trade_only) {
+    fail Refusal.not_marked
+  }
+
+  @playbook = @playbook.without_marks(topic)
   @keep_or_choose_offers()
 }
 

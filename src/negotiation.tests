@@ -305,6 +305,16 @@ test "counteroffers stop above a marked rung" {
   expect deal.next() is :ask_counsel and deal.risk() == 1
 }
 
+test "a release removes every mark of one ladder, and leaves the offer that's out" {
+  playbook = playbook_of([[0, 1, 2], [0, 4]])
+  var deal = heard_all(with_marks(playbook, [term(0, 1), term(0, 2), term(1, 1)]), 9, [2, 1])
+  for _ in 0..3 { deal.record_round(:to_all(:rejected), []) }
+  deal.release(0)
+  expect deal.playbook == with_marks(playbook, [term(1, 1)])
+  expect deal.offers == [:trade(term(1, 1), term(0, 0))]
+  expect deal.release(0) fails :not_marked
+}
+
 test "a full ladder takes no more fallbacks" {
   var deal = Negotiation(playbook_of([List.filled(20, 0)]), 0)
   expect deal.add_fallback(0, Position { wording: "More", risk: 1 }) fails :fallback_does_not_fit

@@ -151,3 +151,12 @@ pub fn Playbook.with_fallback(self, topic: Size, take position: Position) -> Pla
   extended.topics[topic].ladder = try Ladder.of(@topics[topic].ladder + [position])
   extended
 }
+
+pub fn Playbook.without_marks(self, topic: Size) -> Playbook {
+  require topic < @topics.size
+
+  var released = copy self
+  released.topics[topic].ladder =
+    @topics[topic].ladder.map(position => Position { ..position, trade_only: false })
+  released
+}

@@ -20,6 +20,7 @@ pub fn to_error(refusal: Refusal) -> error.Error {
     :repeated_wording => {
       error.conflict("a ladder can't have the same wording twice", code: "repeated_wording")
     }
+    :not_marked => error.conflict("the topic has no trade-only rung", code: "not_marked")
     :allowance_too_low(least) => {
       error.conflict("the allowance has to be at least {least}", code: "allowance_too_low")
     }

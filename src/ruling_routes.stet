@@ -2,7 +2,7 @@
 import json { Json }
 import server/http { Request, Response, Staff }
 import server/verbs { Verbs }
-import ./history { Allowance, Assignment, Event, Fallback }
+import ./history { Allowance, Assignment, Event, Fallback, Release }
 import ./matter_routes { active_person }
 import ./playbook { Points, Position }
 import ./state { database }
@@ -12,6 +12,7 @@ import ./turns
 pub fn add_routes(edit router: http.Router<Text>) {
   router.write("PUT /negotiations/:id/allowance", set_allowance)
   router.write("POST /negotiations/:id/fallbacks", add_fallback)
+  router.write("POST /negotiations/:id/releases", release)
   router.write("PUT /negotiations/:id/reviewer", reassign)
   router.write("POST /negotiations/:id/walk-away", walk_away)
 }
@@ -32,6 +33,16 @@ fn add_fallback(counsel: Staff<Text>, request: Request, id: Str, sent: Fallback)
       position = Position { wording: sent.wording, risk: sent.risk, trade_only: sent.trade_only }
       matter.deal.add_fallback(topic, position)
       Event.fallback_added(sent)
+    })
+  })
+}
+
+fn release(counsel: Staff<Text>, request: Request, id: Str, sent: Release) -> Response {
+  database.write(request, counsel, (state, tx) => {
+    turns.take_turn(edit state, tx, id, matter => {
+      topic = TopicNames(matter.deal.playbook.topics).index_of(sent.topic, "topic")
+      matter.deal.release(topic)
+      Event.released(Release { topic: matter.deal.playbook.topics[topic].name })
     })
   })
 }

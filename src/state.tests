@@ -2,7 +2,7 @@
 import ./history { Assignment }
 import ./negotiation { Heard, Negotiation }
 import ./playbook { Position }
-import ./samples { matter_after, new_matter, playbook_of, topic_of }
+import ./samples { matter_after, new_matter, playbook_of, term, topic_of, with_marks }
 
 // Returns whether the rules let this person make this edit.
 fn is_allowed(before: State, user_id: Str, role: Int, make_edit: fn(edit State)) -> Bool {
@@ -93,6 +93,14 @@ test "even counsel can't change what a rung means" {
   }
 
   expect not may_save(counsel, was, Matter { ..was, deal: Negotiation(playbook, 20) })
+}
+
+test "only counsel removes a mark, and nobody marks a rung that a negotiation already has" {
+  plain = new_matter()
+  playbook = with_marks(plain.deal.playbook, [term(1, 1)])
+  marked = Matter { ..plain, deal: Negotiation(playbook, 20) }
+  expect may_save(counsel, marked, plain) and not may_save(ann, marked, plain)
+  expect not may_save(each(counsel, ann), plain, marked)
 }
 
 test "each save of a negotiation is its next turn, and has an entry in the history" {
