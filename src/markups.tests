@@ -2,7 +2,7 @@
 import ./negotiation { Answer, Negotiation, Offer }
 import ./playbook { Points }
 import ./replies { Reply }
-import ./samples { asks, counter, playbook_of, term, together }
+import ./samples { asks, counter, playbook_of, term, together, with_marks }
 
 const liability = 0
 const audit = 1
@@ -85,6 +85,25 @@ test "a markup that was all withdrawn comes back with its allowance" {
   expect deal.next() is :ask_counsel and deal.withdrawn == was.offers
   deal.set_allowance(8)
   expect deal == was
+}
+
+test "further trades of marked rungs go out together, once the usual steps give nothing" {
+  playbook = playbook_of([[0, 2], [0, 1], [0, 8], [0, 9]])
+  var deal = Negotiation(with_marks(playbook, [term(0, 1), term(1, 1)]), 3, :markup)
+  deal.record_round(none, List.filled_by(4, topic => asks(topic, 1)))
+  markups: List<(List<Offer>, Int)> = [
+    ([trade(1, 1, 3, 0), trade(0, 1, 2, 0)], 3),
+    ([trade(1, 1, 2, 0), trade(0, 1, 3, 0)], 3),
+    ([trade(1, 1, 0, 0)], 1),
+    ([trade(0, 1, 1, 0)], 2),
+  ]
+  for (offers, package_risk) in markups {
+    deal.record_round(:to_all(:rejected), [])
+    expect deal.shows(offers, package_risk)
+  }
+
+  deal.record_round(:to_all(:rejected), [])
+  expect deal.next() is :ask_counsel and deal.risk() == 0
 }
 
 fn answers(accepted: [Size] = [], rejected: [Size] = []) -> Reply {

@@ -60,7 +60,16 @@ pub type Negotiation {
   // An offer that's out hasn't been rejected before, and goes one step at most.
   // allow(slow-guard): there's at most one offer out for each of the 100 topics.
   claim every offer in @offers {
-    @is_well_formed(offer) and not @rejected.has(offer) and @is_small_step(offer.concession())
+    @is_well_formed(offer) and not @rejected.has(offer) and @is_next_step(offer)
+  }
+
+  // A rung that's held back is never offered outright, and we stand on one only once it's agreed.
+  claim every offer in @offers {
+    if offer is :counter(term) { not @is_held_back(term) }
+  }
+
+  claim every topic in 0..@stances.size {
+    @stances[topic] is :agreed or not @is_held_back(Term { topic, rung: @standing[topic] })
   }
 
   // The offers fit the allowance even if all of them are accepted.
@@ -208,6 +217,31 @@ pub spec fn Negotiation.is_small_step(self, term: Term) -> Bool {
     and term.topic < @stances.size
     and (if @stances[term.topic] is :asks(asked) { term.rung <= asked })
     and every rung in @standing[term.topic] + 1..term.rung { @is_repeat(term.topic, rung) }
+}
+
+// A trade may also skip rungs that rejected trades have given, since we can't come to stand on one
+// that's held back. Such a trade stays out if the topic is released.
+pub spec fn Negotiation.is_next_step(self, offer: Offer) -> Bool {
+  term = offer.concession()
+  @is_small_step(term)
+    or (offer is :trade(_, _)
+      and term.topic < @standing.size
+      and not @is_beyond_ask(term)
+      and every rung in @standing[term.topic] + 1..term.rung {
+        @is_repeat(term.topic, rung) or any earlier in @rejected {
+          earlier is :trade(gave, _) and gave.topic == term.topic and gave.rung >= rung
+        }
+      })
+}
+
+pub spec fn Negotiation.is_beyond_ask(self, term: Term) -> Bool {
+  @stances.get(term.topic) is some(:asks(asked)) and term.rung > asked
+}
+
+// Whether the term is a marked rung or further down than one. It shares no code with `holds_back`.
+pub spec fn Negotiation.is_held_back(self, term: Term) -> Bool {
+  @playbook.topics.get(term.topic) is some(written)
+    and any rung, position in written.ladder { rung <= term.rung and position.trade_only }
 }
 
 // A repeat isn't offered, and nor is anything beyond one that the supplier asks for.

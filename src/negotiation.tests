@@ -305,6 +305,46 @@ test "counteroffers stop above a marked rung" {
   expect deal.next() is :ask_counsel and deal.risk() == 1
 }
 
+test "a marked rung is tried in every trade before counsel is asked, and so are those below it" {
+  playbook = with_marks(playbook_of([[0, 1, 2, 3], [0, 7], [0, 8]]), [term(0, 1)])
+  var deal = heard_all(playbook, 5, [2, 1, 1])
+  expect stonewall(edit deal)[3..] == [
+    :trade(term(0, 1), term(2, 0)),
+    :trade(term(0, 1), term(1, 0)),
+    :trade(term(0, 2), term(2, 0)),
+    :trade(term(0, 2), term(1, 0)),
+  ]
+  expect deal.next() is :ask_counsel and deal.risk() == 0
+}
+
+test "a marked rung is traded again for a position that has moved, once the usual moves run out" {
+  var deal = heard_all(with_marks(playbook_of([[0, 3, 6], [0, 2]]), [term(1, 1)]), 5, [2, 1])
+  expect stonewall(edit deal)[2..] == [
+    :trade(term(1, 1), term(0, 0)),
+    :trade(term(0, 1), term(1, 0)),
+    counter(0, 1),
+    :trade(term(1, 1), term(0, 1)),
+  ]
+  expect deal.next() is :ask_counsel and deal.risk() == 3
+}
+
+test "a trade that has passed a marked rung stays out through its release" {
+  var deal = heard_all(with_marks(playbook_of([[0, 1, 2], [0, 9]]), [term(0, 1)]), 5, [2, 1])
+  for _ in 0..3 { deal.record_round(:to_all(:rejected), []) }
+  deal.release(0)
+  expect stonewall(edit deal) == [:trade(term(0, 2), term(1, 0)), counter(0, 1), counter(0, 2)]
+}
+
+test "a marked fallback is traded past the repeats of an old ladder" {
+  payment = topic_of("payment", [("Net 30", 0), ("Net 30", 0)])
+  var deal = saved_with_repeats([payment, topic_of("law", [("Our courts", 0)])], 5)
+  deal.record_round(none, [says(0, "Theirs"), says(1, "Theirs")])
+  deal.add_fallback(0, Position { wording: "Net 10", risk: 1, trade_only: true })
+  deal.add_fallback(0, Position { wording: "On signing", risk: 2 })
+  expect stonewall(edit deal)[2..]
+    == [:trade(term(0, 2), term(1, 0)), :trade(term(0, 3), term(1, 0))]
+}
+
 test "a release removes every mark of one ladder, and leaves the offer that's out" {
   playbook = playbook_of([[0, 1, 2], [0, 4]])
   var deal = heard_all(with_marks(playbook, [term(0, 1), term(0, 2), term(1, 1)]), 9, [2, 1])

@@ -41,6 +41,11 @@ type NegotiationV1 {
     }
   }
 
+  // There were no marks then.
+  claim every topic in @playbook.topics {
+    every position in topic.ladder { not position.trade_only }
+  }
+
 pub NegotiationV1 is store.Row
 
 fn NegotiationV1.upgraded(take self) -> Negotiation {

@@ -17,7 +17,8 @@ pub fn add_routes(edit router: http.Router<Text>) {
   router.write("POST /negotiations/:id/rounds", record)
 }
 
-// This bounds what one negotiation stores. The largest playbook has fewer than 4,000 offers.
+// This bounds what one negotiation stores. Without marks, the largest playbook has fewer than 4,000
+// offers.
 const max_turns = 10_000
 
 // `answer` is for the clause pace, and `answers` for a markup.

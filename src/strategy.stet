@@ -1,4 +1,6 @@
 // Chooses the next offers: concede as little, and as late, as the supplier allows.
+part further_trades
+
 import ./negotiation { Negotiation, Offer, all_fit, are_apart, is_free, with_offers, with_term }
 import ./playbook { Term }
 import ./repeats
@@ -28,7 +30,7 @@ pub fn choose_offers(deal: Negotiation) -> List<Offer> {
     if deal.pace is :clause { break }
   }
 
-  chosen
+  if chosen.is_empty() { further_trades(deal) } else { chosen }
 }
 
 // Each fallback is tried in one trade, so that a supplier who won't trade isn't sent every pair.
@@ -53,7 +55,7 @@ fn moves_in(deal: Negotiation) -> Moves {
       earlier_rung_is_cheaper(deal, term, later)
     }
 
-    if not was_traded(deal, term) and not is_only_open(deal, topic) {
+    if not was_traded(deal, term) and not are_only_open(deal, [topic]) {
       moves.for_trades.push(term)
     } else if not deal.playbook.holds_back(term) {
       moves.for_counters.push(term)
@@ -82,7 +84,7 @@ fn next_offer(deal: Negotiation, moves: Moves, chosen: [Offer]) -> Offer? {
 
   // A rejected trade costs nothing and a rejected counteroffer does, so every trade goes first.
   if cheapest(deal, chosen, moves.for_trades) is some(give)
-      and worst_demand(deal, chosen, give.topic) is some(topic) {
+      and worst_demand(deal, chosen, [give.topic]) is some(topic) {
     proof new_trade_is_small(deal, give, Term { topic, rung: deal.standing[topic] })
     return :trade(give, Term { topic, rung: deal.standing[topic] })
   }
@@ -90,8 +92,8 @@ fn next_offer(deal: Negotiation, moves: Moves, chosen: [Offer]) -> Offer? {
   :counter(try cheapest(deal, chosen, moves.for_counters))
 }
 
-fn is_only_open(deal: Negotiation, topic: Size) -> Bool {
-  every other, stance in deal.stances { other == topic or stance is :agreed }
+fn are_only_open(deal: Negotiation, topics: [Size]) -> Bool {
+  every other, stance in deal.stances { topics.has(other) or stance is :agreed }
 }
 
 // Our standing position on the topic, unless the supplier has rejected it.
@@ -134,16 +136,16 @@ fn was_traded(deal: Negotiation, term: Term) -> Bool {
   })
 }
 
-// The free open topic, other than `except`, where giving in to the supplier would add the most
-// risk. Wording that counsel hasn't scored counts as the worst.
-fn worst_demand(deal: Negotiation, chosen: [Offer], except: Size) -> Size? {
+// The free open topic, other than those in `except`, where giving in to the supplier would add the
+// most risk. Wording that counsel hasn't scored counts as the worst.
+fn worst_demand(deal: Negotiation, chosen: [Offer], except: [Size]) -> Size? {
   claim if result is some(topic) {
-    topic != except and topic < deal.stances.size and deal.stances[topic] is not :agreed
+    not except.has(topic) and topic < deal.stances.size and deal.stances[topic] is not :agreed
   }
 
   claim if result is some(topic) { is_free(chosen, topic) }
   claim if result is none and chosen.is_empty() and not deal.stances.has(:unheard) {
-    is_only_open(deal, except)
+    are_only_open(deal, except)
   }
 
   package = with_offers(deal.standing, chosen)
@@ -151,10 +153,10 @@ fn worst_demand(deal: Negotiation, chosen: [Offer], except: Size) -> Size? {
   for topic, stance in deal.stances {
     invariant if worst is none { worst_risk == -1 }
     invariant if worst is none and chosen.is_empty() {
-      every done in 0..topic { done == except or deal.stances[done] is :agreed | :unheard }
+      every done in 0..topic { except.has(done) or deal.stances[done] is :agreed | :unheard }
     }
 
-    if topic == except or not is_free(chosen, topic) { continue }
+    if except.has(topic) or not is_free(chosen, topic) { continue }
     match stance {
       :off_ladder(_) => return topic
       :asks(rung) => {
@@ -201,7 +203,7 @@ spec fn Moves.are_sound(self, deal: Negotiation) -> Bool {
     and every term in @for_trades {
       is_next_fallback(deal, term)
         and not was_traded(deal, term)
-        and not is_only_open(deal, term.topic)
+        and not are_only_open(deal, [term.topic])
     }
 }
 

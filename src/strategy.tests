@@ -2,7 +2,7 @@
 import ./negotiation { Answer, Heard, Pace }
 import ./playbook { Combination, Points, Position }
 import ./replies { Reply }
-import ./samples { playbook_of, term, together }
+import ./samples { playbook_of, term, together, with_marks }
 
 // Few values, so that topics, rungs and limits often meet.
 type Index = Int where 0 <= it <= 3
@@ -10,6 +10,7 @@ type Small = Int where 0 <= it <= 4
 type Budget = Int where 0 <= it <= 20
 type Rises = List<Small> where it.size <= 3
 type Pairs = List<(Index, Index, Index, Index, Small)> where it.size <= 4
+type Marks = List<(Index, Index)> where it.size <= 5
 
 type Step =
   | accept
@@ -19,12 +20,14 @@ type Step =
   | demand(topic: Index, rung: Index)
   | own_wording(topic: Index)
   | allow(Budget)
-  | fallback(topic: Index, rise: Small)
+  | fallback(topic: Index, rise: Small, trade_only: Bool)
+  | release(topic: Index)
 
 type Referee {
   ladders: List<List<Points>>,
   combinations: List<Combination>,
   allowance: Int,
+  marks: List<Term>,
   on_table: List<Size> = [0, 0, 0, 0],
   is_agreed: List<Bool> = [false, false, false, false],
   refused: List<List<Term>> = [],
@@ -54,16 +57,22 @@ fn Referee.risk(self, terms: [Term]) -> Int {
   total
 }
 
+fn Referee.is_held(self, one: Term) -> Bool {
+  @marks.any(mark => mark.topic == one.topic and mark.rung <= one.rung)
+}
+
 fn Referee.is_permitted(self, terms: List<Term>) -> Bool {
   terms.all(one => not @is_agreed[one.topic] and one.rung >= @on_table[one.topic])
+    and not terms.all(one => @is_held(one))
     and @risk(terms) <= @allowance
     and not @refused.has(terms)
 }
 
 // Tries every counteroffer, and every trade of a concession for our position on another topic.
-fn Referee.has_move(self) -> Bool {
+fn Referee.has_move(self, deal: Negotiation) -> Bool {
   for topic in 0..4 {
     for rung in 0..@ladders[topic].size {
+      if @is_held(term(topic, rung)) and not is_wanted(deal, term(topic, rung)) { continue }
       if @is_permitted([term(topic, rung)]) { return true }
       for other in 0..4 {
         if other == topic or rung <= @on_table[topic] { continue }
@@ -74,6 +83,10 @@ fn Referee.has_move(self) -> Bool {
   }
 
   false
+}
+
+fn is_wanted(deal: Negotiation, one: Term) -> Bool {
+  if deal.stances[one.topic] is :asks(asked) { one.rung <= asked } else { true }
 }
 
 fn Referee.risk_of(self, offers: [Offer]) -> Int {
@@ -106,17 +119,48 @@ fn Referee.markup(self, deal: Negotiation) -> List<Offer> {
   var offers = positions.filter(one => not @refused.has([one])).map(one => Offer.counter(one))
   while @fallbacks(offers).first_where(one => not @traded.has(one)) is some(give) {
     others = @remaining(offers).filter(topic => topic != give.topic)
-    riskiest_first = others.sorted_by(topic => match deal.stances[topic] {
-      :asks(rung) => -@price(offers, term(topic, rung))
-      else => Int.min_value()
-    })
-
-    get = riskiest_first.first() else break
+    get = @riskiest(deal, offers, others) else break
     offers.push(:trade(give, term(get, @on_table[get])))
   }
 
-  while @fallbacks(offers).first_where(one => @traded.has(one) or open.size == 1) is some(give) {
+  while @fallbacks(offers)
+        .first_where(one => (@traded.has(one) or open.size == 1) and not @is_held(one))
+      is some(give) {
     offers.push(:counter(give))
+  }
+
+  if offers.is_empty() { @further_trades(deal) } else { offers }
+}
+
+fn Referee.riskiest(self, deal: Negotiation, offers: [Offer], topics: [Size]) -> Size? {
+  riskiest_first = topics.sorted_by(topic => match deal.stances[topic] {
+    :asks(rung) => -@price(offers, term(topic, rung))
+    else => Int.min_value()
+  })
+
+  riskiest_first.first()
+}
+
+// The remaining topics for which this concession is a permitted trade.
+fn Referee.partners(self, offers: [Offer], give: Term) -> List<Size> {
+  @remaining(offers).filter(topic => {
+    topic != give.topic and @is_permitted(terms_of(:trade(give, term(topic, @on_table[topic]))))
+  })
+}
+
+fn Referee.further_trades(self, deal: Negotiation) -> List<Offer> {
+  gives = @remaining([]).filter_map(topic => {
+    rungs = List.filled_by(@ladders[topic].size, rung => term(topic, rung))
+    copy try rungs.first_where(one => {
+      @is_held(one) and is_wanted(deal, one) and not @partners([], one).is_empty()
+    })
+  })
+
+  var offers = List<Offer>()
+  for give in gives.sorted_by(one => @price([], one)) {
+    if not @remaining(offers).has(give.topic) or @price(offers, give) > @allowance { continue }
+    get = @riskiest(deal, offers, @partners(offers, give)) else continue
+    offers.push(:trade(give, term(get, @on_table[get])))
   }
 
   offers
@@ -149,7 +193,7 @@ fn Referee.check(edit self, deal: Negotiation) {
         if deal.stances[one.topic] is :asks(asked) { expect one.rung <= asked }
       }
     }
-    :ask_counsel => expect @is_agreed.has(false) and not @has_move()
+    :ask_counsel => expect @is_agreed.has(false) and not @has_move(deal)
     :review(topic) => expect not @is_agreed[topic]
     :sign => expect not @is_agreed.has(false)
     :walk_away => panic("nobody walked away")
@@ -225,11 +269,18 @@ fn Referee.take_step(edit self, edit deal: Negotiation, step: Step) {
         if is_kept { @out.push(offer) } else { @withdrawn.push(offer) }
       }
     }
-    :fallback(topic, rise) => if not @is_agreed[topic] and @ladders[topic].size < 20 {
+    :fallback(topic, rise, trade_only) => if not @is_agreed[topic] and @ladders[topic].size < 20 {
       risk = @ladders[topic][@ladders[topic].size - 1] + rise
-      deal.add_fallback(topic, Position { wording: "New {@ladders[topic].size}", risk })
+      deal.add_fallback(topic, Position { wording: "New {@ladders[topic].size}", risk, trade_only })
+      if trade_only { @marks.push(term(topic, @ladders[topic].size)) }
       @ladders[topic].push(risk)
     }
+    :release(topic) if @is_agreed[topic] => expect deal.release(topic) fails :already_agreed
+    :release(topic) if @marks.any(mark => mark.topic == topic) => {
+      deal.release(topic)
+      @marks.retain(mark => mark.topic != topic)
+    }
+    :release(topic) => expect deal.release(topic) fails :not_marked
   }
 
   @check(deal)
@@ -244,6 +295,7 @@ fn ladder_of(rises: [Small]) -> List<Points> {
 test "the referee finds no fault in any negotiation" (
   rises: [Rises; 4],
   pairs: Pairs,
+  marked: Marks,
   allowance: Budget,
   steps: List<Step>,
 ) {
@@ -252,8 +304,12 @@ test "the referee finds no fault in any negotiation" (
     together([term(a, max(rung_a, 1)), term(b, rung_b)], penalty)
   })
 
-  var deal = Negotiation(playbook_of(ladders, combinations), allowance, each(Pace.all))
-  var referee = Referee { ladders, combinations, allowance }
+  marks = marked
+    .map(((topic, rung)) => term(topic, rung))
+    .filter(mark => 0 < mark.rung < ladders[mark.topic].size)
+  playbook = with_marks(playbook_of(ladders, combinations), marks)
+  var deal = Negotiation(playbook, allowance, each(Pace.all))
+  var referee = Referee { ladders, combinations, allowance, marks }
 
   // The supplier opens at the bottom of every ladder.
   for topic, ladder in ladders {
@@ -262,8 +318,10 @@ test "the referee finds no fault in any negotiation" (
 
   for step in steps { referee.take_step(edit deal, step) }
 
-  // However it went, a supplier who stops moving can't keep it going.
-  for _ in 0..2 * referee.ladders.sum(ladder => ladder.size) {
+  // However it went, a supplier who stops moving can't keep it going. A rung takes a trade and a
+  // counteroffer, or if it's held back, a trade for each other topic.
+  offers_per_rung = if referee.marks.is_empty() { 2 } else { 3 }
+  for _ in 0..offers_per_rung * referee.ladders.sum(ladder => ladder.size) {
     referee.play(edit deal, :rejected, [])
   }
 
