@@ -60,6 +60,14 @@ def largest_playbook():
     return playbook
 
 
+def with_marks(playbook):
+    """Marks rung 1 of every ladder, which holds back as much as can be."""
+    marked = json.loads(json.dumps(playbook))
+    for topic in marked["topics"]:
+        topic["ladder"][1]["trade_only"] = True
+    return marked
+
+
 def risk_of(playbook, package):
     points = sum(topic["ladder"][package[topic["name"]]]["risk"] for topic in playbook["topics"])
     return points + sum(
@@ -126,6 +134,34 @@ def play_by_markups(cleo, ann, path, playbook, positions):
     assert max(times) < 1
 
 
+def play_with_marks(cleo, ann, path, positions):
+    """The supplier refuses every trade, and they don't run out. Then counsel releases each topic."""
+    rejected, slowest = set(), 0
+    briefing = call(ann, "POST", f"{path}/rounds", {"turn": 0, "positions": positions})
+    for _ in range(ROUNDS // 2):
+        offers = [frozenset(terms_of(offer).items()) for offer in briefing["next"]["offers"]]
+        assert rejected.isdisjoint(offers)
+        rejected.update(offers)
+        answers = [{"topic": topic, "answer": "rejected"} for terms in offers for topic, _ in terms]
+        began = time.monotonic()
+        reply = {"turn": briefing["turn"], "answers": answers}
+        briefing = call(ann, "POST", f"{path}/rounds", reply)
+        slowest = max(slowest, time.monotonic() - began)
+
+    topics = call(ann, "GET", f"{path}/sheet")["topics"]
+    assert all(topic["ours"]["rung"] == 0 for topic in topics)
+    assert briefing["status"] == "open" and len(rejected) > 2 * TOPICS
+
+    for topic in topics:
+        began = time.monotonic()
+        call(cleo, "POST", f"{path}/releases", {"topic": topic["topic"]})
+        slowest = max(slowest, time.monotonic() - began)
+    assert "trade_only" not in json.dumps(call(ann, "GET", f"{path}/sheet"))
+    assert call(ann, "GET", f"{path}/sheet.html").count("<li>") >= len(rejected)
+    print(f"{len(rejected)} offers with marks, the slowest request in {slowest * 1000:.0f} ms")
+    assert slowest < 1
+
+
 server = start()
 try:
     cleo = log_in("cleo")
@@ -175,6 +211,10 @@ try:
     by_markups = opening | {"allowance": ALLOWANCE, "pace": "markup"}
     opened = call(cleo, "POST", "/negotiations", by_markups)
     play_by_markups(cleo, ann, f"/negotiations/{opened['id']}", playbook, positions)
+
+    marked = call(cleo, "POST", "/playbooks", with_marks(playbook))["id"]
+    opened = call(cleo, "POST", "/negotiations", by_markups | {"playbook": marked})
+    play_with_marks(cleo, ann, f"/negotiations/{opened['id']}", positions)
 
     server.kill()
     server.wait()
