@@ -4,7 +4,9 @@ part negotiation_v1
 import server/store
 import ./changes
 import ./playbook { Playbook, Points, Position, Term, Wording, max_rungs }
-import ./playbook { conceding_never_lowers_risk, new_rungs_rescore_nothing }
+import ./playbook {
+  a_release_rescores_nothing, conceding_never_lowers_risk, new_rungs_rescore_nothing,
+}
 import ./repeats { has_no_repeat, is_same_wording }
 import ./replies { Reply, answer_on, outcome }
 import ./strategy
@@ -104,8 +106,9 @@ pub type Negotiation {
     }
   }
 
-  // A rung keeps its wording and its points, and no ladder comes to repeat itself.
-  claim every method { @playbook.extends(old @playbook) }
+  // A rung keeps its wording, its points and its mark, apart from a release, which says what it
+  // changes. No ladder comes to repeat itself.
+  claim every method except [release] { @playbook.extends(old @playbook) }
   claim every method {
     if has_no_repeat(old @playbook.topics) { has_no_repeat(@playbook.topics) }
   }
@@ -139,7 +142,7 @@ pub type Negotiation {
   // Nothing changes the pace, the allowance or a ladder along the way.
   claim every method { @pace == old @pace }
   claim every method except [set_allowance] { @allowance == old @allowance }
-  claim every method except [add_fallback] { @playbook == old @playbook }
+  claim every method except [add_fallback, release] { @playbook == old @playbook }
 
   // Only an allowance withdraws an offer, which stays listed until a round or until it's out again.
   claim every method except [set_allowance] {
@@ -195,10 +198,12 @@ pub spec fn Negotiation.can_afford(self, term: Term) -> Bool {
     and @playbook.exact_risk(@standing.with_item_at(term.topic, term.rung)) <= @allowance
 }
 
-// A permitted move is an offer that fits the allowance and hasn't been rejected.
+// A permitted move is an offer that fits the allowance and hasn't been rejected. A rung that's held
+// back is permitted only in a trade.
 pub spec fn Negotiation.is_permitted(self, offer: Offer) -> Bool {
   @is_well_formed(offer) and not @rejected.has(offer) and match offer {
-    :counter(term) | :trade(term, _) => @can_afford(term)
+    :counter(term) => @can_afford(term) and not @is_held_back(term)
+    :trade(give, _) => @can_afford(give)
   }
 }
 
@@ -252,10 +257,19 @@ pub spec fn Negotiation.is_barred_by_repeat(self, term: Term) -> Bool {
       and @is_repeat(term.topic, asked))
 }
 
+// Nor is a held-back rung traded beyond what the supplier asks for, or in words they've rejected.
+pub spec fn Negotiation.is_barred(self, offer: Offer) -> Bool {
+  term = offer.concession()
+  @is_barred_by_repeat(term)
+    or (@is_held_back(term) and (@is_beyond_ask(term) or @has_rejected_words(offer)))
+}
+
+pub spec fn Negotiation.has_rejected_words(self, offer: Offer) -> Bool {
+  any earlier in @rejected { @reads_alike(offer, earlier) }
+}
+
 pub spec fn Negotiation.has_no_move(self) -> Bool {
-  every offer: Offer {
-    not @is_permitted(offer) or @is_barred_by_repeat(offer.concession())
-  }
+  every offer: Offer { not @is_permitted(offer) or @is_barred(offer) }
 }
 
 // Unless an offer is out or a topic is yet to be heard, there's no move at all.
@@ -304,7 +318,7 @@ pub spec fn Negotiation.reads_alike(self, one: Offer, other: Offer) -> Bool {
   }
 }
 
-spec fn Negotiation.is_same_clause(self, one: Term, other: Term) -> Bool {
+pub spec fn Negotiation.is_same_clause(self, one: Term, other: Term) -> Bool {
   if one.topic != other.topic or one.topic >= @playbook.topics.size { return false }
   ladder = @playbook.topics[one.topic].ladder
   one.rung < ladder.size
@@ -570,6 +584,17 @@ pub fn Negotiation.record_round(edit self, reply: Reply?, positions: [Heard]) {
       offer.concession().topic == topic
         and @standing[topic] <= offer.concession().rung
         and (offer.is_accepted_in(reply) or (offer is :counter(_) and offer.is_refused_in(reply)))
+    }
+  }
+
+  // The supplier never gets a rung that's held back for nothing: they've accepted our position on
+  // another topic in the same trade.
+  claim every topic in 0..@standing.size {
+    if @is_held_back(Term { topic, rung: @standing[topic] })
+        and (old @stances)[topic] is not :agreed {
+      any offer in old @offers {
+        offer is :trade(give, _) and give.topic == topic and offer.is_accepted_in(reply)
+      }
     }
   }
 
@@ -903,6 +928,19 @@ pub fn Negotiation.add_fallback(edit self, topic: Size, take position: Position)
 
 // Removes the marks from a ladder, for this negotiation alone.
 pub fn Negotiation.release(edit self, topic: Size) {
+  claim succeeds
+    == ((old self).is_open()
+      and (old @stances).get(topic) is some(stance)
+      and stance is not :agreed
+      and (old self).is_held_back(Term { topic, rung: max_rungs }))
+  claim if succeeds {
+    @playbook.is_released_from(old @playbook, topic) and @misses_no_move()
+  } else {
+    @playbook == old @playbook
+  }
+
+  claim if not (old @offers).is_empty() { @offers == old @offers }
+
   @check_open()
   if topic >= @stances.size { fail Refusal.not_on_ladder }
   if @stances[topic] is :agreed { fail Refusal.already_agreed }
@@ -911,6 +949,8 @@ pub fn Negotiation.release(edit self, topic: Size) {
   }
 
   @playbook = @playbook.without_marks(topic)
+  proof a_release_rescores_nothing(old @playbook, @playbook, topic, @standing)
+  proof a_release_rescores_nothing(old @playbook, @playbook, topic, with_offers(@standing, @offers))
   @keep_or_choose_offers()
 }
 

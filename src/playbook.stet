@@ -152,8 +152,36 @@ pub fn Playbook.with_fallback(self, topic: Size, take position: Position) -> Pla
   extended
 }
 
+// Whether this is `earlier` with no marks on one ladder, and nothing else changed.
+pub spec fn Playbook.is_released_from(self, earlier: Playbook, topic: Size) -> Bool {
+  @name == earlier.name
+    and @combinations == earlier.combinations
+    and @topics.size == earlier.topics.size
+    and every index, was in earlier.topics {
+      now = @topics[index]
+      now.name == was.name
+        and now.ladder.size == was.ladder.size
+        and every rung, position in was.ladder {
+          now.ladder[rung].wording == position.wording
+            and now.ladder[rung].risk == position.risk
+            and now.ladder[rung].trade_only == (position.trade_only and index != topic)
+        }
+    }
+}
+
+pub proof fn a_release_rescores_nothing(
+  earlier: Playbook,
+  later: Playbook,
+  topic: Size,
+  package: [Size],
+) {
+  require later.is_released_from(earlier, topic), earlier.is_package(package)
+  claim later.is_package(package) and later.exact_risk(package) == earlier.exact_risk(package)
+}
+
 pub fn Playbook.without_marks(self, topic: Size) -> Playbook {
   require topic < @topics.size
+  claim result.is_released_from(self, topic)
 
   var released = copy self
   released.topics[topic].ladder =

@@ -12,7 +12,7 @@ data Moves { positions: List<Term>, for_trades: List<Term>, for_counters: List<T
 // been heard, so that no allowance is spent on one clause before the rest are known, or when no
 // permitted move remains.
 pub fn choose_offers(deal: Negotiation) -> List<Offer> {
-  claim every offer in result { is_small_move(deal, offer) }
+  claim every offer in result { is_small_move(deal, offer) or is_further_trade(deal, offer) }
   claim are_apart(result) and (deal.pace is :markup or result.size <= 1)
   claim all_fit(deal.playbook, deal.standing, result, deal.allowance)
   claim if result.is_empty() and not deal.stances.has(:unheard) { deal.has_no_move() }
@@ -55,6 +55,7 @@ fn moves_in(deal: Negotiation) -> Moves {
       earlier_rung_is_cheaper(deal, term, later)
     }
 
+    prove deal.playbook.holds_back(term) == deal.is_held_back(term)
     if not was_traded(deal, term) and not are_only_open(deal, [topic]) {
       moves.for_trades.push(term)
     } else if not deal.playbook.holds_back(term) {
@@ -76,7 +77,7 @@ fn next_offer(deal: Negotiation, moves: Moves, chosen: [Offer]) -> Offer? {
   }
 
   claim if result is some(offer) { fits_after(deal, chosen, offer.concession()) }
-  claim if result is none and chosen.is_empty() { deal.has_no_move() }
+  claim if result is none and chosen.is_empty() { has_only_further_trades(deal) }
 
   if moves.positions.first_where(term => is_free(chosen, term.topic)) is some(term) {
     return :counter(term)
@@ -173,9 +174,11 @@ fn worst_demand(deal: Negotiation, chosen: [Offer], except: [Size]) -> Size? {
   worst
 }
 
-// A move that goes down by at most one wording, and whose words haven't been rejected.
+// A move that goes down by at most one wording, whose words haven't been rejected, and that gives
+// nothing outright that's held back.
 pub spec fn is_small_move(deal: Negotiation, offer: Offer) -> Bool {
   deal.is_well_formed(offer)
+    and (if offer is :counter(term) { not deal.is_held_back(term) })
     and not deal.rejected.has(offer)
     and deal.is_small_step(offer.concession())
     and every earlier in deal.rejected { not deal.reads_alike(offer, earlier) }
@@ -199,7 +202,9 @@ spec fn is_next_fallback(deal: Negotiation, term: Term) -> Bool {
 
 spec fn Moves.are_sound(self, deal: Negotiation) -> Bool {
   (every term in @positions { is_position(deal, term) })
-    and (every term in @for_counters { is_next_fallback(deal, term) })
+    and (every term in @for_counters {
+      is_next_fallback(deal, term) and not deal.is_held_back(term)
+    })
     and every term in @for_trades {
       is_next_fallback(deal, term)
         and not was_traded(deal, term)
@@ -207,7 +212,8 @@ spec fn Moves.are_sound(self, deal: Negotiation) -> Bool {
     }
 }
 
-// Whether the lists have a move for each permitted one on the topics before `end`.
+// Whether the lists have a move for each permitted one on the topics before `end`, apart from those
+// that are left to `further_trades`.
 spec fn Moves.cover(self, deal: Negotiation, end: Int) -> Bool {
   every term: Term {
     if term.topic < end and deal.can_afford(term) and not deal.is_barred_by_repeat(term) {
@@ -216,6 +222,7 @@ spec fn Moves.cover(self, deal: Negotiation, end: Int) -> Bool {
       } else {
         @for_trades.any(one => deal.can_afford(one))
           or @for_counters.any(one => deal.can_afford(one))
+          or is_held_from_next(deal, term)
       }
     }
   }
