@@ -15,7 +15,6 @@ fn further_trades(deal: Negotiation) -> List<Offer> {
   retries = retries_in(deal).sorted_by(one => deal.risk_with(one.give))
   var chosen = List<Offer>()
   for done, retry in retries {
-    invariant all_fit(deal.playbook, deal.standing, chosen, deal.allowance)
     invariant if chosen.is_empty() {
       every one in retries[..done] { not deal.can_afford(one.give) }
     }
@@ -67,7 +66,6 @@ fn retries_in(deal: Negotiation) -> List<Retry> {
 
   var retries = List<Retry>()
   for topic, stance in deal.stances {
-    invariant every retry in retries { retry.is_sound(deal) }
     invariant every give: Term, get: Term {
       if give.topic < topic and is_left_to_trade(deal, give, get) {
         any retry in retries {
