@@ -5,7 +5,8 @@
 - **Should counsel be asked as soon as one trade of a held-back rung is refused?** Not by rule 4,
   since other trades of it are still permitted. So it's offered for each other open topic, and then
   so is each rung below it, up to what the supplier asks for. With many marks that's many rounds:
-  ten topics with a marked rung each make 90 trades. Counsel can release a topic at any time.
+  ten topics with a marked rung each make 90 trades, and the largest playbook could reach its
+  10,000th turn first. Counsel can release a topic at any time.
 - **Should those further trades go before counteroffers on other topics?** They don't. The usual
   order is kept, and they come only when counsel would otherwise be asked. Trying them sooner might
   concede less outright, but would take more rounds.
