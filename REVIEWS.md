@@ -67,3 +67,58 @@ Each was seen, and each is as NOTES.md or README.md allows.
   the data folder to 8 GB, and a restart then took 88 s. It shrank to 25 MB about a minute later. The
   1,900 fallbacks reached 34 GB. No person works at that pace, so this isn't counted as a bug, but a
   script could fill a disk.
+
+## 2027-01-09, at 1d45be5
+
+A second review of the same code, looking where the first didn't. It found no new bug. The one above
+isn't fixed yet.
+
+### For the owner to decide
+
+Each was seen, worst first. None breaks a rule in SPEC.md, NOTES.md or README.md.
+
+1. **A change of case can change a clause's meaning, and it's still taken as agreement.** Rung 0 is
+   `The Supplier is liable for all losses`, and the supplier writes `all Losses`, a term that their
+   draft may define narrowly. The topic is agreed at once, and if it's the last, `next` is `sign` at
+   risk 0. The sheet gives our wording as theirs, and only the history has what they wrote. Counsel
+   can't reopen it, or put both spellings on a ladder. `5 mW` for `5 MW` and `in Massen` for
+   `in Maßen` go the same way. Matching more loosely, to fix the bug above, would add such cases.
+2. **Counsel can't accept a supplier's harmless wording without first conceding worse.** Take
+   liability 0, 3, 6 and an allowance of 8. The supplier asks for `Uncapped, with 30 days of notice`,
+   which counsel scores at 1. That fallback gets 409 `fallback_does_not_fit`. Added at 6, it's
+   taken, but the reviewer is told to offer rungs 1 and 2 outright before it, and the supplier may
+   accept either. The way out is a new playbook and negotiation, which forgets the rejections.
+3. **A ruling can land on a negotiation that counsel hasn't seen.** One counsel hands ann's contract
+   to bob, a junior, with an allowance of 1. Another, who last saw it as ann's, sets the allowance
+   to 9. That gets 200, and bob has 9. Unlike a round, a ruling can't name its `turn`.
+4. **Full memory stops sign-in too, and one reviewer can fill it.** NOTES.md says only that rounds
+   get 507. With `STET_MEMORY=100M`, 1,093 rounds of 60 KB on one negotiation filled it in 3 s.
+   Another reviewer's round then got 507, and counsel's login got 503, while `/healthz` gave 200.
+   Login still got 503 after walking away and restarting. Counsel who were already signed in could
+   disable the reviewer. Nothing was lost, and with more memory it took writes again.
+5. **A withdrawn offer can vanish before the reviewer sees it.** Counsel lowers the allowance, which
+   withdraws a trade, and then records a position themselves. `withdrawn` is now empty, and neither
+   the sheet nor the history shows that the trade was ever out. The supplier may still be holding it.
+6. **The history doesn't say which half of a trade was refused.** In a markup, a supplier who takes
+   our concession and refuses the return leaves the same entry as one who does the reverse.
+
+### What was tried, on the built server
+
+- 1,500 random negotiations (35,000 turns) at both paces, with counsel acting on the reason given in
+  `ask_counsel`. Each `allowance_needed` and each release led to an offer, unless the rung then
+  proved to be held back. Replaying each history into a new negotiation gave the same briefings, and
+  at each turn the printed page had the briefing's offers and points.
+- Counsel disabled, and a negotiation handed over, while their request was half sent. Idempotency
+  keys reused by another person, on another negotiation, and after a handover and a kill.
+- Odd names and passwords, 40 wrong guesses from another address, a changed `COUNSEL_NAME`, and a
+  restart after the first counsel was disabled. The passwords and tokens that I looked for weren't
+  in the data or the log.
+- Fractions, exponents and huge numbers, blank and invisible wording, made-up `from` values, and
+  playbooks of 1 MB that are mostly combining marks. README.md's example runs as written.
+- 20,000 negotiations, with counsel's queue paged as it changed. Sixteen callers at once on markups
+  of the largest playbook: no round took over 0.4 s, and another reviewer's reads weren't held up.
+- The data folder reached through a link, and replaced while in use. Writes then got 503, so none
+  was acknowledged and lost, though `/healthz` gave 200.
+
+Not tried: the printed page in a browser, since there was none. Its style has nothing to keep a
+wording's line breaks, so check how a clause with (a) and (b) on separate lines prints.
