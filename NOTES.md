@@ -2,14 +2,7 @@
 
 ## Open questions about the spec
 
-- **Should counsel be asked as soon as one trade of a held-back rung is refused?** Not by rule 4,
-  since other trades of it are still permitted. So it's offered for each other open topic, and then
-  so is each rung below it, up to what the supplier asks for. With many marks that's many rounds:
-  ten topics with a marked rung each make 90 trades, and the largest playbook could reach its
-  10,000th turn first. Counsel can release a topic at any time.
-- **Should those further trades go before counteroffers on other topics?** They don't. The usual
-  order is kept, and they come only when counsel would otherwise be asked. Trying them sooner might
-  concede less outright, but would take more rounds.
+None.
 
 ## Rules that must always hold
 
@@ -50,7 +43,8 @@
 - If those steps give nothing, held-back rungs go into further trades, at either pace. A topic whose
   next fallback is held back gives its first rung that hasn't been refused for our standing position
   on every other open topic. They're taken cheapest first, by what each would cost alone, and each
-  asks for the riskiest free demand that it hasn't been refused for.
+  asks for the riskiest free demand that it hasn't been refused for. Counsel isn't asked until they
+  run out, which with many marks can be after the 10,000th turn, but can release a topic at any time.
 - A markup is answered by topic. A trade needs both its topics answered in one round, and is accepted
   only if both are. Positions are applied after the answers.
 - Offers that a round doesn't answer stay out unchanged, and their topics take no position. A new
