@@ -896,6 +896,121 @@ test "of two releases and a round at once, one release counts, and the round onl
   })
 }
 
+const capped_playbook = `
+  {
+    "name": "Capped",
+    "topics": [
+      {"name": "liability", "ladder": [
+        {"wording": "Liable for all losses", "risk": 0},
+        {"wording": "Capped at 200 %", "risk": 3},
+        {"wording": "The fees", "risk": 6}]},
+      {"name": "audit", "ladder": [
+        {"wording": "At any time", "risk": 0}, {"wording": "Once a year", "risk": 2}]}]
+  }
+  `
+
+// The supplier asks for audit 0, and writes this on liability.
+fn Desk.open_with(self, wording: Str, off_ladder: Bool = false) -> Reply {
+  var position = json.object().put("topic", "liability").put("wording", wording)
+  if off_ladder { position = position.put("off_ladder", true) }
+  @round(`{"turn": 0, "positions": [{"topic": "audit", "rung": 0}, ` + position.finish() + "]}")
+}
+
+fn Desk.their_liability(self) -> Text { @ann.get("{@path}/sheet").json_at("topics.0.theirs") }
+
+fn is_near(reply: Reply, rung: Int) -> Bool {
+  is_conflict(reply, "near_wording")
+    and reply.text_at("message").starts_with("the wording on liability is near rung {rung}:")
+}
+
+test "wording that differs in spacing or invisible characters is offered no more than its rung"
+    with scenarios {
+  wording = each("Capped at 200%", "Cap\u{200b}ped at 200 %", "Cap\u{ad}ped at 200 %")
+  off_ladder = each(false, true)
+  with_server(() => {
+    desk = marked_desk(playbook: capped_playbook)
+    expect desk.open_with(wording, off_ladder).int_at("next.offer.rung") == 0
+    expect desk.their_liability() == `{"rung":1,"wording":"Capped at 200 %"}`
+    expect desk.answer("rejected").int_at("next.offer.rung") == 1
+    review = desk.answer("rejected")
+    expect review.text_at("next.action") == "review" and review.text_at("next.topic") == "liability"
+  })
+}
+
+test "a defined term isn't signed as our wording, but can be offered as counsel's fallback"
+    with scenarios {
+  with_server(() => {
+    desk = marked_desk(playbook: capped_playbook)
+    before = desk.ann.get("{desk.path}/sheet").body
+    expect is_near(desk.open_with("Liable for all Losses"), 0)
+    expect desk.ann.get("{desk.path}/sheet").body == before
+
+    expect desk.open_with("Liable for all Losses", off_ladder: true).status() == 200
+    expect desk.their_liability() == `{"wording":"Liable for all Losses"}`
+    expect desk.ann.get("{desk.path}/history").json_at("turns.1.event.positions.1")
+      == `{"topic":"liability","wording":"Liable for all Losses"}`
+    for rung in 0..3 {
+      expect desk.ann.get(desk.path).int_at("next.offer.rung") == rung
+      _ = desk.answer("rejected")
+    }
+
+    fallback = `{"topic": "liability", "wording": "Liable for all Losses", "risk": 7}`
+    expect desk.cleo.post("{desk.path}/fallbacks", fallback).int_at("next.offer.rung") == 3
+    signed = desk.answer("accepted")
+    expect signed.text_at("next.action") == "sign" and signed.int_at("risk") == 7
+  })
+}
+
+test "the reviewer is asked about wording that differs in case or punctuation" with scenarios {
+  (ours, theirs) = each(
+    ("Capped at 200 %", "Capped at 200 %."),
+    ("Capped at 200 %", "CAPPED AT 200 %"),
+    ("A year's fees", "A year’s fees"),
+    ("Sorumluluk sınırlıdır", "SORUMLULUK SINIRLIDIR"),
+  )
+  with_server(() => {
+    desk = marked_desk(playbook: capped_playbook.replace("Capped at 200 %", ours))
+    expect is_near(desk.open_with(theirs), 1)
+  })
+}
+
+test "other wording needs no off_ladder, and a rung takes none" with scenarios {
+  with_server(() => {
+    desk = marked_desk(playbook: capped_playbook)
+    by_rung = `{"turn": 0, "positions": [{"topic": "liability", "rung": 1, "off_ladder": true}]}`
+    for flag in ["true", "false"] {
+      refused = desk.round(by_rung.replace("true", flag))
+      expect refused.status() == 400 and refused.text_at("field") == "positions[0].off_ladder"
+    }
+
+    expect desk.open_with("Capped at 300 %").status() == 200
+    expect desk.their_liability() == `{"wording":"Capped at 300 %"}`
+  })
+}
+
+test "a ladder can't have the same wording twice" with scenarios {
+  with_server(() => {
+    Desk { cleo, path, .. } = marked_desk(playbook: capped_playbook)
+    twice = capped_playbook.replace("The fees", "Capped at 200%")
+    expect cleo.post("/playbooks", twice).status() == 400
+    fallback = `{"topic": "liability", "wording": "Capped at 200%", "risk": 7}`
+    expect is_conflict(cleo.post("{path}/fallbacks", fallback), "repeated_wording")
+  })
+}
+
+test "on a ladder with near wordings, the same one counts, or else the first is named"
+    with scenarios {
+  with_server(() => {
+    playbook = capped_playbook
+      .replace("Liable for all losses", "Cap of 1.5x")
+      .replace("Capped at 200 %", "Cap of 15x")
+    desk = marked_desk(playbook: playbook)
+    expect is_near(desk.open_with("Cap of 1,5x"), 0)
+    expect desk.open_with("Cap of 15x").status() == 200
+    expect desk.their_liability() == `{"rung":1,"wording":"Cap of 15x"}`
+  })
+}
+
 // To the next two tests, each reviewer is a customer, and counsel are the staff who serve them all.
 // They find every route by themselves.
 fn set_up_reviewer(name: Str) -> Customer {
