@@ -18,6 +18,8 @@ None.
 8. Until counsel releases a topic, I'm never told to offer its marked rung, or one further down,
    without something in return.
 9. A negotiation with no marks goes exactly as it did before there were marks.
+10. Wording that's only near a rung is never taken as that rung, or as off the ladder, until I say
+    which.
 
 ## Other rules
 
@@ -58,14 +60,18 @@ None.
 - Between equally cheap moves, the topic that's first in the playbook goes first. Wording that's off
   the ladder counts as the supplier's riskiest demand.
 - A ladder's points never fall from one rung to the next.
-- No ladder may have the same wording twice, whatever its case or spacing. A playbook with a repeat
-  gets 400, and a fallback gets 409. So does opening a negotiation on a saved playbook that has one.
+- A playbook with the same wording twice on a ladder gets 400, and such a fallback gets 409. So does
+  opening a negotiation on a saved playbook that has a repeat, such as `200 %` and `200%`.
 - A negotiation that's already under way on such a ladder passes over a rung that repeats an earlier
   one word for word. If the supplier asks for that rung by number, it offers nothing beyond it. An
   offer that's already out stays out.
-- A supplier's wording that's on the ladder, whatever its case or spacing, counts as that rung. So
-  does wording that counsel goes on to add as a fallback. If an earlier version saved such wording
-  as off the ladder, it stays so until the reviewer records it again.
+- Wording that's off the ladder comes to count as a rung if counsel adds the same wording as a
+  fallback, but not if they add one that's only near it. A position that an earlier version recorded
+  stays as it is until the reviewer records it again.
+- Invisible characters are Unicode's default-ignorable and control characters. In near wording an
+  accent is part of its letter, so `é` isn't `e`. `ß` is `ss`, and `²` and `½` count as digits.
+- `near_wording` is about the round's first such position, even on a topic that's agreed. The history
+  doesn't show `off_ladder`. Beside a `rung`, even `"off_ladder": false` gets 400.
 - A topic is agreed at once if the supplier asks for no more than we've offered outright.
 - If the supplier rejects a counteroffer of the very rung that they asked for, the reviewer is asked
   for their position again.

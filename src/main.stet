@@ -15,6 +15,7 @@ import ./accounts
 import ./matter_routes
 import ./playbook_routes
 import ./privacy
+import ./refusals
 import ./round_routes
 import ./ruling_routes
 import ./state { database }
@@ -62,7 +63,7 @@ fn main() {
         port,
         http_config,
         sign_in,
-        http.coded_errors,
+        refusals.respond,
         add_routes,
         store: database.upkeep(),
       )

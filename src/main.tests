@@ -1011,6 +1011,20 @@ test "on a ladder with near wordings, the same one counts, or else the first is 
   })
 }
 
+test "a refusal names a topic as the playbook spells it, whatever is in the name" with scenarios {
+  name = each(`"Caps" {rung} {topic} \`, "É".repeat(100))
+  with_server(() => {
+    desk = marked_desk(playbook: capped_playbook.replace(`"liability"`, json.quote(name)))
+    position = json.object().put("topic", name.lower_ascii()).put("wording", "the fees").finish()
+    near = `{"turn": 0, "positions": [` + position + "]}"
+    repeater = desk.ann.with_header("idempotency-key", "k")
+    for _ in 0..2 {
+      expect repeater.post("{desk.path}/rounds", near).text_at("message")
+        == "the wording on {name} is near rung 2: send the rung that it means, or set off_ladder"
+    }
+  })
+}
+
 // To the next two tests, each reviewer is a customer, and counsel are the staff who serve them all.
 // They find every route by themselves.
 fn set_up_reviewer(name: Str) -> Customer {

@@ -44,7 +44,7 @@ fn open(counsel: Staff<Text>, request: Request, sent: Opening) -> Response {
     playbook = access.playbook(state, counsel, sent.playbook)
     reviewer = active_person(tx, sent.reviewer)
     deal = Negotiation(playbook, sent.allowance, sent.pace) catch refusal {
-      fail refusals.to_error(refusal)
+      fail refusals.to_error(refusal, playbook.topics)
     }
 
     matter = Matter {

@@ -7,7 +7,7 @@ import ./playbook { Playbook, Points, Position, Term, Wording, max_rungs }
 import ./playbook {
   a_release_rescores_nothing, conceding_never_lowers_risk, new_rungs_rescore_nothing,
 }
-import ./repeats { has_no_repeat, is_same_wording }
+import ./repeats { has_no_repeat, has_same_letters, is_same_wording }
 import ./replies { Reply, answer_on, outcome }
 import ./strategy
 
@@ -21,9 +21,10 @@ pub type Answer = accepted | rejected
 // Offers go out one to a round, or together in a markup of the whole contract.
 pub type Pace = clause | markup
 
-// A position of the supplier's, as the reviewer records it.
+// A position of the supplier's, as the reviewer records it. With `off_ladder`, they say that the
+// wording doesn't mean any rung that it's only near.
 pub type Ask = rung(Size) | wording(Wording)
-pub data Heard { topic: Size, ask: Ask }
+pub data Heard { topic: Size, ask: Ask, off_ladder: Bool = false }
 
 // What the reviewer is to do next.
 pub type Next = review(Size) | propose(List<Offer>) | ask_counsel | sign | walk_away
@@ -36,6 +37,7 @@ pub type Refusal =
   | already_agreed
   | fallback_does_not_fit
   | repeated_wording
+  | near_wording(Term)
   | not_marked
   | allowance_too_low(Int)  // It holds the least that would do.
 
@@ -294,6 +296,16 @@ spec fn Negotiation.names(self, ask: Ask, term: Term) -> Bool {
       and topic.ladder.get(term.rung) is some(position)
       and is_same_wording(position.wording, wording)
   }
+}
+
+// Whether the wording is near a rung and the same as none, and the reviewer hasn't said which it
+// is.
+spec fn Negotiation.is_in_doubt(self, heard: Heard) -> Bool {
+  not heard.off_ladder
+    and heard.ask is :wording(wording)
+    and @playbook.topics.get(heard.topic) is some(topic)
+    and (any position in topic.ladder { has_same_letters(position.wording, wording) })
+    and every position in topic.ladder { not is_same_wording(position.wording, wording) }
 }
 
 // Whether the topic's stance is what the supplier said.
@@ -624,6 +636,16 @@ pub fn Negotiation.record_round(edit self, reply: Reply?, positions: [Heard]) {
     }
   }
 
+  // Wording that's only near a rung isn't taken until the reviewer says which it is, and they're
+  // asked about no other.
+  claim if succeeds {
+    every heard in positions { not @is_in_doubt(heard) }
+  }
+
+  claim if fails :near_wording(term) {
+    any heard in positions { heard.topic == term.topic and @is_in_doubt(heard) }
+  }
+
   // The offers that aren't answered stay out, and no other joins them.
   claim if succeeds and any offer in old @offers { offer.is_left_out_of(reply) } {
     every offer: Offer {
@@ -772,9 +794,18 @@ fn Negotiation.hear_all(edit self, positions: [Heard]) {
     }
   }
 
+  claim if succeeds {
+    every heard in positions { not @is_in_doubt(heard) }
+  }
+
+  claim if fails :near_wording(term) {
+    any heard in positions { heard.topic == term.topic and @is_in_doubt(heard) }
+  }
+
   spec was = self
-  for heard in positions {
+  for done, heard in positions {
     invariant @offers == was.offers and @playbook == was.playbook
+    invariant every earlier in positions[..done] { not was.is_in_doubt(earlier) }
 
     @hear(heard)
   }
@@ -784,11 +815,19 @@ fn Negotiation.hear(edit self, heard: Heard) {
   proved require is_free(@offers, heard.topic)
   claim @offers == old @offers
   claim every topic in 0..@standing.size { @standing[topic] <= (old @standing)[topic] }
-  claim if succeeds { @has_heard(heard) }
+  claim if succeeds { @has_heard(heard) and not @is_in_doubt(heard) }
+  claim if fails :near_wording(term) { heard.topic == term.topic and @is_in_doubt(heard) }
 
   topic = heard.topic
   if topic >= @stances.size { fail Refusal.not_on_ladder }
-  ask = heard.ask.placed_on(@playbook.topics[topic].ladder)
+  ladder = @playbook.topics[topic].ladder
+  ask = heard.ask.placed_on(ladder)
+  if ask is :wording(wording)
+      and not heard.off_ladder
+      and repeats.rung_near(ladder, wording) is some(rung) {
+    fail Refusal.near_wording(Term { topic, rung })
+  }
+
   if @stances[topic] is :agreed {
     if ask == :rung(@standing[topic]) { return }
     fail Refusal.already_agreed
@@ -796,7 +835,7 @@ fn Negotiation.hear(edit self, heard: Heard) {
 
   match ask {
     :wording(wording) => @stances[topic] = :off_ladder(wording)
-    :rung(rung) if rung >= @playbook.topics[topic].ladder.size => fail Refusal.not_on_ladder
+    :rung(rung) if rung >= ladder.size => fail Refusal.not_on_ladder
     :rung(rung) if rung > @standing[topic] => @stances[topic] = :asks(rung)
     :rung(rung) => {
       // They ask for no more than we've already put on the table.

@@ -61,7 +61,7 @@ test "wording that's off the ladder gets every fallback, and then goes to counse
 test "a supplier who asks for a rung in its own words is offered no more than that" {
   var deal = heard_all(playbook_of([[0, 1, 4]]), 9, [2])
   deal.record_round(:to_all(:rejected), [])
-  deal.record_round(:to_all(:rejected), [says(0, each("rung 0", " Rung  0\n"))])
+  deal.record_round(:to_all(:rejected), [says(0, each("rung 0", " rung  0\n"))])
   expect deal.next() is :sign and deal.standing == [0]
 }
 
@@ -80,10 +80,24 @@ test "once counsel adds the supplier's wording as a fallback, no offer goes beyo
   deal.add_fallback(0, Position { wording: "Halfway", risk: 1 })
   expect deal.stances == [:off_ladder("Theirs")]
 
-  deal.add_fallback(0, Position { wording: each("Theirs", "theirs "), risk: 2 })
+  deal.add_fallback(0, Position { wording: each("Theirs", "Theirs "), risk: 2 })
   deal.add_fallback(0, Position { wording: "More than theirs", risk: 3 })
   expect stonewall(edit deal) == [counter(0, 0), counter(0, 1), counter(0, 2)]
   expect deal.next() == :review(0)
+}
+
+test "wording that was recorded stays off the ladder when counsel adds a fallback that's near it" {
+  var deal = Negotiation(playbook_of([[0]]), 9)
+  deal.record_round(none, [says(0, "Theirs")])
+  deal.add_fallback(0, Position { wording: "theirs", risk: 1 })
+  expect deal.stances == [:off_ladder("Theirs")]
+}
+
+test "the reviewer is asked about near wording on a topic that's agreed too" {
+  var deal = heard_all(playbook_of([[0, 1], [0, 1]]), 9, [0])
+  near = says(0, "Rung 0.")
+  expect deal.record_round(none, [near]) fails :near_wording(Term { topic: 0, rung: 0 })
+  expect deal.record_round(none, [Heard { ..near, off_ladder: true }]) fails :already_agreed
 }
 
 test "a supplier who comes back to a counteroffer that they rejected gets it" {
@@ -294,7 +308,7 @@ test "a fallback can't bring back wording that was rejected" {
   deal.record_round(none, [Heard { topic: 0, ask: :wording("Net 10") }])
   _ = stonewall(edit deal)
 
-  again = Position { wording: each("Net 60", "Net 30", "net  30 "), risk: 2 }
+  again = Position { wording: each("Net 60", "Net 30", "Net  30 "), risk: 2 }
   expect deal.add_fallback(0, again) fails :repeated_wording
   expect deal.next() is :ask_counsel
 }

@@ -5,10 +5,51 @@
 import unicode
 import ./playbook { Position, Term, Topic }
 
-// Wording that differs only in case or spacing has the same key.
-fn wording_key(wording: Str) -> Text { unicode.name_key(unicode.words(wording).join(" ")) }
+// Wording that differs only in spacing, invisible characters or how an accent was typed has the
+// same key. Its accents are characters of their own.
+fn wording_key(wording: Str) -> Text {
+  var seen = ""
+  for char in wording.chars {
+    if not is_invisible(char) { seen.push_char(char) }
+  }
+
+  unicode.nfd(seen)
+}
+
+fn is_invisible(char: Char) -> Bool {
+  char.is_space() or unicode.is_default_ignorable(char) or unicode.category(char) is :control
+}
+
+// The letters and digits, with their accents and without their case. Every kind of I is an i.
+fn letters_key(wording: Str) -> Text {
+  var key = "", accented: Char? = none
+  for char in unicode.fold_full(wording_key(wording)).chars {
+    if unicode.category(char) is :nonspacing_mark | :spacing_mark {
+      is_dot_of_i = char == '\u{307}' and accented == 'i'
+      if accented is not none and not is_dot_of_i { key.push_char(char) }
+    } else if is_letter_or_digit(char) {
+      letter = if char == 'ı' { 'i' } else { char }
+      key.push_char(letter)
+      accented = letter
+    } else {
+      accented = none
+    }
+  }
+
+  key
+}
+
+fn is_letter_or_digit(char: Char) -> Bool {
+  unicode.is_letter(char)
+    or unicode.category(char) is :decimal_number | :letter_number | :other_number
+}
 
 pub spec fn is_same_wording(one: Str, other: Str) -> Bool { wording_key(one) == wording_key(other) }
+
+// Wordings that have the same letters are near, unless they're the same.
+pub spec fn has_same_letters(one: Str, other: Str) -> Bool {
+  letters_key(one) == letters_key(other)
+}
 
 // No ladder has the same wording twice, word for word.
 pub spec fn has_no_repeat(topics: [Topic]) -> Bool {
@@ -33,6 +74,20 @@ pub fn rung_of(ladder: [Position], wording: Str) -> Size? {
 
   key = wording_key(wording)
   ladder.find_where(position => wording_key(position.wording) == key)
+}
+
+// The first rung that has this wording's letters and digits.
+pub fn rung_near(ladder: [Position], wording: Str) -> Size? {
+  claim if result is some(rung) {
+    rung < ladder.size and has_same_letters(ladder[rung].wording, wording)
+  }
+
+  claim every rung, position in ladder {
+    if has_same_letters(position.wording, wording) { result is some(first) and first <= rung }
+  }
+
+  key = letters_key(wording)
+  ladder.find_where(position => letters_key(position.wording) == key)
 }
 
 // The first rung that has the wording of an earlier one on its ladder.

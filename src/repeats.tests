@@ -7,11 +7,11 @@ fn repeat_in(first: Str, last: Str) -> Term? {
   ])
 }
 
-test "wording is repeated whatever its case, its spacing or the way its accents were typed" {
-  expect repeat_in("Net 30", each("Net 30", "NET 30", " Net\n 30", "Net\u{a0}30")) == term(1, 2)
+test "wording is repeated whatever its spacing or the way its accents were typed" {
+  expect repeat_in("Net 30", each("Net 30", "Net 3 0", " Net\n 30", "Net\u{a0}30")) == term(1, 2)
   expect repeat_in("D\u{e9}lai", "De\u{301}lai") == term(1, 2)
 }
 
 test "other wording isn't a repeat, and nor is the same on another topic" {
-  expect repeat_in("Net 30", each("Net 300", "Net 3 0", "Net 10")) is none
+  expect repeat_in("Net 30", each("Net 300", "NET 30", "Net 10")) is none
 }

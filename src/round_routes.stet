@@ -26,10 +26,17 @@ data Round is Json {
   turn: Size,
   answer: Answer? = none,
   answers: List<TopicAnswer>? = none,
-  positions: List<PositionJson> = [],
+  positions: List<SentPosition> = [],
 }
 
 data TopicAnswer { topic: Name, answer: Answer }
+
+data SentPosition {
+  topic: Name,
+  rung: Size? = none,
+  wording: Wording? = none,
+  off_ladder: Bool? = none,
+}
 
 fn record(caller: SignedIn<Text>, request: Request, id: Str, round: Round) -> Response {
   has_answer = round.answer is not none or round.answers is some([_, ..])
@@ -88,14 +95,19 @@ fn history_of(deal: Negotiation, reply: Reply?, round: Round) -> history.Round {
     }
   })
 
-  positions = round.positions
+  positions = round.positions.map(sent => PositionJson {
+    topic: sent.topic,
+    rung: sent.rung,
+    wording: sent.wording,
+  })
+
   match deal.pace {
     :clause => history.Round { offer: answered.first()?.offer, answer: round.answer, positions }
     :markup => history.Round { offer: none, answer: none, answered, positions }
   }
 }
 
-fn read_positions(names: TopicNames, sent: [PositionJson]) -> List<Heard> {
+fn read_positions(names: TopicNames, sent: [SentPosition]) -> List<Heard> {
   var positions = List<Heard>()
   for index, position in sent {
     field = "positions[{index}]"
@@ -110,7 +122,11 @@ fn read_positions(names: TopicNames, sent: [PositionJson]) -> List<Heard> {
       else => fail bad_field(field, "needs either a rung or a wording")
     }
 
-    positions.push(Heard { topic, ask })
+    if ask is :rung(_) and position.off_ladder is not none {
+      fail bad_field("{field}.off_ladder", "is only for a wording")
+    }
+
+    positions.push(Heard { topic, ask, off_ladder: position.off_ladder == true })
   }
 
   positions

@@ -1,5 +1,5 @@
 import ./playbook { Playbook }
-import ./samples { matter_after, new_matter, topic_of }
+import ./samples { matter_after, new_matter, term, topic_of }
 
 test "a round is taken until the 10,000th turn" {
   var matter = Matter { ..matter_after(1), turn: 9999 }
@@ -14,10 +14,10 @@ test "a round is taken until the 10,000th turn" {
 
 test "positions go to the topics that they name, in whatever order they come" {
   var matter = new_matter()
-  positions: List<PositionJson> = [
-    PositionJson { topic: " Payment", wording: "On signing" },
-    PositionJson { topic: "LAW", rung: 0 },
-    PositionJson { topic: "liability", rung: 2 },
+  positions: List<SentPosition> = [
+    SentPosition { topic: " Payment", wording: "On signing" },
+    SentPosition { topic: "LAW", rung: 0 },
+    SentPosition { topic: "liability", rung: 2 },
   ]
 
   _ = play(edit matter, Round { turn: 0, positions })
@@ -100,12 +100,9 @@ test "however it's typed, wording is a rung, is asked about or is off the ladder
   same = ladder.find(theirs)
   near = ladder.find_where(ours => letters_of(ours) == letters_of(theirs))
   if same is none and not off_ladder and near is some(rung) {
-    _ = play(edit matter, round) catch error.Error(refusal) {
-      expect refusal.code == "near_wording" and refusal.public_message().contains("rung {rung}")
-      return
-    }
-
-    panic("the reviewer wasn't asked")
+    expect play(edit matter, round) fails negotiation.Refusal.near_wording(named)
+      and named == term(0, rung)
+    return
   }
 
   _ = play(edit matter, round)

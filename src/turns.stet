@@ -19,7 +19,10 @@ pub fn take_turn(
   change: fn(edit Matter) -> Event fails Refusal | error.Error,
 ) -> Response {
   var matter = access.matter_to_change(state, tx, id)
-  event = change(edit matter) catch Refusal(refusal) { fail refusals.to_error(refusal) }
+  event = change(edit matter) catch Refusal(refusal) {
+    fail refusals.to_error(refusal, matter.deal.playbook.topics)
+  }
+
   matter.turn += 1
   save(edit state, tx, id, matter, event)
   http.json_of(200, Briefing.of(id, matter))
