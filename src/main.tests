@@ -398,7 +398,7 @@ test "a negotiation is handed over with its rejections, and its first reviewer l
     expect bo.get("{path}/sheet").text_at("briefing.withdrawn.0.give.topic") == "audit"
     expect bo.get("{path}/sheet.html").body.contains("Reviewer: bo.")
     expect bo.get("{path}/history").json_at("turns.4.event")
-      == `{"type":"reassigned","reviewer":"bo","allowance":1}`
+      == `{"type":"reassigned","reviewer":"bo","allowance":1,"withdrawn":[` + audit_trade + "]}"
 
     expect ann.get(path).status() == 404 and ann.get("{path}/history").status() == 404
     expect ann.get("/negotiations").int_at("negotiations.size") == 0
@@ -1022,6 +1022,63 @@ test "a refusal names a topic as the playbook spells it, whatever is in the name
       expect repeater.post("{desk.path}/rounds", near).text_at("message")
         == "the wording on {name} is near rung 2: send the rung that it means, or set off_ladder"
     }
+  })
+}
+
+const audit_trade = `{"give":{"topic":"audit","rung":1},"get":{"topic":"liability","rung":0}}`
+
+fn Desk.event(self, turn: Int) -> Text {
+  @cleo.get("{@path}/history").json_at("turns.{turn}.event")
+}
+
+test "a withdrawn trade stays listed through counsel's round, until the reviewer records one"
+    with scenarios {
+  with_server(() => {
+    desk = marked_desk(playbook: capped_playbook)
+    Desk { cleo, ann, path } = desk
+    _ = desk.stonewall(2)
+    _ = cleo.put("{path}/allowance", `{"allowance": 1}`)
+    position = `{"turn": 4, "positions": [{"topic": "liability", "wording": "None"}]}`
+    expect offers_at(cleo.post("{path}/rounds", position), "withdrawn") == "audit 1 for liability 0"
+    kill()
+    start([])
+
+    expect offers_at(ann.get(path), "withdrawn") == "audit 1 for liability 0"
+    expect ann.get("{path}/sheet.html").body.contains("Withdrawn offers (1)")
+    own = desk.round(`{"turn": 5, "positions": [{"topic": "liability", "rung": 2}]}`)
+    expect own.json_at("withdrawn") == "[]"
+  })
+}
+
+test "a ruling's entry in the history has the offers that it withdrew, and no others"
+    with scenarios {
+  (route, fields, event) = each(
+    ("allowance", "", `{"type":"allowance_set","allowance":1`),
+    ("reviewer", `"reviewer": "ID", `, `{"type":"reassigned","reviewer":"bob","allowance":1`),
+  )
+  with_server(() => {
+    desk = marked_desk(playbook: capped_playbook)
+    _ = desk.stonewall(2)
+    body = `{` + fields.replace("ID", add_person(desk.cleo, "bob", "reviewer")) + `"allowance": 1}`
+    for _ in 0..2 { _ = desk.cleo.put("{desk.path}/{route}", body) }
+    expect desk.event(4) == event + `,"withdrawn":[` + audit_trade + "]}"
+    expect desk.event(5) == event + "}"
+    expect desk.cleo.put("{desk.path}/{route}", body.replace("1}", `1, "withdrawn": []}`)).status()
+      == 400
+  })
+}
+
+test "a counsel who leads a negotiation clears its withdrawn offers with a round" with scenarios {
+  with_server(() => {
+    desk = marked_desk(playbook: capped_playbook)
+    Desk { cleo, path, .. } = desk
+    _ = desk.stonewall(2)
+    handover = json.object().put("reviewer", add_person(cleo, "dev", "counsel")).put("allowance", 1)
+    _ = cleo.put("{path}/reviewer", handover.finish())
+    position = `{"turn": 4, "positions": [{"topic": "liability", "rung": 2}]}`
+    expect cleo.post("{path}/rounds", position).int_at("withdrawn.size") == 1
+    expect log_in("dev").post("{path}/rounds", position.replace("4", "5")).int_at("withdrawn.size")
+      == 0
   })
 }
 
