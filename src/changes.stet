@@ -48,6 +48,11 @@ fn keeps_ladder(was: [Position], now: [Position]) -> Bool {
   }
 }
 
+// Whether each offer that was listed as withdrawn still is, or else is out again.
+pub fn keeps_withdrawn(was: Negotiation, now: Negotiation) -> Bool {
+  was.withdrawn.all(offer => now.withdrawn.has(offer) or now.offers.has(offer))
+}
+
 // A negotiation that's over takes no more turns.
 pub fn is_next_turn(was: Matter, now: Matter) -> Bool {
   was.deal.is_open() and now.turn - 1 == was.turn

@@ -84,6 +84,14 @@ pub State is saved_state.Stored {
     kept_is_past_kept = tx.keeps_rule("what was rejected or agreed stays so", is_past_kept)
     proved require kept_is_past_kept
 
+    is_still_listed = every_edit(before, after, (was, now) => {
+      was.reviewer_id == tx.user_id or changes.keeps_withdrawn(was.deal, now.deal)
+    })
+
+    kept_is_still_listed =
+      tx.keeps_rule("only its reviewer clears a negotiation's withdrawn offers", is_still_listed)
+    proved require kept_is_still_listed
+
     is_in_turn = every_edit(before, after, changes.is_next_turn)
     kept_is_in_turn =
       tx.keeps_rule("a negotiation moves one turn at a time until it's over", is_in_turn)

@@ -81,6 +81,16 @@ test "nobody undoes a rejection or an agreement" {
   expect not may_save(person, at_first, at_second)
 }
 
+test "only a negotiation's reviewer takes a withdrawn offer off its list, unless it's out again" {
+  var was = matter_after(4)
+  was.deal.set_allowance(1)
+  var cleared = copy was, out_again = copy was
+  cleared.deal.record_round(none, [Heard { topic: 0, ask: :rung(2) }])
+  out_again.deal.set_allowance(20)
+  expect may_save(ann, was, cleared) and not may_save(counsel, was, cleared)
+  expect may_save(counsel, was, out_again) and out_again.deal.withdrawn.is_empty()
+}
+
 test "even counsel can't change what a rung means" {
   was = new_matter()
   var playbook = copy was.deal.playbook
