@@ -20,6 +20,7 @@ None.
 9. A negotiation with no marks goes exactly as it did before there were marks.
 10. Wording that's only near a rung is never taken as that rung, or as off the ladder, until I say
     which.
+11. Nobody else's round takes a withdrawn offer off my list, unless it's out again.
 
 ## Other rules
 
@@ -80,11 +81,12 @@ None.
 - An allowance can't be set below the risk that's already committed. A lower one, also on a
   handover, goes through the offers in order, keeps each that fits with those kept before it, and
   withdraws the rest. If it keeps none, new ones are chosen at once. No other ruling changes the
-  offers that are out, apart from walking away, which adds nothing to `withdrawn`.
+  offers that are out, apart from walking away, which adds nothing to `withdrawn`, in the briefing
+  or the history.
 - A release removes the marks that the ladder has then. A marked fallback that's added later is held
   back until the next release. The history names the topic as the playbook spells it.
-- A withdrawn offer is listed, in the order withdrawn, until the next round or until it's out again.
-  It takes no answer, and may be suggested again.
+- Withdrawn offers are listed in the order withdrawn, even once their topics are agreed, and go with
+  a handover to the new reviewer. They take no answer, and may be suggested again.
 - Rejections end with their negotiation. A new one with the same supplier starts afresh.
 - There's no storage quota. Once memory is full, everyone's rounds get 507.
 - A negotiation that's agreed or abandoned takes no more rounds or rulings, and is never deleted.

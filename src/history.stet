@@ -18,8 +18,13 @@ pub type Event =
 
 pub Event is Json { tag = :member("type") }
 
-pub data Assignment { reviewer: Text, allowance: Points }
-pub data Allowance is Json { allowance: Points }
+// `withdrawn` has the offers that this allowance took back.
+pub data Assignment { reviewer: Text, allowance: Points, withdrawn: List<OfferJson> = [] }
+pub Assignment is Json { omits_defaults = true }
+
+pub data Allowance { allowance: Points, withdrawn: List<OfferJson> = [] }
+pub Allowance is Json { omits_defaults = true }
+
 pub data Release is Json { topic: Name }
 
 pub data Fallback { topic: Name, wording: Wording, risk: Points, trade_only: Bool = false }

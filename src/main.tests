@@ -612,6 +612,8 @@ test "a handover withdraws part of a markup, and the sheet shows both parts" wit
     sheet = bo.get("{path}/sheet")
     expect offers_at(sheet, "briefing.next.offers") == "renewal 1"
     expect offers_at(sheet, "briefing.withdrawn") == "audit 1 for liability 0, payment 1"
+    expect bo.get("{path}/history").json_at("turns.4.event.withdrawn")
+      == "[{audit_trade}," + `{"give":{"topic":"payment","rung":1}}]`
     expect bo.get("{path}/sheet.html").body.contains("<li><q>Net 30</q> on <b>payment</b>.</li>")
     expect bo.post("{path}/rounds", answers(4, accepted: "payment")).text_at("error") == "no_offer"
   })
@@ -1079,6 +1081,23 @@ test "a counsel who leads a negotiation clears its withdrawn offers with a round
     expect cleo.post("{path}/rounds", position).int_at("withdrawn.size") == 1
     expect log_in("dev").post("{path}/rounds", position.replace("4", "5")).int_at("withdrawn.size")
       == 0
+  })
+}
+
+test "when counsel and the reviewer record a round at once, only the reviewer's clears the list"
+    with scenarios {
+  with_server(() => {
+    desk = marked_desk(playbook: capped_playbook)
+    _ = desk.stonewall(2)
+    _ = desk.cleo.put("{desk.path}/allowance", `{"allowance": 1}`)
+    people = [desk.ann, desk.cleo]
+    position = `{"turn": 4, "positions": [{"topic": "liability", "rung": 2}]}`
+    statuses = simulate(only: [], () => tasks.map_index(2, i => {
+      people[i].post("{desk.path}/rounds", position).status()
+    }))
+
+    listed = desk.ann.get(desk.path).int_at("withdrawn.size")
+    expect (statuses[0], statuses[1], listed) is (200, 409, 0) | (409, 200, 1)
   })
 }
 

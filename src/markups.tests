@@ -148,7 +148,7 @@ test "a round may give only a position, on a topic that's waiting" {
   var deal = after_markups(2)
   deal.set_allowance(3)
   deal.record_round(each(none, some(answers())), [asks(payment, 0)])
-  expect deal.stances[payment] is :agreed and deal.withdrawn.is_empty()
+  expect deal.stances[payment] is :agreed and deal.withdrawn == [counter(payment, 1)]
   expect deal.shows([trade(audit, 1, liability, 0), counter(renewal, 1)], 3)
 }
 

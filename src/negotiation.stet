@@ -43,7 +43,7 @@ pub type Refusal =
 
 // `standing` is the package that we're committed to. For each topic it has the rung that was
 // agreed, or else the furthest one that we've offered outright. `offers` are those that are out,
-// and `withdrawn` those that a lower allowance has taken back since the last round.
+// and `withdrawn` those that a lower allowance has taken back since the reviewer's last round.
 pub type Negotiation {
   pub readonly playbook: Playbook,
   pub readonly allowance: Points,
@@ -146,11 +146,11 @@ pub type Negotiation {
   claim every method except [set_allowance] { @allowance == old @allowance }
   claim every method except [add_fallback, release] { @playbook == old @playbook }
 
-  // Only an allowance withdraws an offer, which stays listed until a round or until it's out again.
+  // Only an allowance withdraws an offer, which stays listed until it's cleared or is out again.
   claim every method except [set_allowance] {
     every offer in @withdrawn { (old @withdrawn).has(offer) }
   }
-  claim every method except [record_round] {
+  claim every method except [clear_withdrawn] {
     every offer in old @withdrawn { @withdrawn.has(offer) or @offers.has(offer) }
   }
 
@@ -569,7 +569,7 @@ fn Negotiation.check_open(self) {
 // negotiation.
 pub fn Negotiation.record_round(edit self, reply: Reply?, positions: [Heard]) {
   claim if succeeds {
-    (old self).is_open() and not @is_abandoned and @misses_no_move() and @withdrawn.is_empty()
+    (old self).is_open() and not @is_abandoned and @misses_no_move()
   }
 
   // An offer is rejected if any of its topics is, and nothing else is recorded as rejected.
@@ -662,9 +662,11 @@ pub fn Negotiation.record_round(edit self, reply: Reply?, positions: [Heard]) {
   @check_answers(reply, positions)
   @apply_answers(reply)
   @hear_all(positions)
-  @withdrawn = []
   @keep_or_choose_offers()
 }
+
+// For when the reviewer has seen the withdrawn offers.
+pub fn Negotiation.clear_withdrawn(edit self) { @withdrawn = [] }
 
 // Each answer needs an offer. Only a markup's offers may be left out, and then the round has to say
 // nothing about their topics.

@@ -195,7 +195,7 @@ test "a smaller allowance withdraws an offer that no longer fits, but not a conc
   expect deal.set_allowance(1) fails :allowance_too_low(2)
 }
 
-test "a withdrawn offer is listed until the next round, or until it's out again" {
+test "a withdrawn offer is listed until it's cleared, or until it's out again" {
   var deal = heard_all(playbook_of([[0, 4], [0, 1]]), 4, [1, 1])
   for _ in 0..3 { deal.record_round(:to_all(:rejected), []) }
   trade = Offer.trade(term(0, 1), term(1, 0))
@@ -209,6 +209,8 @@ test "a withdrawn offer is listed until the next round, or until it's out again"
   deal.set_allowance(4)
   expect deal.offers == [trade] and deal.withdrawn == [counter(1, 1)]
   deal.record_round(:to_all(:accepted), [])
+  expect deal.withdrawn == [counter(1, 1)]
+  deal.clear_withdrawn()
   expect deal.withdrawn.is_empty()
 }
 

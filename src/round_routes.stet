@@ -42,12 +42,13 @@ fn record(caller: SignedIn<Text>, request: Request, id: Str, round: Round) -> Re
   has_answer = round.answer is not none or round.answers is some([_, ..])
   error.check(has_answer or not round.positions.is_empty(), "a round needs an answer or a position")
   database.write(request, caller, (state, tx) => {
-    turns.take_turn(edit state, tx, id, matter => play(edit matter, round))
+    turns.take_turn(edit state, tx, id, matter => play(edit matter, tx.user_id, round))
   })
 }
 
-fn play(edit matter: Matter, round: Round) -> Event {
+fn play(edit matter: Matter, author_id: Str, round: Round) -> Event {
   claim if succeeds { round.turn == old matter.turn }
+  claim if succeeds and author_id == matter.reviewer_id { matter.deal.withdrawn.is_empty() }
 
   check_pace(matter.deal.pace, round)
   if round.turn != matter.turn {
@@ -63,6 +64,7 @@ fn play(edit matter: Matter, round: Round) -> Event {
   positions = read_positions(names, round.positions)
   entry = history_of(matter.deal, reply, round)
   matter.deal.record_round(reply, positions)
+  if author_id == matter.reviewer_id { matter.deal.clear_withdrawn() }
   :round(entry)
 }
 

@@ -1,12 +1,14 @@
 import ./playbook { Playbook }
 import ./samples { matter_after, new_matter, term, topic_of }
 
+const ann = "id of ann"
+
 test "a round is taken until the 10,000th turn" {
   var matter = Matter { ..matter_after(1), turn: 9999 }
-  expect play(edit matter, Round { turn: 9999, answer: :rejected }) succeeds
+  expect play(edit matter, ann, Round { turn: 9999, answer: :rejected }) succeeds
 
   matter.turn = 10_000
-  expect play(edit matter, Round { turn: 10_000, answer: :rejected }) fails error.Error {
+  expect play(edit matter, ann, Round { turn: 10_000, answer: :rejected }) fails error.Error {
     status: 409,
     ..,
   }
@@ -20,7 +22,7 @@ test "positions go to the topics that they name, in whatever order they come" {
     SentPosition { topic: "liability", rung: 2 },
   ]
 
-  _ = play(edit matter, Round { turn: 0, positions })
+  _ = play(edit matter, ann, Round { turn: 0, positions })
   expect matter.deal.stances == [:asks(2), :unheard, :off_ladder("On signing"), :agreed]
 }
 
@@ -100,12 +102,12 @@ test "however it's typed, wording is a rung, is asked about or is off the ladder
   same = ladder.find(theirs)
   near = ladder.find_where(ours => letters_of(ours) == letters_of(theirs))
   if same is none and not off_ladder and near is some(rung) {
-    expect play(edit matter, round) fails negotiation.Refusal.near_wording(named)
+    expect play(edit matter, ann, round) fails negotiation.Refusal.near_wording(named)
       and named == term(0, rung)
     return
   }
 
-  _ = play(edit matter, round)
+  _ = play(edit matter, ann, round)
   expect matter.deal.stances[0]
     == if same is some(rung) { :asks(rung) } else { :off_ladder(wording) }
 }

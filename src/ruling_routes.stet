@@ -2,8 +2,9 @@
 import json { Json }
 import server/http { Request, Response, Staff }
 import server/verbs { Verbs }
-import ./history { Allowance, Assignment, Event, Fallback, Release }
+import ./history { Allowance, Assignment, Event, Fallback, OfferJson, Release, offer_json }
 import ./matter_routes { active_person }
+import ./negotiation { Negotiation }
 import ./playbook { Points, Position }
 import ./state { database }
 import ./topic_names { TopicNames }
@@ -17,13 +18,23 @@ pub fn add_routes(edit router: http.Router<Text>) {
   router.write("POST /negotiations/:id/walk-away", walk_away)
 }
 
-fn set_allowance(counsel: Staff<Text>, request: Request, id: Str, sent: Allowance) -> Response {
+data NewAllowance is Json { allowance: Points }
+
+fn set_allowance(counsel: Staff<Text>, request: Request, id: Str, sent: NewAllowance) -> Response {
   database.write(request, counsel, (state, tx) => {
     turns.take_turn(edit state, tx, id, matter => {
-      matter.deal.set_allowance(sent.allowance)
-      Event.allowance_set(sent)
+      withdrawn = apply_allowance(edit matter.deal, sent.allowance)
+      Event.allowance_set(Allowance { allowance: sent.allowance, withdrawn })
     })
   })
+}
+
+// Returns the offers that it withdraws, for the history.
+fn apply_allowance(edit deal: Negotiation, allowance: Points) -> List<OfferJson> {
+  were_out = copy deal.offers
+  deal.set_allowance(allowance)
+  withdrawn = were_out.filter(offer => not deal.offers.has(offer))
+  withdrawn.map(offer => offer_json(deal.playbook.topics, offer))
 }
 
 fn add_fallback(counsel: Staff<Text>, request: Request, id: Str, sent: Fallback) -> Response {
@@ -58,10 +69,10 @@ fn reassign(counsel: Staff<Text>, request: Request, id: Str, sent: Handover) -> 
     if state.matters.get(id) is some(stored) { tx.withhold_stored_responses(stored.owner) }
 
     turns.take_turn(edit state, tx, id, matter => {
-      matter.deal.set_allowance(sent.allowance)
+      withdrawn = apply_allowance(edit matter.deal, sent.allowance)
       matter.reviewer_id = reviewer.id
       matter.reviewer_name = reviewer.name
-      Event.reassigned(Assignment { reviewer: reviewer.name, allowance: sent.allowance })
+      Event.reassigned(Assignment { reviewer: reviewer.name, allowance: sent.allowance, withdrawn })
     })
   })
 }

@@ -85,7 +85,7 @@ test "only a negotiation's reviewer takes a withdrawn offer off its list, unless
   var was = matter_after(4)
   was.deal.set_allowance(1)
   var cleared = copy was, out_again = copy was
-  cleared.deal.record_round(none, [Heard { topic: 0, ask: :rung(2) }])
+  cleared.deal.clear_withdrawn()
   out_again.deal.set_allowance(20)
   expect may_save(ann, was, cleared) and not may_save(counsel, was, cleared)
   expect may_save(counsel, was, out_again) and out_again.deal.withdrawn.is_empty()

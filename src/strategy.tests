@@ -22,6 +22,7 @@ type Step =
   | allow(Budget)
   | fallback(topic: Index, rise: Small, trade_only: Bool)
   | release(topic: Index)
+  | switch_author
 
 type Referee {
   ladders: List<List<Points>>,
@@ -34,6 +35,7 @@ type Referee {
   traded: List<Term> = [],
   out: List<Offer> = [],
   withdrawn: List<Offer> = [],
+  is_reviewer_recording: Bool = true,
 }
 
 // An offer as the supplier reads it, without our labels for its halves.
@@ -230,7 +232,6 @@ fn Referee.play_by_topic(
   }
 
   if deal.pace is :clause and not @out.is_empty() { return }
-  @withdrawn = []
   open = positions.filter(heard => @remaining(@out).has(heard.topic))
   for heard in open {
     if heard.ask is :rung(rung) and rung <= @on_table[heard.topic] {
@@ -240,6 +241,11 @@ fn Referee.play_by_topic(
   }
 
   deal.record_round(if deal.pace is :clause { to_all } else { :by_topic(by_topic) }, open)
+  if @is_reviewer_recording {
+    deal.clear_withdrawn()
+    @withdrawn = []
+  }
+
   @check(deal)
 }
 
@@ -281,6 +287,7 @@ fn Referee.take_step(edit self, edit deal: Negotiation, step: Step) {
       @marks.retain(mark => mark.topic != topic)
     }
     :release(topic) => expect deal.release(topic) fails :not_marked
+    :switch_author => @is_reviewer_recording = not @is_reviewer_recording
   }
 
   @check(deal)
