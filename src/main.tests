@@ -1101,6 +1101,42 @@ test "when counsel and the reviewer record a round at once, only the reviewer's 
   })
 }
 
+fn liability_round(turn: Int, wording: Str) -> Text {
+  position = json.object().put("topic", "liability").put("wording", wording).finish()
+  `{"turn": ` + "{turn}" + `, "positions": [` + position + "]}"
+}
+
+test "a negotiation takes 10,000,000 bytes of wording, and then only rungs, answers and rulings"
+    with scenarios {
+  set_time_limit(2m)
+  with_server(() => {
+    desk = marked_desk(playbook: capped_playbook)
+    Desk { cleo, ann, path } = desk
+    long = "é".repeat(5000)
+    for turn in 0..1000 {
+      expect desk.round(liability_round(turn, long)).status() == 200
+    }
+
+    expect is_conflict(desk.round(liability_round(1000, long)), "too_many_positions")
+    kill()
+    start([])
+
+    for person in [ann, cleo] {
+      refused = person.post("{path}/rounds", liability_round(1000, "x"))
+      expect is_conflict(refused, "too_many_positions")
+    }
+
+    expect ann.get(path).int_at("turn") == 1000
+    expect desk.round(hard_opening.replace(`"turn": 0`, `"turn": 1000`)).status() == 200
+    expect desk.answer("rejected").status() == 200
+    expect cleo.put("{path}/allowance", `{"allowance": 9}`).status() == 200
+
+    other = open_negotiation(cleo, "Bolts", cleo.get("/people").text_at("people.0.id"), 5)
+    expect ann.post("/negotiations/{other.text_at("id")}/rounds", liability_round(0, long)).status()
+      == 200
+  })
+}
+
 // To the next two tests, each reviewer is a customer, and counsel are the staff who serve them all.
 // They find every route by themselves.
 fn set_up_reviewer(name: Str) -> Customer {

@@ -1,5 +1,8 @@
 #!/usr/bin/env python3
-"""Takes the largest playbook through the built server, at each pace, with a kill partway."""
+"""Takes the largest playbook through the built server, at each pace, with a kill partway.
+
+Then fills a negotiation to each of its limits, with little memory.
+"""
 import http.client
 import json
 import os
@@ -14,8 +17,8 @@ ALLOWANCE = 1_000_000
 ROUNDS = int(os.environ.get("ROUNDS", 400))
 
 
-def start():
-    settings = {"COUNSEL_NAME": "cleo", "COUNSEL_PASSWORD": "cleo password"}
+def start(**settings):
+    settings |= {"COUNSEL_NAME": "cleo", "COUNSEL_PASSWORD": "cleo password"}
     with open("server.log", "a") as log:
         server = subprocess.Popen(
             [os.environ["PROGRAM"]], env=os.environ | settings, stdout=subprocess.PIPE, stderr=log
@@ -24,7 +27,7 @@ def start():
     return server
 
 
-def call(token, method, path, body=None):
+def call(token, method, path, body=None, refusal=None):
     connection = http.client.HTTPConnection("127.0.0.1", int(os.environ["PORT"]), timeout=60)
     headers = {"content-type": "application/json"}
     if token:
@@ -33,7 +36,10 @@ def call(token, method, path, body=None):
     response = connection.getresponse()
     text = response.read().decode()
     connection.close()
-    assert response.status < 300, (method, path, response.status, text)
+    if refusal:
+        assert (response.status, json.loads(text).get("error")) == (409, refusal), text[:200]
+    else:
+        assert response.status < 300, (method, path, response.status, text)
     return text if path.endswith(".html") else json.loads(text)
 
 
@@ -162,6 +168,27 @@ def play_with_marks(cleo, ann, path, positions):
     assert slowest < 1
 
 
+def fill_to_the_limits(cleo):
+    """Half of the topics are never heard, so no offer goes out."""
+    person = {"name": "ann", "password": "ann password", "role": "reviewer"}
+    reviewer = call(cleo, "POST", "/people", person)["id"]
+    ladder = [{"wording": "Ours", "risk": 0}, {"wording": "Theirs", "risk": 1}]
+    topics = [{"name": topic_name(topic), "ladder": ladder} for topic in range(TOPICS)]
+    playbook = call(cleo, "POST", "/playbooks", {"name": "Wide", "topics": topics})["id"]
+    opening = {"supplier": "Acme", "playbook": playbook, "reviewer": reviewer, "allowance": 8}
+    ann = log_in("ann")
+
+    by_rung = [{"topic": topic_name(topic), "rung": 1} for topic in range(50)]
+    in_words = [{"topic": topic_name(topic), "wording": "w" * 10_000} for topic in range(5)]
+    for positions, rounds in [(by_rung, 400), (in_words, 200)]:
+        path = f"/negotiations/{call(cleo, 'POST', '/negotiations', opening)['id']}"
+        for turn in range(rounds):
+            call(ann, "POST", f"{path}/rounds", {"turn": turn, "positions": positions})
+        one_more = {"turn": rounds, "positions": positions[:1]}
+        call(ann, "POST", f"{path}/rounds", one_more, refusal="too_many_positions")
+        assert call(log_in("ann"), "GET", path)["turn"] == rounds
+
+
 server = start()
 try:
     cleo = log_in("cleo")
@@ -226,5 +253,8 @@ try:
 
     server.terminate()
     assert server.wait(20) == 0, "the server didn't stop cleanly"
+
+    server = start(DATA="small", STET_MEMORY="100M")
+    fill_to_the_limits(log_in("cleo"))
 finally:
     server.kill()
