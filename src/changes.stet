@@ -1,5 +1,6 @@
 // How a saved negotiation may change. `State.rules` asks these of every save. They compare two
 // values, so they also stop a negotiation from being replaced by a fresh or an earlier one.
+import ./history { Event }
 import ./matter { Matter }
 import ./negotiation { Negotiation }
 import ./playbook { Position }
@@ -51,6 +52,14 @@ fn keeps_ladder(was: [Position], now: [Position]) -> Bool {
 // Whether each offer that was listed as withdrawn still is, or else is out again.
 pub fn keeps_withdrawn(was: Negotiation, now: Negotiation) -> Bool {
   was.withdrawn.all(offer => now.withdrawn.has(offer) or now.offers.has(offer))
+}
+
+// Whether the tally has grown by just what this turn adds to the history.
+pub fn counts_positions(was: Matter, now: Matter, event: Event) -> Bool {
+  :round(round) = event else return now.tally == was.tally
+  now.tally.positions - was.tally.positions == round.positions.size
+    and now.tally.wording_bytes - was.tally.wording_bytes
+      == round.positions.sum(position => position.wording?.size else 0)
 }
 
 // A negotiation that's over takes no more turns.

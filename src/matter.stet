@@ -1,6 +1,7 @@
 // A negotiation as the company files it: who it's with, who leads it, and how far it has got.
 import ./negotiation { Negotiation }
 import ./playbook { Name }
+import ./tally { Tally }
 
 // `turn` counts the changes so far. A round names the turn that it answers, so that it can't be
 // applied twice, or to an offer that its sender hasn't seen.
@@ -10,6 +11,7 @@ pub data Matter {
   reviewer_name: Text,
   turn: Size = 0,
   deal: Negotiation,
+  tally: Tally = Tally {},
 }
 
 pub type Status = open | needs_counsel | agreed | abandoned

@@ -97,6 +97,20 @@ pub State is saved_state.Stored {
       tx.keeps_rule("a negotiation moves one turn at a time until it's over", is_in_turn)
     proved require kept_is_in_turn
 
+    is_counted = matters.all_changes(before.matters, (id, was, now) => {
+      old_row = was else return true
+      row = now else return true
+      opened(old_row) is some(earlier)
+        and opened(row) is some(later)
+        and history.get((id, later.turn)) is some(stored)
+        and stored.read(private_rows.read_as(id)) is some(entry)
+        and changes.counts_positions(earlier, later, entry.event)
+    })
+
+    kept_is_counted =
+      tx.keeps_rule("each position counts toward its negotiation's limits", is_counted)
+    proved require kept_is_counted
+
     is_history_kept = history.all_old_rows(before.history, _ => false)
     kept_is_history_kept = tx.keeps_rule("the history is never rewritten", is_history_kept)
     proved require kept_is_history_kept

@@ -1,8 +1,9 @@
 // These tests break each rule in `State.rules` on purpose, which the routes never do.
-import ./history { Assignment }
+import ./history { Assignment, PositionJson }
 import ./negotiation { Heard, Negotiation }
 import ./playbook { Position }
 import ./samples { matter_after, new_matter, playbook_of, term, topic_of, with_marks }
+import ./tally { Tally }
 
 // Returns whether the rules let this person make this edit.
 fn is_allowed(before: State, user_id: Str, role: Int, make_edit: fn(edit State)) -> Bool {
@@ -133,6 +134,28 @@ test "a negotiation is never deleted, filed under someone else or changed once i
 
   matter.deal.abandon()
   expect not may_save(counsel, matter, matter)
+}
+
+test "a round is saved only with its positions and its wording counted" {
+  was = Matter { ..new_matter(), tally: Tally { positions: 1, wording_bytes: 10 } }
+  positions: List<PositionJson> = [
+    PositionJson { topic: "audit", rung: 1 },
+    PositionJson { topic: "payment", wording: "Délai" },
+  ]
+  event = history.Event.round(history.Round { offer: none, answer: none, positions })
+  tally = Tally { positions: each(1, 2, 3), wording_bytes: each(10, 15, 16) }
+  is_saved = is_allowed(state_with(was), ann.0, 0, state => {
+    file_matter(edit state, Matter { ..was, turn: 1, tally })
+    state.history.put(("m", 1), Private("m", Entry {
+      turn: 1,
+      at: Moment.epoch(),
+      by: "ann",
+      event,
+    }))
+  })
+
+  expect is_saved == (tally == Tally { positions: 3, wording_bytes: 16 })
+  expect not may_save(counsel, was, Matter { ..was, tally: Tally {} })
 }
 
 test "the history is never rewritten" {
