@@ -88,7 +88,9 @@ None.
 - Withdrawn offers are listed in the order withdrawn, even once their topics are agreed, and go with
   a handover to the new reviewer. They take no answer, and may be suggested again.
 - Rejections end with their negotiation. A new one with the same supplier starts afresh.
-- There's no storage quota. Once memory is full, everyone's rounds get 507.
+- Every position counts toward a negotiation's limits, whoever records it and even if it's restated,
+  and so does its wording as sent, even if that's a rung's. A round that deserves another refusal
+  too gets the other. A negotiation that was saved before the limits counts from zero.
 - A negotiation that's agreed or abandoned takes no more rounds or rulings, and is never deleted.
 - At its 10,000th turn a negotiation keeps its status, though it takes no more rounds.
 - A negotiation keeps the playbook as it was when it was opened.

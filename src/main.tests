@@ -1131,7 +1131,7 @@ test "a negotiation takes 10,000,000 bytes of wording, and then only rungs, answ
     expect desk.answer("rejected").status() == 200
     expect cleo.put("{path}/allowance", `{"allowance": 9}`).status() == 200
 
-    other = open_negotiation(cleo, "Bolts", cleo.get("/people").text_at("people.0.id"), 5)
+    other = open_negotiation(cleo, "Bolts", cleo.get("/people").text_at("people.1.id"), 5)
     expect ann.post("/negotiations/{other.text_at("id")}/rounds", liability_round(0, long)).status()
       == 200
   })

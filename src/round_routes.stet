@@ -17,8 +17,8 @@ pub fn add_routes(edit router: http.Router<Text>) {
   router.write("POST /negotiations/:id/rounds", record)
 }
 
-// This bounds what one negotiation stores. Without marks, the largest playbook has fewer than 4,000
-// offers.
+// This and the tally bound what one negotiation's rounds store. Without marks, the largest playbook
+// has fewer than 4,000 offers.
 const max_turns = 10_000
 
 // `answer` is for the clause pace, and `answers` for a markup.
@@ -65,6 +65,11 @@ fn play(edit matter: Matter, author_id: Str, round: Round) -> Event {
   entry = history_of(matter.deal, reply, round)
   matter.deal.record_round(reply, positions)
   if author_id == matter.reviewer_id { matter.deal.clear_withdrawn() }
+  matter.tally = matter.tally.plus(entry.positions) else fail error.conflict(
+    "a negotiation takes at most 20,000 positions and 10,000,000 bytes of wording",
+    code: "too_many_positions",
+  )
+
   :round(entry)
 }
 

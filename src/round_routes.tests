@@ -1,5 +1,6 @@
 import ./playbook { Playbook }
 import ./samples { matter_after, new_matter, term, topic_of }
+import ./tally { Tally }
 
 const ann = "id of ann"
 
@@ -11,6 +12,25 @@ test "a round is taken until the 10,000th turn" {
   expect play(edit matter, ann, Round { turn: 10_000, answer: :rejected }) fails error.Error {
     status: 409,
     ..,
+  }
+}
+
+test "a round is taken if it reaches a limit, but not if it passes one" {
+  (room, byte_room) = (each(0..=3), each(0, 7, 8, 9))
+  tally = Tally { positions: 20_000 - room, wording_bytes: 10_000_000 - byte_room }
+  var matter = Matter { ..matter_after(1), tally }
+  expect play(edit matter, ann, Round { turn: 1, answer: :rejected }) succeeds
+
+  positions: List<SentPosition> = [
+    SentPosition { topic: "audit", rung: 1 },
+    SentPosition { topic: "payment", wording: "Net  30 " },
+  ]
+  round = Round { turn: 1, answer: :rejected, positions }
+  if room >= 2 and byte_room >= 8 {
+    expect play(edit matter, ann, round) succeeds
+  } else {
+    expect play(edit matter, ann, round) fails error.Error(refusal)
+      and refusal.code == "too_many_positions"
   }
 }
 

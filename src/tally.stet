@@ -1,0 +1,17 @@
+// How much the supplier has said in all of a negotiation's rounds. The history keeps it all in
+// memory, so it's limited.
+import ./history { PositionJson }
+
+pub type PositionCount = Int where 0 <= it <= 20_000
+pub type WordingBytes = Int where 0 <= it <= 10_000_000
+
+pub data Tally { positions: PositionCount = 0, wording_bytes: WordingBytes = 0 }
+
+// Returns none if the positions would pass a limit. Wording counts even if it's a rung's.
+pub fn Tally.plus(self, positions: [PositionJson]) -> Tally? {
+  bytes = positions.sum(position => position.wording?.size else 0)
+  Tally {
+    positions: try PositionCount.of(@positions + positions.size),
+    wording_bytes: try WordingBytes.of(@wording_bytes + bytes),
+  }
+}
