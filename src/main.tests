@@ -1137,6 +1137,21 @@ test "a negotiation takes 10,000,000 bytes of wording, and then only rungs, answ
   })
 }
 
+test "counsel's allowance doesn't land on a reviewer whom they haven't seen" with scenarios {
+  with_server(() => {
+    Desk { cleo, path, .. } = marked_desk()
+    handover =
+      json.object().put("reviewer", add_person(cleo, "bob", "reviewer")).put("allowance", 1)
+    _ = cleo.put("{path}/reviewer", handover.finish())
+    expect is_conflict(cleo.put("{path}/allowance", `{"allowance": 9, "turn": 0}`), "stale_turn")
+    expect is_conflict(cleo.post("{path}/walk-away", `{"turn": 0}`), "stale_turn")
+    expect log_in("bob").get(path).int_at("allowance") == 1
+
+    expect cleo.put("{path}/allowance", `{"allowance": 9, "turn": 1}`).int_at("allowance") == 9
+    expect cleo.post("{path}/walk-away", "").text_at("status") == "abandoned"
+  })
+}
+
 // To the next two tests, each reviewer is a customer, and counsel are the staff who serve them all.
 // They find every route by themselves.
 fn set_up_reviewer(name: Str) -> Customer {
