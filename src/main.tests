@@ -1152,6 +1152,58 @@ test "counsel's allowance doesn't land on a reviewer whom they haven't seen" wit
   })
 }
 
+type Ruling = allowance | handover | fallback | release | walk_away
+
+// Makes a ruling that a new negotiation on the marked playbook takes.
+fn Desk.rule(self, ruling: Ruling, turn: Int?) -> Reply {
+  var body = json.object()
+  if turn is some(named) { body = body.put("turn", named) }
+  match ruling {
+    :allowance => @cleo.put("{@path}/allowance", body.put("allowance", 9).finish())
+    :handover => {
+      body = body.put("reviewer", @cleo.get("/people").text_at("people.0.id"))
+      @cleo.put("{@path}/reviewer", body.put("allowance", 1).finish())
+    }
+    :fallback => {
+      body = body.put("topic", "audit").put("wording", "Never")
+      @cleo.post("{@path}/fallbacks", body.put("risk", 4).finish())
+    }
+    :release => @cleo.post("{@path}/releases", body.put("topic", "audit").finish())
+    :walk_away => @cleo.post("{@path}/walk-away", body.finish())
+  }
+}
+
+test "every ruling is taken for the current turn or for none, and for any other changes nothing"
+    with scenarios {
+  (ruling, turn) = (each(Ruling.all), each(none, some(0), some(1), some(2)))
+  with_server(() => {
+    desk = marked_desk()
+    Desk { ann, path, .. } = desk
+    repeater = ann.with_header("idempotency-key", "k")
+    briefing = repeater.post("{path}/rounds", hard_opening).body
+    before = ["sheet", "history"].map(page => ann.get("{path}/{page}").body)
+    reply = desk.rule(ruling, turn)
+    if turn is none or turn == 1 {
+      expect reply.int_at("turn") == 2 and not desk.event(2).contains("turn")
+    } else {
+      expect is_conflict(reply, "stale_turn")
+      expect ["sheet", "history"].map(page => ann.get("{path}/{page}").body) == before
+      expect repeater.post("{path}/rounds", hard_opening).body == briefing
+    }
+  })
+}
+
+test "of any two rulings for one turn at once, just one is taken" with scenarios {
+  set_time_limit(2m)
+  rulings = [each(Ruling.all), each(Ruling.all)]
+  with_server(() => {
+    desk = marked_desk()
+    replies = simulate(only: [], () => tasks.map_index(2, i => desk.rule(rulings[i], 0)))
+    expect replies.count(reply => is_conflict(reply, "stale_turn")) == 1
+    expect desk.cleo.get(desk.path).int_at("turn") == 1
+  })
+}
+
 // To the next two tests, each reviewer is a customer, and counsel are the staff who serve them all.
 // They find every route by themselves.
 fn set_up_reviewer(name: Str) -> Customer {
