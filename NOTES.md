@@ -21,6 +21,7 @@ None.
 10. Wording that's only near a rung is never taken as that rung, or as off the ladder, until I say
     which.
 11. Nobody else's round takes a withdrawn offer off my list, unless it's out again.
+12. A refused round or ruling changes nothing.
 
 ## Other rules
 
@@ -83,6 +84,8 @@ None.
   withdraws the rest. If it keeps none, new ones are chosen at once. No other ruling changes the
   offers that are out, apart from walking away, which adds nothing to `withdrawn`, in the briefing
   or the history.
+- A ruling's `turn` gets `stale_turn` if it's ahead too, and null is the same as none. Walking away
+  ignores any other field, but a body that isn't a JSON object gets 400.
 - A release removes the marks that the ladder has then. A marked fallback that's added later is held
   back until the next release. The history names the topic as the playbook spells it.
 - Withdrawn offers are listed in the order withdrawn, even once their topics are agreed, and go with

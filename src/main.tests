@@ -1204,6 +1204,19 @@ test "of any two rulings for one turn at once, just one is taken" with scenarios
   })
 }
 
+test "walking away ignores a body's other fields, but not a turn that it can't read"
+    with scenarios {
+  taken = each("\n", `{}`, `{"turn": null}`, `{"why": "price"}`, `{"why": "price", "turn": 0}`)
+  with_server(() => {
+    Desk { cleo, path, .. } = marked_desk()
+    for body in [`{"turn": "1"}`, `{"turn": -1}`, `{"turn": 0.5}`, `{"turn": 1`, "turn=1"] {
+      expect cleo.post("{path}/walk-away", body).status() == 400
+    }
+
+    expect cleo.post("{path}/walk-away", taken).text_at("status") == "abandoned"
+  })
+}
+
 // To the next two tests, each reviewer is a customer, and counsel are the staff who serve them all.
 // They find every route by themselves.
 fn set_up_reviewer(name: Str) -> Customer {

@@ -4,7 +4,7 @@ import ./playbook { Name }
 import ./tally { Tally }
 
 // `turn` counts the changes so far. A round names the turn that it answers, so that it can't be
-// applied twice, or to an offer that its sender hasn't seen.
+// applied twice, or to an offer that its sender hasn't seen. A ruling may name it too.
 pub data Matter {
   supplier: Name,
   reviewer_id: Text,

@@ -51,10 +51,7 @@ fn play(edit matter: Matter, author_id: Str, round: Round) -> Event {
   claim if succeeds and author_id == matter.reviewer_id { matter.deal.withdrawn.is_empty() }
 
   check_pace(matter.deal.pace, round)
-  if round.turn != matter.turn {
-    fail error.conflict("the negotiation is at turn {matter.turn}", code: "stale_turn")
-  }
-
+  turns.check_turn(matter, round.turn)
   if matter.turn >= max_turns {
     fail error.conflict("the negotiation has had too many turns", code: "too_many_turns")
   }

@@ -1,12 +1,16 @@
 // The routes with which counsel answers a negotiation that's stuck, or steps into one that isn't.
+import error
 import json { Json }
 import server/http { Request, Response, Staff }
+import server/saved_state { Tx }
 import server/verbs { Verbs }
+import ./access
 import ./history { Allowance, Assignment, Event, Fallback, OfferJson, Release, offer_json }
+import ./matter { Matter }
 import ./matter_routes { active_person }
-import ./negotiation { Negotiation }
-import ./playbook { Points, Position }
-import ./state { database }
+import ./negotiation { Negotiation, Refusal }
+import ./playbook { Name, Points, Position, Wording }
+import ./state { State, database }
 import ./topic_names { TopicNames }
 import ./turns
 
@@ -15,14 +19,34 @@ pub fn add_routes(edit router: http.Router<Text>) {
   router.write("POST /negotiations/:id/fallbacks", add_fallback)
   router.write("POST /negotiations/:id/releases", release)
   router.write("PUT /negotiations/:id/reviewer", reassign)
-  router.write("POST /negotiations/:id/walk-away", walk_away)
+  router.with(http.Options { ignores_unknown_names: true }, group => {
+    group.write("POST /negotiations/:id/walk-away", walk_away)
+  })
 }
 
-data NewAllowance is Json { allowance: Points }
+// Makes a ruling as the matter's next turn. `turn` is the one that counsel saw, if they named it.
+fn rule(
+  edit state: State,
+  tx: Tx,
+  id: Str,
+  turn: Size?,
+  ruling: fn(edit Matter) -> Event fails Refusal | error.Error,
+) -> Response {
+  claim before turns.save(_, _, _, _, _) {
+    last access.matter_to_change returned was and (turn is none or turn == was.turn)
+  }
+
+  turns.take_turn(edit state, tx, id, matter => {
+    if turn is some(seen) { turns.check_turn(matter, seen) }
+    ruling(edit matter)
+  })
+}
+
+data NewAllowance is Json { turn: Size? = none, allowance: Points }
 
 fn set_allowance(counsel: Staff<Text>, request: Request, id: Str, sent: NewAllowance) -> Response {
   database.write(request, counsel, (state, tx) => {
-    turns.take_turn(edit state, tx, id, matter => {
+    rule(edit state, tx, id, sent.turn, matter => {
       withdrawn = apply_allowance(edit matter.deal, sent.allowance)
       Event.allowance_set(Allowance { allowance: sent.allowance, withdrawn })
     })
@@ -37,20 +61,30 @@ fn apply_allowance(edit deal: Negotiation, allowance: Points) -> List<OfferJson>
   withdrawn.map(offer => offer_json(deal.playbook.topics, offer))
 }
 
-fn add_fallback(counsel: Staff<Text>, request: Request, id: Str, sent: Fallback) -> Response {
+data NewFallback is Json {
+  turn: Size? = none,
+  topic: Name,
+  wording: Wording,
+  risk: Points,
+  trade_only: Bool = false,
+}
+
+fn add_fallback(counsel: Staff<Text>, request: Request, id: Str, sent: NewFallback) -> Response {
   database.write(request, counsel, (state, tx) => {
-    turns.take_turn(edit state, tx, id, matter => {
+    rule(edit state, tx, id, sent.turn, matter => {
       topic = TopicNames(matter.deal.playbook.topics).index_of(sent.topic, "topic")
-      position = Position { wording: sent.wording, risk: sent.risk, trade_only: sent.trade_only }
-      matter.deal.add_fallback(topic, position)
-      Event.fallback_added(sent)
+      NewFallback { wording, risk, trade_only, .. } = sent
+      matter.deal.add_fallback(topic, Position { wording, risk, trade_only })
+      Event.fallback_added(Fallback { topic: sent.topic, wording, risk, trade_only })
     })
   })
 }
 
-fn release(counsel: Staff<Text>, request: Request, id: Str, sent: Release) -> Response {
+data NewRelease is Json { turn: Size? = none, topic: Name }
+
+fn release(counsel: Staff<Text>, request: Request, id: Str, sent: NewRelease) -> Response {
   database.write(request, counsel, (state, tx) => {
-    turns.take_turn(edit state, tx, id, matter => {
+    rule(edit state, tx, id, sent.turn, matter => {
       topic = TopicNames(matter.deal.playbook.topics).index_of(sent.topic, "topic")
       matter.deal.release(topic)
       Event.released(Release { topic: matter.deal.playbook.topics[topic].name })
@@ -59,7 +93,7 @@ fn release(counsel: Staff<Text>, request: Request, id: Str, sent: Release) -> Re
 }
 
 // The allowance is required, so that a junior never inherits a senior's by accident.
-data Handover is Json { reviewer: Text, allowance: Points }
+data Handover is Json { turn: Size? = none, reviewer: Text, allowance: Points }
 
 fn reassign(counsel: Staff<Text>, request: Request, id: Str, sent: Handover) -> Response {
   database.write(request, counsel, (state, tx) => {
@@ -68,7 +102,7 @@ fn reassign(counsel: Staff<Text>, request: Request, id: Str, sent: Handover) -> 
     // Otherwise the former reviewer could still get a briefing, by repeating an old request.
     if state.matters.get(id) is some(stored) { tx.withhold_stored_responses(stored.owner) }
 
-    turns.take_turn(edit state, tx, id, matter => {
+    rule(edit state, tx, id, sent.turn, matter => {
       withdrawn = apply_allowance(edit matter.deal, sent.allowance)
       matter.reviewer_id = reviewer.id
       matter.reviewer_name = reviewer.name
@@ -77,9 +111,19 @@ fn reassign(counsel: Staff<Text>, request: Request, id: Str, sent: Handover) -> 
   })
 }
 
-fn walk_away(counsel: Staff<Text>, request: Request, id: Str) -> Response {
+data Ending is Json { turn: Size? = none }
+
+// It needs no body, and reads nothing from one but its turn.
+fn walk_away(
+  counsel: Staff<Text>,
+  request: Request,
+  id: Str,
+  body: http.Body,
+  sent: http.Later<Ending>,
+) -> Response {
+  turn = if body.bytes.trim().is_empty() { none } else { sent.read().turn }
   database.write(request, counsel, (state, tx) => {
-    turns.take_turn(edit state, tx, id, matter => {
+    rule(edit state, tx, id, turn, matter => {
       matter.deal.abandon()
       Event.walked_away
     })

@@ -28,6 +28,13 @@ pub fn take_turn(
   http.json_of(200, Briefing.of(id, matter))
 }
 
+// Refuses a change whose sender hasn't seen the matter as it is now.
+pub fn check_turn(matter: Matter, turn: Size) {
+  if turn != matter.turn {
+    fail error.conflict("the negotiation is at turn {matter.turn}", code: "stale_turn")
+  }
+}
+
 pub fn save(edit state: State, tx: Tx, id: Str, matter: Matter, take event: Event) {
   author = tx.members.get(tx.user_id) else panic("accounts are never removed")
   entry = Entry { turn: matter.turn, at: tx.now, by: author.name, event }
