@@ -1217,6 +1217,42 @@ test "walking away ignores a body's other fields, but not a turn that it can't r
   })
 }
 
+fn refusal_of(reply: Reply) -> Text {
+  "{reply.status()} {reply.text_at("error")}: {reply.text_at("message")}"
+}
+
+test "a markup's refusals name the topic that's at fault" with scenarios {
+  with_server(() => {
+    desk = marked_desk(pace: "markup", playbook: capped_playbook)
+    expect markup_of(desk.open_with("The fees")) == ("liability 0", 0)
+    expect refusal_of(desk.round(answers(1, accepted: "audit")))
+      == "409 no_offer: there's no offer to answer on audit"
+    expect refusal_of(desk.round(liability_round(1, "None")))
+      == "409 answer_needed: say whether the offer on liability was accepted or rejected"
+  })
+}
+
+test "half a trade's refusal names the other half" with scenarios {
+  with_server(() => {
+    desk = marked_desk(pace: "markup", playbook: capped_playbook)
+    _ = desk.round(hard_opening)
+    trade = desk.round(answers(1, rejected: "liability audit"))
+    expect markup_of(trade) == ("audit 1 for liability 0", 2)
+    expect refusal_of(desk.round(answers(2, accepted: "audit")))
+      == "409 answer_needed: say whether the offer on liability was accepted or rejected"
+  })
+}
+
+test "the clause pace's refusals name no topic, since its answer names none" with scenarios {
+  with_server(() => {
+    desk = marked_desk()
+    expect refusal_of(desk.answer("accepted")) == "409 no_offer: there's no offer to answer"
+    _ = desk.round(hard_opening)
+    expect refusal_of(desk.round(liability_round(1, "None")))
+      == "409 answer_needed: say whether the offer was accepted or rejected"
+  })
+}
+
 // To the next two tests, each reviewer is a customer, and counsel are the staff who serve them all.
 // They find every route by themselves.
 fn set_up_reviewer(name: Str) -> Customer {
