@@ -46,6 +46,54 @@ test "positions go to the topics that they name, in whatever order they come" {
   expect matter.deal.stances == [:asks(2), :unheard, :off_ladder("On signing"), :agreed]
 }
 
+// What a round has on one topic.
+data Mention { answer: Answer?, has_position: Bool }
+
+test "a markup's round is refused just when a topic is at fault, and the client is told of one" (
+  mentions: [Mention; 4],
+) {
+  var matter = matter_after(each(1..=3), :markup)
+  (topics, offers) = (copy matter.deal.playbook.topics, copy matter.deal.offers)
+  var answers = List<TopicAnswer>(), positions = List<SentPosition>()
+  var strays = List<Text>(), unanswered = List<Text>()
+  for index, mention in mentions {
+    topic = topics[index].name
+    offer = offers.first_where(one => one.is_about(index))
+    if mention.has_position { positions.push(SentPosition { topic, rung: 0 }) }
+    if mention.answer is some(answer) {
+      answers.push(TopicAnswer { topic, answer })
+      if offer is none { strays.push(topic) }
+    } else if offer is some(out) {
+      is_half = any other in 0..4 { out.is_about(other) and mentions[other].answer is not none }
+      if is_half or mention.has_position { unanswered.push(topic) }
+    }
+  }
+
+  (code, at_fault) = if strays.is_empty() {
+    ("answer_needed", unanswered)
+  } else {
+    ("no_offer", strays)
+  }
+
+  _ = play(edit matter, ann, Round {
+    turn: matter.turn,
+    answers,
+    positions,
+  }) catch negotiation.Refusal(refusal) {
+    failure = refusals.to_error(refusal, topics)
+    if at_fault.is_empty() {
+      expect refusal is :already_agreed
+    } else {
+      expect failure.code == code
+      expect failure.sentence() is some((_, [("topic", named)])) and at_fault.has(named)
+    }
+
+    return
+  }
+
+  expect at_fault.is_empty()
+}
+
 // A character that a reader sees, the letter or digit that it is, and two ways to type it.
 table Glyph        | letter: Str | typed: Str        | retyped: Str {
   e                | "e"         | "e"               | "e"
