@@ -32,7 +32,9 @@ pub type Next = review(Size) | propose(List<Offer>) | ask_counsel | sign | walk_
 pub type Refusal =
   | closed
   | answer_needed
+  | answer_needed_on(topic: Size)
   | no_offer
+  | no_offer_on(topic: Size)
   | not_on_ladder
   | already_agreed
   | fallback_does_not_fit
@@ -681,19 +683,24 @@ fn Negotiation.check_answers(self, reply: Reply?, positions: [Heard]) {
 
   claim if reply is some(:to_all(_)) and not @offers.is_empty() { succeeds }
 
-  has_stray_answer = match reply {
-    some(:to_all(_)) => @offers.is_empty()
-    some(:by_topic(answers)) => answers.any((topic, _) => is_free(@offers, topic))
-    none => false
+  match reply {
+    some(:to_all(_)) => if @offers.is_empty() { fail Refusal.no_offer }
+    some(:by_topic(answers)) => for topic, _ in answers {
+      if is_free(@offers, topic) { fail Refusal.no_offer_on(topic) }
+    }
+    none => {}
   }
 
-  if has_stray_answer { fail Refusal.no_offer }
   for offer in @offers {
     if outcome(reply, offer) is not none { continue }
-    is_half_answered = offer is :trade(give, get)
-      and (answer_on(reply, give.topic) is not none or answer_on(reply, get.topic) is not none)
-    if @pace is :clause or is_half_answered or positions.any(heard => offer.is_about(heard.topic)) {
-      fail Refusal.answer_needed
+    if @pace is :clause { fail Refusal.answer_needed }
+    if offer is :trade(give, get) {
+      if answer_on(reply, give.topic) is not none { fail Refusal.answer_needed_on(get.topic) }
+      if answer_on(reply, get.topic) is not none { fail Refusal.answer_needed_on(give.topic) }
+    }
+
+    if positions.first_where(heard => offer.is_about(heard.topic)) is some(heard) {
+      fail Refusal.answer_needed_on(heard.topic)
     }
   }
 }

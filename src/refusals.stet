@@ -11,7 +11,17 @@ pub fn to_error(refusal: Refusal, topics: [Topic]) -> error.Error {
     :answer_needed => {
       error.conflict("say whether the offer was accepted or rejected", code: "answer_needed")
     }
+    :answer_needed_on(topic) => error.with_sentence(
+      error.conflict("a topic needs an answer", code: "answer_needed"),
+      `say whether the offer on {topic} was accepted or rejected`,
+      [("topic", topics[topic].name)],
+    )
     :no_offer => error.conflict("there's no offer to answer", code: "no_offer")
+    :no_offer_on(topic) => error.with_sentence(
+      error.conflict("a topic has no offer", code: "no_offer"),
+      `there's no offer to answer on {topic}`,
+      [("topic", topics[topic].name)],
+    )
     :not_on_ladder => error.bad_request("a rung isn't on its topic's ladder", code: "not_on_ladder")
     :already_agreed => {
       error.conflict("a topic that's agreed can't be changed", code: "already_agreed")
