@@ -2,7 +2,11 @@
 
 ## Open questions about the spec
 
-None.
+- **Should the reviewer be asked again when a new fallback is near wording that they've already
+  recorded?** They aren't. Rule 10 is applied as a round is recorded, and the position then stays as
+  it is, off the ladder. So offers may go beyond that fallback, until they record it by its rung.
+- **Does walking away withdraw the offers that are out?** Not as far as `withdrawn` goes, in the
+  briefing or the history. The reviewer is told only to walk away.
 
 ## Rules that must always hold
 
@@ -66,7 +70,7 @@ None.
   opening a negotiation on a saved playbook that has a repeat, such as `200 %` and `200%`.
 - A negotiation that's already under way on such a ladder passes over a rung that repeats an earlier
   one word for word. If the supplier asks for that rung by number, it offers nothing beyond it. An
-  offer that's already out stays out.
+  offer that's already out stays out. Wording that's the same as two rungs counts as the first.
 - Wording that's off the ladder comes to count as a rung if counsel adds the same wording as a
   fallback, but not if they add one that's only near it. A position that an earlier version recorded
   stays as it is until the reviewer records it again.
@@ -82,8 +86,7 @@ None.
 - An allowance can't be set below the risk that's already committed. A lower one, also on a
   handover, goes through the offers in order, keeps each that fits with those kept before it, and
   withdraws the rest. If it keeps none, new ones are chosen at once. No other ruling changes the
-  offers that are out, apart from walking away, which adds nothing to `withdrawn`, in the briefing
-  or the history.
+  offers that are out, apart from walking away, which adds nothing to `withdrawn`.
 - A ruling's `turn` gets `stale_turn` if it's ahead too, and null is the same as none. Walking away
   ignores any other field, but a body that isn't a JSON object gets 400.
 - A release removes the marks that the ladder has then. A marked fallback that's added later is held

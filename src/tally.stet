@@ -9,6 +9,8 @@ pub data Tally { positions: PositionCount = 0, wording_bytes: WordingBytes = 0 }
 
 // Returns none if the positions would pass a limit. Wording counts even if it's a rung's.
 pub fn Tally.plus(self, positions: [PositionJson]) -> Tally? {
+  claim if positions.is_empty() { result == self }  // So answers alone are always taken.
+
   bytes = positions.sum(position => position.wording?.size else 0)
   Tally {
     positions: try PositionCount.of(@positions + positions.size),
