@@ -1,10 +1,11 @@
 // These tests run the real server on a simulated network, disk and clock.
-import json
+import json { Json }
 import tasks
 import server/access_test { Customer }
 import server/request_search
 import server/scenarios { Reply, TestClient, anonymous, as_user, kill, start }
 import server/two_worlds
+import ./negotiation { Pace }
 
 fn with_server(scenario: fn()) {
   scenarios.run(main, settings: ["COUNSEL_NAME=cleo", "COUNSEL_PASSWORD=cleo password"], scenario)
@@ -26,40 +27,63 @@ fn new_reviewer(counsel: TestClient, name: Str) -> TestClient {
   log_in(name)
 }
 
-const supply_playbook = `
+const plain_playbook = `
   {
     "name": "Supply",
     "topics": [
       {"name": "liability", "ladder": [
         {"wording": "Uncapped", "risk": 0},
-        {"wording": "Twice the fees", "risk": 3},
+        {"wording": "Capped at 200 %", "risk": 3},
         {"wording": "The fees", "risk": 6}]},
       {"name": "audit", "ladder": [
         {"wording": "At any time", "risk": 0},
-        {"wording": "Once a year", "risk": 2}]}],
-    "combinations": [
-      {"reason": "Breaches are unseen and cheap", "penalty": 4,
-       "terms": [{"topic": "liability", "rung": 1}, {"topic": "audit", "rung": 1}]}]
+        {"wording": "Once a year", "risk": 2}]}]
   }
   `
 
-fn open_negotiation(counsel: TestClient, supplier: Str, reviewer_id: Str, allowance: Int) -> Reply {
-  playbook = counsel.post("/playbooks", supply_playbook).text_at("id")
-  opening = json.object().put("supplier", supplier).put("playbook", playbook)
-  counsel.post(
-    "/negotiations",
-    opening.put("reviewer", reviewer_id).put("allowance", allowance).finish(),
-  )
+// The same, with audit 1 for trades only.
+const marked_playbook = plain_playbook.replace(`"risk": 2`, `"risk": 2, "trade_only": true`)
+
+// The plain one, with a penalty for conceding on both topics.
+const penalty_playbook = plain_playbook.replace(`"topics":`, penalty + `, "topics":`)
+
+const penalty = `
+  "combinations": [
+    {"reason": "Breaches are unseen and cheap", "penalty": 4,
+     "terms": [{"topic": "liability", "rung": 1}, {"topic": "audit", "rung": 1}]}]
+  `
+
+// Returns the new playbook's id.
+fn add_playbook(counsel: TestClient, playbook: Str) -> Text {
+  counsel.post("/playbooks", playbook).text_at("id")
 }
+
+// `playbook` and `reviewer` are ids.
+data Opening is Json {
+  supplier: Text = "Acme",
+  playbook: Text,
+  reviewer: Text,
+  allowance: Int = 8,
+  pace: Pace? = none,
+}
+
+fn open_negotiation(counsel: TestClient, opening: Opening) -> Reply {
+  counsel.post("/negotiations", json.encode(opening))
+}
+
+fn path_of(opened: Reply) -> Text { "/negotiations/{opened.text_at("id")}" }
 
 // Counsel, a reviewer, and the path of that reviewer's new negotiation.
 data Desk { cleo: TestClient, ann: TestClient, path: Text }
 
-fn new_desk(allowance: Int) -> Desk {
+fn new_desk(playbook: Str = plain_playbook, allowance: Int = 8, pace: Pace? = none) -> Desk {
   cleo = log_in("cleo")
-  opened = open_negotiation(cleo, "Acme", add_person(cleo, "ann", "reviewer"), allowance)
-  Desk { cleo, ann: log_in("ann"), path: "/negotiations/{opened.text_at("id")}" }
+  reviewer = add_person(cleo, "ann", "reviewer")
+  opening = Opening { playbook: add_playbook(cleo, playbook), reviewer, allowance, pace }
+  Desk { cleo, ann: log_in("ann"), path: path_of(open_negotiation(cleo, opening)) }
 }
+
+fn Desk.playbook_id(self) -> Text { @cleo.get("/playbooks").text_at("playbooks.0.id") }
 
 const hard_opening = `
   {"turn": 0, "positions": [{"topic": "liability", "rung": 2}, {"topic": "audit", "rung": 1}]}
@@ -82,9 +106,9 @@ fn Desk.stonewall(self, offers: Int) -> Reply {
 
 test "counsel enters a playbook, and a stranger can't" with scenarios {
   with_server(() => {
-    created = log_in("cleo").post("/playbooks", supply_playbook)
+    created = log_in("cleo").post("/playbooks", penalty_playbook)
     expect created.status() == 201 and created.text_at("name") == "Supply"
-    expect anonymous().post("/playbooks", supply_playbook).status() == 401
+    expect anonymous().post("/playbooks", penalty_playbook).status() == 401
   })
 }
 
@@ -105,7 +129,7 @@ test "a playbook that makes no sense is refused, with the field at fault" with s
       (`, {"topic": "audit", "rung": 1}`, "", "combinations[0].terms"),
     ]
     for (right, wrong, field) in mistakes {
-      reply = cleo.post("/playbooks", supply_playbook.replace(right, wrong))
+      reply = cleo.post("/playbooks", penalty_playbook.replace(right, wrong))
       expect reply.status() == 400 and reply.text_at("field") == field
     }
 
@@ -116,7 +140,7 @@ test "a playbook that makes no sense is refused, with the field at fault" with s
 test "counsel reads, replaces and deletes a playbook" with scenarios {
   with_server(() => {
     cleo = log_in("cleo")
-    path = "/playbooks/{cleo.post("/playbooks", supply_playbook).text_at("id")}"
+    path = "/playbooks/{add_playbook(cleo, penalty_playbook)}"
     shown = cleo.get(path)
     expect shown.text_at("combinations.0.terms.1.topic") == "audit"
 
@@ -125,7 +149,7 @@ test "counsel reads, replaces and deletes a playbook" with scenarios {
     expect cleo.get("/playbooks").text_at("playbooks.0.name") == "Services"
 
     expect cleo.delete(path).status() == 204
-    expect cleo.get(path).status() == 404 and cleo.put(path, supply_playbook).status() == 404
+    expect cleo.get(path).status() == 404 and cleo.put(path, penalty_playbook).status() == 404
   })
 }
 
@@ -137,7 +161,7 @@ test "a reviewer can't add people or touch playbooks, and loses access when disa
     ann = log_in("ann")
     accomplice = `{"name": "eve", "password": "eve password", "role": "counsel"}`
     expect ann.post("/people", accomplice).status() == 403
-    expect ann.post("/playbooks", supply_playbook).status() == 403
+    expect ann.post("/playbooks", penalty_playbook).status() == 403
     expect ann.get("/playbooks").status() == 403
     expect cleo.get("/people").text_at("people.1.role") == "reviewer"
 
@@ -172,14 +196,14 @@ test "one counsel is left, even if two disable each other at once" with scenario
 
 test "a negotiation is seen by its reviewer and counsel, and outlasts its playbook" with scenarios {
   with_server(() => {
-    Desk { cleo, ann, path } = new_desk(5)
-    playbook = cleo.get("/playbooks").text_at("playbooks.0.id")
-    expect cleo.delete("/playbooks/{playbook}").status() == 204
+    desk = new_desk(penalty_playbook, allowance: 5)
+    Desk { cleo, ann, path } = desk
+    expect cleo.delete("/playbooks/{desk.playbook_id()}").status() == 204
 
     for person in [ann, cleo] {
       shown = person.get(path)
       expect shown.text_at("next.action") == "review" and shown.text_at("next.topic") == "liability"
-      expect shown.text_at("next.ladder.1.wording") == "Twice the fees"
+      expect shown.text_at("next.ladder.1.wording") == "Capped at 200 %"
       expect person.get("/negotiations").text_at("negotiations.0.supplier") == "Acme"
       expect person.get("/negotiations?status=agreed").int_at("negotiations.size") == 0
     }
@@ -192,11 +216,12 @@ test "a negotiation is seen by its reviewer and counsel, and outlasts its playbo
 test "a negotiation needs an active reviewer and an allowance in whole points" with scenarios {
   with_server(() => {
     cleo = log_in("cleo")
-    id = add_person(cleo, "ann", "reviewer")
-    expect open_negotiation(cleo, "Acme", "nobody", 5).status() == 404
-    expect open_negotiation(cleo, "Acme", id, -1).status() == 400
-    expect cleo.delete("/people/{id}").status() == 204
-    expect open_negotiation(cleo, "Acme", id, 5).text_at("error") == "disabled"
+    reviewer = add_person(cleo, "ann", "reviewer")
+    opening = Opening { playbook: add_playbook(cleo, penalty_playbook), reviewer }
+    expect open_negotiation(cleo, Opening { ..opening, reviewer: "nobody" }).status() == 404
+    expect open_negotiation(cleo, Opening { ..opening, allowance: -1 }).status() == 400
+    expect cleo.delete("/people/{reviewer}").status() == 204
+    expect open_negotiation(cleo, opening).text_at("error") == "disabled"
   })
 }
 
@@ -204,12 +229,9 @@ test "a negotiation isn't opened if even our preferred package is over its allow
     with scenarios {
   with_server(() => {
     cleo = log_in("cleo")
-    risky = cleo.post("/playbooks", supply_playbook.replace(`"risk": 0`, `"risk": 1`)).text_at("id")
-    opening = json.object().put("supplier", "Acme").put("playbook", risky).put("allowance", 1)
-    refused = cleo.post(
-      "/negotiations",
-      opening.put("reviewer", add_person(cleo, "ann", "reviewer")).finish(),
-    )
+    risky = add_playbook(cleo, penalty_playbook.replace(`"risk": 0`, `"risk": 1`))
+    reviewer = add_person(cleo, "ann", "reviewer")
+    refused = open_negotiation(cleo, Opening { playbook: risky, reviewer, allowance: 1 })
     expect refused.text_at("message") == "the allowance has to be at least 2"
     expect cleo.get("/negotiations").int_at("negotiations.size") == 0
   })
@@ -217,7 +239,7 @@ test "a negotiation isn't opened if even our preferred package is over its allow
 
 test "a trade closes the contract" with scenarios {
   with_server(() => {
-    desk = new_desk(5)
+    desk = new_desk(penalty_playbook, allowance: 5)
     trade = desk.stonewall(2)
     expect trade.text_at("next.action") == "trade" and trade.int_at("next.package_risk") == 2
     expect trade.text_at("next.give.wording") == "Once a year"
@@ -232,7 +254,7 @@ test "a trade closes the contract" with scenarios {
 test "a stuck negotiation goes to counsel, and no rejection is forgotten in a crash"
     with scenarios {
   with_server(() => {
-    desk = new_desk(5)
+    desk = new_desk(penalty_playbook, allowance: 5)
     expect desk.stonewall(4).text_at("next.offer.wording") == "Once a year"
     kill()
     start([])
@@ -251,7 +273,7 @@ test "a stuck negotiation goes to counsel, and no rejection is forgotten in a cr
 
 test "wording that's pasted from the supplier's draft is found on the ladder" with scenarios {
   with_server(() => {
-    desk = new_desk(5)
+    desk = new_desk(penalty_playbook, allowance: 5)
     _ = desk.round(`
       {"turn": 0, "positions": [
         {"topic": "liability", "wording": "Uncapped"}, {"topic": "audit", "wording": "Once a year"}]}
@@ -264,7 +286,7 @@ test "wording that's pasted from the supplier's draft is found on the ladder" wi
 
 test "a round that's refused changes nothing" with scenarios {
   with_server(() => {
-    desk = new_desk(5)
+    desk = new_desk(penalty_playbook, allowance: 5)
     before = desk.stonewall(2).body
     with_positions = `{"turn": 3, "answer": "accepted", "positions": [POSITIONS]}`
     refused = [
@@ -290,7 +312,7 @@ test "a round that's refused changes nothing" with scenarios {
 
 test "when two people answer the same offer at once, only one answer counts" with scenarios {
   with_server(() => {
-    desk = new_desk(5)
+    desk = new_desk(penalty_playbook, allowance: 5)
     _ = desk.round(hard_opening)
     people = [desk.ann, desk.cleo]
     statuses = simulate(only: [], () => tasks.map_index(2, i => {
@@ -305,7 +327,7 @@ test "when two people answer the same offer at once, only one answer counts" wit
 test "whatever fails, an acknowledged round is kept and a retry isn't counted twice"
     with scenarios {
   with_server(() => {
-    desk = new_desk(5)
+    desk = new_desk(penalty_playbook, allowance: 5)
     _ = desk.round(hard_opening)
     rejection = `{"turn": 1, "answer": "rejected"}`
     reply = simulate(() => desk.round(rejection))
@@ -320,7 +342,7 @@ test "whatever fails, an acknowledged round is kept and a retry isn't counted tw
 
 test "the history has each round, with the offer that it answered" with scenarios {
   with_server(() => {
-    desk = new_desk(5)
+    desk = new_desk(penalty_playbook, allowance: 5)
     _ = desk.stonewall(3)
     first = desk.ann.get("{desk.path}/history?limit=4")
     expect first.text_at("turns.0.by") == "cleo" and first.int_at("turns.0.event.allowance") == 5
@@ -337,7 +359,7 @@ test "the history has each round, with the offer that it answered" with scenario
 
 test "counsel's fallback and allowance get a stuck negotiation signed" with scenarios {
   with_server(() => {
-    desk = new_desk(0)
+    desk = new_desk(penalty_playbook, allowance: 0)
     Desk { cleo, ann, path } = desk
     _ = desk.round(
       `{"turn": 0, "positions": [{"topic": "liability", "rung": 0}, {"topic": "audit", "wording": "Never"}]}`
@@ -357,15 +379,14 @@ test "counsel's fallback and allowance get a stuck negotiation signed" with scen
     expect cleo.post("{path}/walk-away", "").text_at("error") == "closed"
 
     // The fallback was for that contract alone.
-    playbook = cleo.get("/playbooks").text_at("playbooks.0.id")
-    expect cleo.get("/playbooks/{playbook}").int_at("topics.1.ladder.size") == 2
+    expect desk.saved_playbook().int_at("topics.1.ladder.size") == 2
   })
 }
 
 test "an offer that counsel has withdrawn can't be accepted, even at the same moment"
     with scenarios {
   with_server(() => {
-    desk = new_desk(5)
+    desk = new_desk(penalty_playbook, allowance: 5)
     expect desk.stonewall(2).int_at("next.package_risk") == 2
     statuses = simulate(only: [], () => tasks.map_index(2, i => {
       if i == 0 {
@@ -383,7 +404,7 @@ test "an offer that counsel has withdrawn can't be accepted, even at the same mo
 test "a negotiation is handed over with its rejections, and its first reviewer loses it"
     with scenarios {
   with_server(() => {
-    desk = new_desk(5)
+    desk = new_desk(penalty_playbook, allowance: 5)
     Desk { cleo, ann, path } = desk
     repeater = ann.with_header("idempotency-key", "k")
     expect repeater.post("{path}/rounds", hard_opening).status() == 200
@@ -411,7 +432,7 @@ test "a negotiation is handed over with its rejections, and its first reviewer l
 
 test "the sheet shows a lapsed concession as not made" with scenarios {
   with_server(() => {
-    desk = new_desk(5)
+    desk = new_desk(penalty_playbook, allowance: 5)
     _ = desk.stonewall(3)
     sheet = desk.ann.get("{desk.path}/sheet")
     expect sheet.int_at("topics.1.ours.rung") == 0 and sheet.int_at("topics.1.theirs.rung") == 1
@@ -419,13 +440,13 @@ test "the sheet shows a lapsed concession as not made" with scenarios {
 
     printed = desk.ann.get("{desk.path}/sheet.html").body
     expect printed.contains("Trade, now lapsed: audit at rung 1 for liability at rung 0")
-    expect printed.contains("Offer <q>Twice the fees</q> on <b>liability</b>, <b>only if</b>")
+    expect printed.contains("Offer <q>Capped at 200 %</q> on <b>liability</b>, <b>only if</b>")
   })
 }
 
 test "the sheet lists the penalties, and escapes the supplier's wording" with scenarios {
   with_server(() => {
-    desk = new_desk(9)
+    desk = new_desk(penalty_playbook, allowance: 9)
     _ = desk.stonewall(4)
     _ = desk.answer("accepted")
     _ = desk.round(
@@ -462,6 +483,7 @@ const four_topics = `
   }
   `
 
+// The supplier asks for the bottom of each of the four ladders.
 const four_demands = `
   {"turn": 0, "positions": [
     {"topic": "liability", "rung": 2}, {"topic": "audit", "rung": 1},
@@ -470,29 +492,10 @@ const four_demands = `
 
 const all_four = "liability audit payment renewal"
 
-// `pace` is JSON, or none to leave it out.
-fn open_four_topics(cleo: TestClient, reviewer_id: Str, pace: Str?) -> Reply {
-  playbook = cleo.post("/playbooks", four_topics).text_at("id")
-  opening = json.object().put("supplier", "Acme").put("playbook", playbook)
-  body = opening.put("reviewer", reviewer_id).put("allowance", 8).finish()
-  cleo.post(
-    "/negotiations",
-    if pace is some(given) { `{"pace":` + given + "," + body[1..] } else { body },
-  )
-}
-
-// The supplier has asked for the bottom of each of the four ladders.
-fn four_topic_desk(pace: Str?) -> Desk {
-  cleo = log_in("cleo")
-  opened = open_four_topics(cleo, add_person(cleo, "ann", "reviewer"), pace)
-  desk = Desk { cleo, ann: log_in("ann"), path: "/negotiations/{opened.text_at("id")}" }
-  _ = desk.round(four_demands)
-  desk
-}
-
 // Payment 1 for liability 0 is out, and so is renewal 1 for audit 0.
 fn desk_with_trades() -> Desk {
-  desk = four_topic_desk(`"markup"`)
+  desk = new_desk(four_topics, pace: :markup)
+  _ = desk.round(four_demands)
   _ = desk.round(answers(1, rejected: all_four))
   desk
 }
@@ -529,21 +532,25 @@ fn markup_of(reply: Reply) -> (Text, Int) {
 test "counsel chooses a negotiation's pace" with scenarios {
   with_server(() => {
     cleo = log_in("cleo")
-    id = add_person(cleo, "ann", "reviewer")
-    expect open_four_topics(cleo, id, none).text_at("pace") == "clause"
+    reviewer = add_person(cleo, "ann", "reviewer")
+    opening = Opening { playbook: add_playbook(cleo, four_topics), reviewer }
+    expect open_negotiation(cleo, opening).text_at("pace") == "clause"
+
+    body = json.encode(Opening { ..opening, pace: :markup })
     for pace in [`"clause"`, `"markup"`] {
-      expect open_four_topics(cleo, id, pace).json_at("pace") == pace
+      expect cleo.post("/negotiations", body.replace(`"markup"`, pace)).json_at("pace") == pace
     }
 
     for pace in [`"fast"`, `"Markup"`, `""`, "null", "1", `["markup"]`, `{"markup":[]}`] {
-      expect open_four_topics(cleo, id, pace).status() == 400
+      expect cleo.post("/negotiations", body.replace(`"markup"`, pace)).status() == 400
     }
   })
 }
 
 test "a contract goes by markups until it's signed" with scenarios {
   with_server(() => {
-    desk = four_topic_desk(`"markup"`)
+    desk = new_desk(four_topics, pace: :markup)
+    _ = desk.round(four_demands)
     first = desk.ann.get(desk.path)
     expect markup_of(first) == ("liability 0, audit 0, payment 0, renewal 0", 0)
     expect first.json_at("withdrawn") == "[]"
@@ -621,7 +628,8 @@ test "a handover withdraws part of a markup, and the sheet shows both parts" wit
 
 test "the clause pace takes no answers by topic, and lists what's withdrawn" with scenarios {
   with_server(() => {
-    desk = four_topic_desk(none)
+    desk = new_desk(four_topics)
+    _ = desk.round(four_demands)
     for _ in 0..4 { _ = desk.answer("rejected") }
     trade = desk.ann.get(desk.path)
     expect trade.json_at("next")
@@ -674,39 +682,12 @@ test "of two rounds and a ruling on one markup at once, only what fits is taken"
   })
 }
 
-const marked_playbook = `
-  {
-    "name": "Marked",
-    "topics": [
-      {"name": "liability", "ladder": [
-        {"wording": "Uncapped", "risk": 0},
-        {"wording": "Twice the fees", "risk": 3},
-        {"wording": "The fees", "risk": 6}]},
-      {"name": "audit", "ladder": [
-        {"wording": "At any time", "risk": 0},
-        {"wording": "Once a year", "risk": 2, "trade_only": true}]}]
-  }
-  `
-
-fn marked_desk(allowance: Int = 8, pace: Str = "clause", playbook: Str = marked_playbook) -> Desk {
-  cleo = log_in("cleo")
-  opening = json.object()
-    .put("supplier", "Acme")
-    .put("playbook", cleo.post("/playbooks", playbook).text_at("id"))
-    .put("reviewer", add_person(cleo, "ann", "reviewer"))
-  opened =
-    cleo.post("/negotiations", opening.put("allowance", allowance).put("pace", pace).finish())
-  Desk { cleo, ann: log_in("ann"), path: "/negotiations/{opened.text_at("id")}" }
-}
-
-fn Desk.saved_playbook(self) -> Reply {
-  @cleo.get("/playbooks/{@cleo.get("/playbooks").text_at("playbooks.0.id")}")
-}
+fn Desk.saved_playbook(self) -> Reply { @cleo.get("/playbooks/{@playbook_id()}") }
 
 test "a marked rung shows its mark wherever its ladder is sent, and no other rung does"
     with scenarios {
   with_server(() => {
-    desk = marked_desk()
+    desk = new_desk(marked_playbook)
     review = desk.round(`{"turn": 0, "positions": [{"topic": "liability", "rung": 2}]}`)
     ladders = [
       (desk.saved_playbook(), "topics.1.ladder"),
@@ -725,7 +706,7 @@ test "a marked rung shows its mark wherever its ladder is sent, and no other run
 
 test "a mark is true or false, and isn't on rung 0" with scenarios {
   with_server(() => {
-    Desk { cleo, path, .. } = marked_desk()
+    Desk { cleo, path, .. } = new_desk(marked_playbook)
     on_first = marked_playbook.replace(`"At any time",`, `"At any time", "trade_only": true,`)
     refused = cleo.post("/playbooks", on_first)
     expect refused.status() == 400 and refused.text_at("field") == "topics[1].ladder"
@@ -741,7 +722,7 @@ test "a mark is true or false, and isn't on rung 0" with scenarios {
 
 test "a fallback's mark is on its ladder and in the history" with scenarios {
   with_server(() => {
-    Desk { cleo, path, .. } = marked_desk()
+    Desk { cleo, path, .. } = new_desk(marked_playbook)
     fields = [
       `"topic":"audit","wording":"Seldom","risk":3}`,
       `"topic":"audit","wording":"Never","risk":4,"trade_only":true}`,
@@ -762,7 +743,7 @@ const audit_is_held = `{"topic":"audit","reason":"trade_only"}`
 
 test "a marked rung is given in a trade, at its usual points" with scenarios {
   with_server(() => {
-    desk = marked_desk()
+    desk = new_desk(marked_playbook)
     expect desk.stonewall(2).json_at("next")
       == `{"action":"trade","give":{"topic":"audit","rung":1,"wording":"Once a year"},`
         + `"get":{"topic":"liability","rung":0,"wording":"Uncapped"},"package_risk":2}`
@@ -774,7 +755,7 @@ test "a marked rung is given in a trade, at its usual points" with scenarios {
 
 test "a marked rung isn't offered for nothing once its trade is refused" with scenarios {
   with_server(() => {
-    desk = marked_desk(allowance: 2)
+    desk = new_desk(marked_playbook, allowance: 2)
     stuck = desk.stonewall(3)
     expect stuck.text_at("next.action") == "ask_counsel" and stuck.int_at("risk") == 0
     expect stuck.json_at("next.stuck")
@@ -799,7 +780,7 @@ test "a markup has no marked rung alone, and counsel hears first of an allowance
     (1, `{"topic":"audit","reason":"over_allowance","allowance_needed":2}`),
   )
   with_server(() => {
-    stuck = marked_desk(allowance, "markup").reject_audit()
+    stuck = new_desk(marked_playbook, allowance, :markup).reject_audit()
     expect stuck.text_at("next.action") == "ask_counsel"
     expect stuck.json_at("next.stuck") == "[{reason}]"
   })
@@ -815,13 +796,11 @@ fn is_conflict(reply: Reply, code: Str) -> Bool {
 
 test "counsel releases a topic, for one contract" with scenarios {
   with_server(() => {
-    desk = marked_desk(allowance: 2)
+    desk = new_desk(marked_playbook, allowance: 2)
     Desk { cleo, ann, path } = desk
-    opening = json.object()
-      .put("supplier", "Bolts")
-      .put("playbook", cleo.get("/playbooks").text_at("playbooks.0.id"))
-      .put("reviewer", add_person(cleo, "bo", "reviewer"))
-    other = cleo.post("/negotiations", opening.put("allowance", 2).finish()).text_at("id")
+    reviewer = add_person(cleo, "bo", "reviewer")
+    opening = Opening { supplier: "Bolts", playbook: desk.playbook_id(), reviewer, allowance: 2 }
+    other = path_of(open_negotiation(cleo, opening))
 
     stuck = desk.stonewall(3)
     expect ann.post("{path}/releases", `{"topic": "audit"}`).status() == 403
@@ -841,7 +820,7 @@ test "counsel releases a topic, for one contract" with scenarios {
     expect ann.get("{path}/history").json_at("turns.5.event")
       == `{"type":"released","topic":"audit"}`
     expect not ann.get("{path}/sheet").contains("trade_only")
-    for kept in [desk.saved_playbook(), cleo.get("/negotiations/{other}/sheet")] {
+    for kept in [desk.saved_playbook(), cleo.get("{other}/sheet")] {
       expect kept.json_at("topics.1.ladder.1.trade_only") == "true"
     }
 
@@ -852,7 +831,7 @@ test "counsel releases a topic, for one contract" with scenarios {
 
 test "an unmarked fallback doesn't get round a mark above it" with scenarios {
   with_server(() => {
-    desk = marked_desk(pace: "markup")
+    desk = new_desk(marked_playbook, pace: :markup)
     stuck = desk.reject_audit()
     fallback = `{"topic": "audit", "wording": "Never", "risk": 4}`
     expect desk.cleo.post("{desk.path}/fallbacks", fallback).json_at("next")
@@ -864,7 +843,7 @@ test "an unmarked fallback doesn't get round a mark above it" with scenarios {
 
 test "a marked fallback waits for its release" with scenarios {
   with_server(() => {
-    desk = marked_desk(playbook: marked_playbook.replace(`, "trade_only": true`, ""))
+    desk = new_desk()
     _ = desk.round(`
       {"turn": 0, "positions": [
         {"topic": "liability", "rung": 0}, {"topic": "audit", "wording": "No audits"}]}
@@ -884,7 +863,7 @@ test "a marked fallback waits for its release" with scenarios {
 test "of two releases and a round at once, one release counts, and the round only in its turn"
     with scenarios {
   with_server(() => {
-    desk = marked_desk(allowance: 2)
+    desk = new_desk(marked_playbook, allowance: 2)
     _ = desk.stonewall(2)
     statuses = simulate(only: [], () => tasks.map_index(3, i => match i {
       0 => desk.round(`{"turn": 3, "answer": "rejected"}`).status()
@@ -897,19 +876,6 @@ test "of two releases and a round at once, one release counts, and the round onl
       | (409, 4, "trade")
   })
 }
-
-const capped_playbook = `
-  {
-    "name": "Capped",
-    "topics": [
-      {"name": "liability", "ladder": [
-        {"wording": "Liable for all losses", "risk": 0},
-        {"wording": "Capped at 200 %", "risk": 3},
-        {"wording": "The fees", "risk": 6}]},
-      {"name": "audit", "ladder": [
-        {"wording": "At any time", "risk": 0}, {"wording": "Once a year", "risk": 2}]}]
-  }
-  `
 
 // The supplier asks for audit 0, and writes this on liability.
 fn Desk.open_with(self, wording: Str, off_ladder: Bool = false) -> Reply {
@@ -930,7 +896,7 @@ test "wording that differs in spacing or invisible characters is offered no more
   wording = each("Capped at 200%", "Cap\u{200b}ped at 200 %", "Cap\u{ad}ped at 200 %")
   off_ladder = each(false, true)
   with_server(() => {
-    desk = marked_desk(playbook: capped_playbook)
+    desk = new_desk()
     expect desk.open_with(wording, off_ladder).int_at("next.offer.rung") == 0
     expect desk.their_liability() == `{"rung":1,"wording":"Capped at 200 %"}`
     expect desk.answer("rejected").int_at("next.offer.rung") == 1
@@ -942,7 +908,7 @@ test "wording that differs in spacing or invisible characters is offered no more
 test "a defined term isn't signed as our wording, but can be offered as counsel's fallback"
     with scenarios {
   with_server(() => {
-    desk = marked_desk(playbook: capped_playbook)
+    desk = new_desk(plain_playbook.replace("Uncapped", "Liable for all losses"))
     before = desk.ann.get("{desk.path}/sheet").body
     expect is_near(desk.open_with("Liable for all Losses"), 0)
     expect desk.ann.get("{desk.path}/sheet").body == before
@@ -971,14 +937,14 @@ test "the reviewer is asked about wording that differs in case or punctuation" w
     ("Sorumluluk sınırlıdır", "SORUMLULUK SINIRLIDIR"),
   )
   with_server(() => {
-    desk = marked_desk(playbook: capped_playbook.replace("Capped at 200 %", ours))
+    desk = new_desk(plain_playbook.replace("Capped at 200 %", ours))
     expect is_near(desk.open_with(theirs), 1)
   })
 }
 
 test "other wording needs no off_ladder, and a rung takes none" with scenarios {
   with_server(() => {
-    desk = marked_desk(playbook: capped_playbook)
+    desk = new_desk()
     by_rung = `{"turn": 0, "positions": [{"topic": "liability", "rung": 1, "off_ladder": true}]}`
     for flag in ["true", "false"] {
       refused = desk.round(by_rung.replace("true", flag))
@@ -992,8 +958,8 @@ test "other wording needs no off_ladder, and a rung takes none" with scenarios {
 
 test "a ladder can't have the same wording twice" with scenarios {
   with_server(() => {
-    Desk { cleo, path, .. } = marked_desk(playbook: capped_playbook)
-    twice = capped_playbook.replace("The fees", "Capped at 200%")
+    Desk { cleo, path, .. } = new_desk()
+    twice = plain_playbook.replace("The fees", "Capped at 200%")
     expect cleo.post("/playbooks", twice).status() == 400
     fallback = `{"topic": "liability", "wording": "Capped at 200%", "risk": 7}`
     expect is_conflict(cleo.post("{path}/fallbacks", fallback), "repeated_wording")
@@ -1003,10 +969,9 @@ test "a ladder can't have the same wording twice" with scenarios {
 test "on a ladder with near wordings, the same one counts, or else the first is named"
     with scenarios {
   with_server(() => {
-    playbook = capped_playbook
-      .replace("Liable for all losses", "Cap of 1.5x")
-      .replace("Capped at 200 %", "Cap of 15x")
-    desk = marked_desk(playbook: playbook)
+    playbook =
+      plain_playbook.replace("Uncapped", "Cap of 1.5x").replace("Capped at 200 %", "Cap of 15x")
+    desk = new_desk(playbook)
     expect is_near(desk.open_with("Cap of 1,5x"), 0)
     expect desk.open_with("Cap of 15x").status() == 200
     expect desk.their_liability() == `{"rung":1,"wording":"Cap of 15x"}`
@@ -1016,7 +981,7 @@ test "on a ladder with near wordings, the same one counts, or else the first is 
 test "a refusal names a topic as the playbook spells it, whatever is in the name" with scenarios {
   name = each(`"Caps" {rung} {topic} \`, "É".repeat(100))
   with_server(() => {
-    desk = marked_desk(playbook: capped_playbook.replace(`"liability"`, json.quote(name)))
+    desk = new_desk(plain_playbook.replace(`"liability"`, json.quote(name)))
     position = json.object().put("topic", name.lower_ascii()).put("wording", "the fees").finish()
     near = `{"turn": 0, "positions": [` + position + "]}"
     repeater = desk.ann.with_header("idempotency-key", "k")
@@ -1036,7 +1001,7 @@ fn Desk.event(self, turn: Int) -> Text {
 test "a withdrawn trade stays listed through counsel's round, until the reviewer records one"
     with scenarios {
   with_server(() => {
-    desk = marked_desk(playbook: capped_playbook)
+    desk = new_desk()
     Desk { cleo, ann, path } = desk
     _ = desk.stonewall(2)
     _ = cleo.put("{path}/allowance", `{"allowance": 1}`)
@@ -1059,7 +1024,7 @@ test "a ruling's entry in the history has the offers that it withdrew, and no ot
     ("reviewer", `"reviewer": "ID", `, `{"type":"reassigned","reviewer":"bob","allowance":1`),
   )
   with_server(() => {
-    desk = marked_desk(playbook: capped_playbook)
+    desk = new_desk()
     _ = desk.stonewall(2)
     body = `{` + fields.replace("ID", add_person(desk.cleo, "bob", "reviewer")) + `"allowance": 1}`
     for _ in 0..2 { _ = desk.cleo.put("{desk.path}/{route}", body) }
@@ -1072,7 +1037,7 @@ test "a ruling's entry in the history has the offers that it withdrew, and no ot
 
 test "a counsel who leads a negotiation clears its withdrawn offers with a round" with scenarios {
   with_server(() => {
-    desk = marked_desk(playbook: capped_playbook)
+    desk = new_desk()
     Desk { cleo, path, .. } = desk
     _ = desk.stonewall(2)
     handover = json.object().put("reviewer", add_person(cleo, "dev", "counsel")).put("allowance", 1)
@@ -1087,7 +1052,7 @@ test "a counsel who leads a negotiation clears its withdrawn offers with a round
 test "when counsel and the reviewer record a round at once, only the reviewer's clears the list"
     with scenarios {
   with_server(() => {
-    desk = marked_desk(playbook: capped_playbook)
+    desk = new_desk()
     _ = desk.stonewall(2)
     _ = desk.cleo.put("{desk.path}/allowance", `{"allowance": 1}`)
     people = [desk.ann, desk.cleo]
@@ -1110,7 +1075,7 @@ test "a negotiation takes 10,000,000 bytes of wording, and then only rungs, answ
     with scenarios {
   set_time_limit(2m)
   with_server(() => {
-    desk = marked_desk(playbook: capped_playbook)
+    desk = new_desk()
     Desk { cleo, ann, path } = desk
     long = "é".repeat(5000)
     for turn in 0..1000 {
@@ -1131,15 +1096,16 @@ test "a negotiation takes 10,000,000 bytes of wording, and then only rungs, answ
     expect desk.answer("rejected").status() == 200
     expect cleo.put("{path}/allowance", `{"allowance": 9}`).status() == 200
 
-    other = open_negotiation(cleo, "Bolts", cleo.get("/people").text_at("people.1.id"), 5)
-    expect ann.post("/negotiations/{other.text_at("id")}/rounds", liability_round(0, long)).status()
-      == 200
+    reviewer = cleo.get("/people").text_at("people.1.id")
+    opening = Opening { supplier: "Bolts", playbook: desk.playbook_id(), reviewer }
+    other = path_of(open_negotiation(cleo, opening))
+    expect ann.post("{other}/rounds", liability_round(0, long)).status() == 200
   })
 }
 
 test "counsel's allowance doesn't land on a reviewer whom they haven't seen" with scenarios {
   with_server(() => {
-    Desk { cleo, path, .. } = marked_desk()
+    Desk { cleo, path, .. } = new_desk(marked_playbook)
     handover =
       json.object().put("reviewer", add_person(cleo, "bob", "reviewer")).put("allowance", 1)
     _ = cleo.put("{path}/reviewer", handover.finish())
@@ -1177,7 +1143,7 @@ test "every ruling is taken for the current turn or for none, and for any other 
     with scenarios {
   (ruling, turn) = (each(Ruling.all), each(none, some(0), some(1), some(2)))
   with_server(() => {
-    desk = marked_desk()
+    desk = new_desk(marked_playbook)
     Desk { ann, path, .. } = desk
     repeater = ann.with_header("idempotency-key", "k")
     briefing = repeater.post("{path}/rounds", hard_opening).body
@@ -1197,7 +1163,7 @@ test "of any two rulings for one turn at once, just one is taken" with scenarios
   set_time_limit(2m)
   rulings = [each(Ruling.all), each(Ruling.all)]
   with_server(() => {
-    desk = marked_desk()
+    desk = new_desk(marked_playbook)
     replies = simulate(only: [], () => tasks.map_index(2, i => desk.rule(rulings[i], 0)))
     expect replies.count(reply => is_conflict(reply, "stale_turn")) == 1
     expect desk.cleo.get(desk.path).int_at("turn") == 1
@@ -1208,7 +1174,7 @@ test "walking away ignores a body's other fields, but not a turn that it can't r
     with scenarios {
   taken = each("\n", `{}`, `{"turn": null}`, `{"why": "price"}`, `{"why": "price", "turn": 0}`)
   with_server(() => {
-    Desk { cleo, path, .. } = marked_desk()
+    Desk { cleo, path, .. } = new_desk(marked_playbook)
     for body in [`{"turn": "1"}`, `{"turn": -1}`, `{"turn": 0.5}`, `{"turn": 1`, "turn=1"] {
       expect cleo.post("{path}/walk-away", body).status() == 400
     }
@@ -1223,7 +1189,7 @@ fn refusal_of(reply: Reply) -> Text {
 
 test "a markup's refusals name the topic that's at fault" with scenarios {
   with_server(() => {
-    desk = marked_desk(pace: "markup", playbook: capped_playbook)
+    desk = new_desk(pace: :markup)
     expect markup_of(desk.open_with("The fees")) == ("liability 0", 0)
     expect refusal_of(desk.round(answers(1, accepted: "audit")))
       == "409 no_offer: there's no offer to answer on audit"
@@ -1234,7 +1200,7 @@ test "a markup's refusals name the topic that's at fault" with scenarios {
 
 test "half a trade's refusal names the other half" with scenarios {
   with_server(() => {
-    desk = marked_desk(pace: "markup", playbook: capped_playbook)
+    desk = new_desk(pace: :markup)
     _ = desk.round(hard_opening)
     trade = desk.round(answers(1, rejected: "liability audit"))
     expect markup_of(trade) == ("audit 1 for liability 0", 2)
@@ -1245,7 +1211,7 @@ test "half a trade's refusal names the other half" with scenarios {
 
 test "the clause pace's refusals name no topic, since its answer names none" with scenarios {
   with_server(() => {
-    desk = marked_desk()
+    desk = new_desk(marked_playbook)
     expect refusal_of(desk.answer("accepted")) == "409 no_offer: there's no offer to answer"
     _ = desk.round(hard_opening)
     expect refusal_of(desk.round(liability_round(1, "None")))
@@ -1253,21 +1219,26 @@ test "the clause pace's refusals name no topic, since its answer names none" wit
   })
 }
 
+fn open_on_new_playbook(cleo: TestClient, supplier: Str, reviewer: Str, allowance: Int) -> Reply {
+  playbook = add_playbook(cleo, penalty_playbook)
+  open_negotiation(cleo, Opening { supplier, playbook, reviewer, allowance })
+}
+
 // To the next two tests, each reviewer is a customer, and counsel are the staff who serve them all.
 // They find every route by themselves.
 fn set_up_reviewer(name: Str) -> Customer {
   cleo = log_in("cleo")
   id = add_person(cleo, name, "reviewer")
-  path = "/negotiations/{open_negotiation(cleo, "{name} supplies", id, 5).text_at("id")}"
+  path = path_of(open_on_new_playbook(cleo, "{name} supplies", id, 5))
   desk = Desk { cleo, ann: log_in(name), path }
   _ = desk.stonewall(2)
   _ = cleo.put("{path}/allowance", `{"allowance": 4}`)
   _ = cleo.post("{path}/fallbacks", `{"topic": "audit", "wording": "Never", "risk": 3}`)
   _ = cleo.put("{path}/reviewer", json.object().put("reviewer", id).put("allowance", 9).finish())
-  _ = cleo.put("/playbooks/{cleo.get("/playbooks").text_at("playbooks.0.id")}", supply_playbook)
+  _ = cleo.put("/playbooks/{desk.playbook_id()}", penalty_playbook)
   for mark in ["false", "true"] {
     playbook = marked_playbook.replace("true", mark)
-    _ = cleo.put("/playbooks/{cleo.post("/playbooks", playbook).text_at("id")}", playbook)
+    _ = cleo.put("/playbooks/{add_playbook(cleo, playbook)}", playbook)
     fallback = `{"topic": "audit", "wording": "Marked: MARK", "risk": 3, "trade_only": MARK}`
     _ = cleo.post("{path}/fallbacks", fallback.replace("MARK", mark))
   }
@@ -1278,7 +1249,8 @@ fn set_up_reviewer(name: Str) -> Customer {
     `{"topic": "audit", "wording": "Held", "risk": 3, "trade_only": true}`,
   )
 
-  by_markups = "/negotiations/{open_four_topics(cleo, id, `"markup"`).text_at("id")}/rounds"
+  opening = Opening { playbook: add_playbook(cleo, four_topics), reviewer: id, pace: :markup }
+  by_markups = "{path_of(open_negotiation(cleo, opening))}/rounds"
   _ = desk.ann.post(by_markups, four_demands)
   _ = desk.ann.post(by_markups, answers(1, accepted: "audit", rejected: "payment"))
 
@@ -1313,7 +1285,7 @@ test "no sequence of requests breaks a rule" (seed: request_search.Seed) with sc
 test "another reviewer can't tell that a round was recorded" with scenarios {
   set_time_limit(2m)
   two_worlds.run(with_server, worlds => {
-    desk = new_desk(5)
+    desk = new_desk(penalty_playbook, allowance: 5)
     outsiders = [new_reviewer(desk.cleo, "bo"), anonymous()]
     _ = worlds.secretly(owner: desk.ann, outsiders, () => desk.round(hard_opening))
   })
@@ -1326,12 +1298,12 @@ test "another reviewer can't tell that a negotiation was opened" with scenarios 
     cleo = log_in("cleo")
     (ann_id, bo_id) = (add_person(cleo, "ann", "reviewer"), add_person(cleo, "bo", "reviewer"))
     bo = log_in("bo")
-    own = open_negotiation(cleo, "Bolts", bo_id, 5).text_at("id")
+    own = open_on_new_playbook(cleo, "Bolts", bo_id, 5).text_at("id")
     hidden = worlds.secretly(owner: log_in("ann"), outsiders: [bo, anonymous()], () => {
-      open_negotiation(cleo, "Acme", ann_id, 7)
+      open_on_new_playbook(cleo, "Acme", ann_id, 7)
     })
 
-    _ = open_negotiation(cleo, "Nuts", bo_id, 5)
+    _ = open_on_new_playbook(cleo, "Nuts", bo_id, 5)
     expect bo.post("/negotiations/{own}/rounds", hard_opening).status() == 200
     expect bo.post("/negotiations/{hidden.text_at("id")}/rounds", hard_opening).status() == 404
     worlds.also_get(["/negotiations?limit=1", "/negotiations?status=open&limit=1"])
