@@ -221,7 +221,7 @@ test "a negotiation needs an active reviewer and an allowance in whole points" w
     expect open_negotiation(cleo, Opening { ..opening, reviewer: "nobody" }).status() == 404
     expect open_negotiation(cleo, Opening { ..opening, allowance: -1 }).status() == 400
     expect cleo.delete("/people/{reviewer}").status() == 204
-    expect open_negotiation(cleo, opening).text_at("error") == "disabled"
+    expect is_conflict(open_negotiation(cleo, opening), "disabled")
   })
 }
 
@@ -247,7 +247,7 @@ test "a trade closes the contract" with scenarios {
 
     signed = desk.answer("accepted")
     expect signed.text_at("status") == "agreed" and signed.int_at("risk") == 2
-    expect desk.answer("accepted").text_at("error") == "closed"
+    expect is_conflict(desk.answer("accepted"), "closed")
   })
 }
 
@@ -301,8 +301,8 @@ test "a round that's refused changes nothing" with scenarios {
     }
 
     expect desk.round(`{"turn": 3}`).status() == 400
-    expect desk.round(`{"turn": 2, "answer": "accepted"}`).text_at("error") == "stale_turn"
-    expect desk.round(`{"turn": 4, "answer": "accepted"}`).text_at("error") == "stale_turn"
+    expect is_conflict(desk.round(`{"turn": 2, "answer": "accepted"}`), "stale_turn")
+    expect is_conflict(desk.round(`{"turn": 4, "answer": "accepted"}`), "stale_turn")
 
     off_ladder = `{"turn": 3, "answer": "rejected", "positions": [{"topic": "audit", "rung": 2}]}`
     expect desk.round(off_ladder).text_at("error") == "not_on_ladder"
@@ -368,15 +368,15 @@ test "counsel's fallback and allowance get a stuck negotiation signed" with scen
     expect ann.put("{path}/allowance", `{"allowance": 7}`).status() == 403
     expect cleo.put("{path}/allowance", `{"allowance": 7}`).int_at("next.offer.rung") == 1
     expect desk.answer("rejected").text_at("next.stuck.0.reason") == "no_fallback_left"
-    expect cleo.put("{path}/allowance", `{"allowance": 1}`).text_at("error") == "allowance_too_low"
+    expect is_conflict(cleo.put("{path}/allowance", `{"allowance": 1}`), "allowance_too_low")
 
     repeat = `{"topic": "audit", "wording": "Once a year", "risk": 7}`
-    expect cleo.post("{path}/fallbacks", repeat).text_at("error") == "repeated_wording"
+    expect is_conflict(cleo.post("{path}/fallbacks", repeat), "repeated_wording")
 
     fallback = `{"topic": "audit", "wording": "Never", "risk": 7}`
     expect cleo.post("{path}/fallbacks", fallback).text_at("next.offer.wording") == "Never"
     expect desk.answer("accepted").text_at("status") == "agreed"
-    expect cleo.post("{path}/walk-away", "").text_at("error") == "closed"
+    expect is_conflict(cleo.post("{path}/walk-away", ""), "closed")
 
     // The fallback was for that contract alone.
     expect desk.saved_playbook().int_at("topics.1.ladder.size") == 2
@@ -410,15 +410,16 @@ test "a negotiation is handed over with its rejections, and its first reviewer l
     expect repeater.post("{path}/rounds", hard_opening).status() == 200
     for _ in 0..2 { _ = desk.answer("rejected") }
 
-    handover = json.object().put("reviewer", add_person(cleo, "bo", "reviewer")).put("allowance", 1)
-    expect cleo.put("{path}/reviewer", handover.finish()).text_at("status") == "needs_counsel"
+    expect desk.hand_over(add_person(cleo, "bo", "reviewer"), allowance: 1).text_at("status")
+      == "needs_counsel"
     bo = log_in("bo")
     expect bo.get(path).int_at("allowance") == 1 and bo.get(path).text_at("reviewer") == "bo"
     expect cleo.get("/negotiations").text_at("negotiations.0.reviewer") == "bo"
     expect bo.get("{path}/sheet").int_at("rejected_offers.size") == 2
     expect bo.get("{path}/sheet").text_at("briefing.withdrawn.0.give.topic") == "audit"
     expect bo.get("{path}/sheet.html").body.contains("Reviewer: bo.")
-    expect bo.get("{path}/history").json_at("turns.4.event")
+    expect bo.get("{path}/history").body == cleo.get("{path}/history").body
+    expect desk.event(4)
       == `{"type":"reassigned","reviewer":"bo","allowance":1,"withdrawn":[` + audit_trade + "]}"
 
     expect ann.get(path).status() == 404 and ann.get("{path}/history").status() == 404
@@ -426,7 +427,7 @@ test "a negotiation is handed over with its rejections, and its first reviewer l
     expect repeater.post("{path}/rounds", hard_opening).status() == 409
 
     expect cleo.post("{path}/walk-away", "").text_at("status") == "abandoned"
-    expect cleo.get("{path}/history").text_at("turns.5.event.type") == "walked_away"
+    expect desk.event(5) == `{"type":"walked_away"}`
   })
 }
 
@@ -574,7 +575,7 @@ test "the rest of a markup stays out through a restart" with scenarios {
     kill()
     start([])
     expect desk.ann.get(desk.path).body == partly.body
-    expect desk.round(answers(3, accepted: "payment")).text_at("error") == "no_offer"
+    expect is_conflict(desk.round(answers(3, accepted: "payment")), "no_offer")
     expect markup_of(desk.round(answers(3, rejected: "renewal audit")))
       == ("audit 1 for renewal 0", 7)
   })
@@ -587,12 +588,10 @@ test "a markup's round that's refused changes nothing" with scenarios {
     with_position = answers(2, accepted: "payment liability")
       .replace("]}", `], "positions": [{"topic": "audit", "rung": 1}]}`)
     for body in [answers(2, accepted: "payment"), with_position] {
-      refused = desk.round(body)
-      expect refused.status() == 409 and refused.text_at("error") == "answer_needed"
+      expect is_conflict(desk.round(body), "answer_needed")
     }
 
-    expect desk.round(with_position.replace("audit", "liability")).text_at("error")
-      == "already_agreed"
+    expect is_conflict(desk.round(with_position.replace("audit", "liability")), "already_agreed")
     mistakes: List<Text> = [
       answers(2, accepted: "payment liability Payment"),
       answers(2, accepted: "payment liability tax"),
@@ -610,8 +609,8 @@ test "a handover withdraws part of a markup, and the sheet shows both parts" wit
     desk = desk_with_trades()
     Desk { cleo, path, .. } = desk
     _ = desk.round(answers(2, rejected: all_four))
-    handover = json.object().put("reviewer", add_person(cleo, "bo", "reviewer")).put("allowance", 1)
-    expect markup_of(cleo.put("{path}/reviewer", handover.finish())) == ("renewal 1", 1)
+    expect markup_of(desk.hand_over(add_person(cleo, "bo", "reviewer"), allowance: 1))
+      == ("renewal 1", 1)
     kill()
     start([])
 
@@ -619,10 +618,12 @@ test "a handover withdraws part of a markup, and the sheet shows both parts" wit
     sheet = bo.get("{path}/sheet")
     expect offers_at(sheet, "briefing.next.offers") == "renewal 1"
     expect offers_at(sheet, "briefing.withdrawn") == "audit 1 for liability 0, payment 1"
-    expect bo.get("{path}/history").json_at("turns.4.event.withdrawn")
-      == "[{audit_trade}," + `{"give":{"topic":"payment","rung":1}}]`
+    expect desk.event(4)
+      == `{"type":"reassigned","reviewer":"bo","allowance":1,"withdrawn":[`
+        + audit_trade
+        + `,{"give":{"topic":"payment","rung":1}}]}`
     expect bo.get("{path}/sheet.html").body.contains("<li><q>Net 30</q> on <b>payment</b>.</li>")
-    expect bo.post("{path}/rounds", answers(4, accepted: "payment")).text_at("error") == "no_offer"
+    expect is_conflict(bo.post("{path}/rounds", answers(4, accepted: "payment")), "no_offer")
   })
 }
 
@@ -638,7 +639,7 @@ test "the clause pace takes no answers by topic, and lists what's withdrawn" wit
     expect desk.round(answers(5, accepted: "payment liability")).status() == 400
     expect desk.round(`{"turn": 5, "answer": "accepted", "answers": []}`).status() == 400
     position = `{"turn": 5, "positions": [{"topic": "audit", "rung": 0}]}`
-    expect desk.round(position).text_at("error") == "answer_needed"
+    expect is_conflict(desk.round(position), "answer_needed")
 
     lowered = desk.cleo.put("{desk.path}/allowance", `{"allowance": 0}`)
     expect lowered.text_at("next.action") == "ask_counsel"
@@ -654,7 +655,7 @@ test "the history has each offer of a markup that a round answered" with scenari
     history = desk.ann.get("{desk.path}/history")
     expect history.int_at("turns.1.event.answered.size") == 0
     expect history.int_at("turns.2.event.answered.size") == 4
-    expect history.json_at("turns.3.event")
+    expect desk.event(3)
       == `{"type":"round","answered":[{"offer":{"give":{"topic":"payment","rung":1},`
         + `"get":{"topic":"liability","rung":0}},"outcome":"rejected"}],"positions":[]}`
     expect history.text_at("turns.4.event.answered.0.outcome") == "accepted"
@@ -722,15 +723,15 @@ test "a mark is true or false, and isn't on rung 0" with scenarios {
 
 test "a fallback's mark is on its ladder and in the history" with scenarios {
   with_server(() => {
-    Desk { cleo, path, .. } = new_desk(marked_playbook)
+    desk = new_desk(marked_playbook)
+    Desk { cleo, path, .. } = desk
     fields = [
       `"topic":"audit","wording":"Seldom","risk":3}`,
       `"topic":"audit","wording":"Never","risk":4,"trade_only":true}`,
     ]
     for index, sent in fields {
       _ = cleo.post("{path}/fallbacks", `{` + sent)
-      expect cleo.get("{path}/history").json_at("turns.{index + 1}.event")
-        == `{"type":"fallback_added",` + sent
+      expect desk.event(index + 1) == `{"type":"fallback_added",` + sent
     }
 
     sheet = cleo.get("{path}/sheet")
@@ -786,6 +787,11 @@ test "a markup has no marked rung alone, and counsel hears first of an allowance
   })
 }
 
+fn Desk.hand_over(self, reviewer_id: Str, allowance: Int) -> Reply {
+  handover = json.object().put("reviewer", reviewer_id).put("allowance", allowance)
+  @cleo.put("{@path}/reviewer", handover.finish())
+}
+
 fn Desk.release(self, topic: Str) -> Reply {
   @cleo.post("{@path}/releases", json.object().put("topic", topic).finish())
 }
@@ -817,8 +823,7 @@ test "counsel releases a topic, for one contract" with scenarios {
     start([])
 
     expect ann.get(path).body == released.body
-    expect ann.get("{path}/history").json_at("turns.5.event")
-      == `{"type":"released","topic":"audit"}`
+    expect desk.event(5) == `{"type":"released","topic":"audit"}`
     expect not ann.get("{path}/sheet").contains("trade_only")
     for kept in [desk.saved_playbook(), cleo.get("{other}/sheet")] {
       expect kept.json_at("topics.1.ladder.1.trade_only") == "true"
@@ -915,8 +920,9 @@ test "a defined term isn't signed as our wording, but can be offered as counsel'
 
     expect desk.open_with("Liable for all Losses", off_ladder: true).status() == 200
     expect desk.their_liability() == `{"wording":"Liable for all Losses"}`
-    expect desk.ann.get("{desk.path}/history").json_at("turns.1.event.positions.1")
-      == `{"topic":"liability","wording":"Liable for all Losses"}`
+    expect desk.event(1)
+      == `{"type":"round","positions":[{"topic":"audit","rung":0},`
+        + `{"topic":"liability","wording":"Liable for all Losses"}]}`
     for rung in 0..3 {
       expect desk.ann.get(desk.path).int_at("next.offer.rung") == rung
       _ = desk.answer("rejected")
@@ -1040,8 +1046,7 @@ test "a counsel who leads a negotiation clears its withdrawn offers with a round
     desk = new_desk()
     Desk { cleo, path, .. } = desk
     _ = desk.stonewall(2)
-    handover = json.object().put("reviewer", add_person(cleo, "dev", "counsel")).put("allowance", 1)
-    _ = cleo.put("{path}/reviewer", handover.finish())
+    _ = desk.hand_over(add_person(cleo, "dev", "counsel"), allowance: 1)
     position = `{"turn": 4, "positions": [{"topic": "liability", "rung": 2}]}`
     expect cleo.post("{path}/rounds", position).int_at("withdrawn.size") == 1
     expect log_in("dev").post("{path}/rounds", position.replace("4", "5")).int_at("withdrawn.size")
@@ -1105,10 +1110,9 @@ test "a negotiation takes 10,000,000 bytes of wording, and then only rungs, answ
 
 test "counsel's allowance doesn't land on a reviewer whom they haven't seen" with scenarios {
   with_server(() => {
-    Desk { cleo, path, .. } = new_desk(marked_playbook)
-    handover =
-      json.object().put("reviewer", add_person(cleo, "bob", "reviewer")).put("allowance", 1)
-    _ = cleo.put("{path}/reviewer", handover.finish())
+    desk = new_desk()
+    Desk { cleo, path, .. } = desk
+    _ = desk.hand_over(add_person(cleo, "bob", "reviewer"), allowance: 1)
     expect is_conflict(cleo.put("{path}/allowance", `{"allowance": 9, "turn": 0}`), "stale_turn")
     expect is_conflict(cleo.post("{path}/walk-away", `{"turn": 0}`), "stale_turn")
     expect log_in("bob").get(path).int_at("allowance") == 1
@@ -1234,7 +1238,7 @@ fn set_up_reviewer(name: Str) -> Customer {
   _ = desk.stonewall(2)
   _ = cleo.put("{path}/allowance", `{"allowance": 4}`)
   _ = cleo.post("{path}/fallbacks", `{"topic": "audit", "wording": "Never", "risk": 3}`)
-  _ = cleo.put("{path}/reviewer", json.object().put("reviewer", id).put("allowance", 9).finish())
+  _ = desk.hand_over(id, allowance: 9)
   _ = cleo.put("/playbooks/{desk.playbook_id()}", penalty_playbook)
   for mark in ["false", "true"] {
     playbook = marked_playbook.replace("true", mark)
