@@ -1,107 +1,19 @@
 // These tests run the real server on a simulated network, disk and clock.
-import json { Json }
+import json
 import tasks
 import server/access_test { Customer }
 import server/request_search
-import server/scenarios { Reply, TestClient, anonymous, as_user, kill, start }
+import server/scenarios { Reply, TestClient, anonymous, kill, start }
 import server/two_worlds
-import ./negotiation { Pace }
+import ./scenes/desks {
+  Desk, Opening, add_person, add_playbook, all_four, answers, desk_with_trades, four_demands,
+  hard_opening, is_conflict, liability_round, log_in, markup_of, new_desk, new_reviewer, offers_at,
+  open_negotiation, path_of, refusal_of,
+}
+import ./scenes/playbook_samples { four_topics, marked_playbook, penalty_playbook, plain_playbook }
 
-fn with_server(scenario: fn()) {
+pub fn with_server(scenario: fn()) {
   scenarios.run(main, settings: ["COUNSEL_NAME=cleo", "COUNSEL_PASSWORD=cleo password"], scenario)
-}
-
-fn log_in(name: Str) -> TestClient {
-  as_user(name)
-    .with_login(anonymous().post("/login", "name={name}&password={name}+password", :form))
-}
-
-// Returns the new person's id.
-fn add_person(counsel: TestClient, name: Str, role: Str) -> Text {
-  person = json.object().put("name", name).put("password", "{name} password").put("role", role)
-  counsel.post("/people", person.finish()).text_at("id")
-}
-
-fn new_reviewer(counsel: TestClient, name: Str) -> TestClient {
-  _ = add_person(counsel, name, "reviewer")
-  log_in(name)
-}
-
-const plain_playbook = `
-  {
-    "name": "Supply",
-    "topics": [
-      {"name": "liability", "ladder": [
-        {"wording": "Uncapped", "risk": 0},
-        {"wording": "Capped at 200 %", "risk": 3},
-        {"wording": "The fees", "risk": 6}]},
-      {"name": "audit", "ladder": [
-        {"wording": "At any time", "risk": 0},
-        {"wording": "Once a year", "risk": 2}]}]
-  }
-  `
-
-// The same, with audit 1 for trades only.
-const marked_playbook = plain_playbook.replace(`"risk": 2`, `"risk": 2, "trade_only": true`)
-
-// The plain one, with a penalty for conceding on both topics.
-const penalty_playbook = plain_playbook.replace(`"topics":`, penalty + `, "topics":`)
-
-const penalty = `
-  "combinations": [
-    {"reason": "Breaches are unseen and cheap", "penalty": 4,
-     "terms": [{"topic": "liability", "rung": 1}, {"topic": "audit", "rung": 1}]}]
-  `
-
-// Returns the new playbook's id.
-fn add_playbook(counsel: TestClient, playbook: Str) -> Text {
-  counsel.post("/playbooks", playbook).text_at("id")
-}
-
-// `playbook` and `reviewer` are ids.
-data Opening is Json {
-  supplier: Text = "Acme",
-  playbook: Text,
-  reviewer: Text,
-  allowance: Int = 8,
-  pace: Pace? = none,
-}
-
-fn open_negotiation(counsel: TestClient, opening: Opening) -> Reply {
-  counsel.post("/negotiations", json.encode(opening))
-}
-
-fn path_of(opened: Reply) -> Text { "/negotiations/{opened.text_at("id")}" }
-
-// Counsel, a reviewer, and the path of that reviewer's new negotiation.
-data Desk { cleo: TestClient, ann: TestClient, path: Text }
-
-fn new_desk(playbook: Str = plain_playbook, allowance: Int = 8, pace: Pace? = none) -> Desk {
-  cleo = log_in("cleo")
-  reviewer = add_person(cleo, "ann", "reviewer")
-  opening = Opening { playbook: add_playbook(cleo, playbook), reviewer, allowance, pace }
-  Desk { cleo, ann: log_in("ann"), path: path_of(open_negotiation(cleo, opening)) }
-}
-
-fn Desk.playbook_id(self) -> Text { @cleo.get("/playbooks").text_at("playbooks.0.id") }
-
-const hard_opening = `
-  {"turn": 0, "positions": [{"topic": "liability", "rung": 2}, {"topic": "audit", "rung": 1}]}
-  `
-
-fn Desk.round(self, body: Str) -> Reply { @ann.post("{@path}/rounds", body) }
-
-// Answers the offer that's out.
-fn Desk.answer(self, answer: Str) -> Reply {
-  turn = @ann.get(@path).int_at("turn")
-  @round(json.object().put("turn", turn).put("answer", answer).finish())
-}
-
-// Has the supplier open hard and reject this many offers, and returns the last reply.
-fn Desk.stonewall(self, offers: Int) -> Reply {
-  var reply = @round(hard_opening)
-  for _ in 0..offers { reply = @answer("rejected") }
-  reply
 }
 
 test "counsel enters a playbook, and a stranger can't" with scenarios {
@@ -462,74 +374,6 @@ test "the sheet lists the penalties, and escapes the supplier's wording" with sc
   })
 }
 
-const four_topics = `
-  {
-    "name": "Four topics",
-    "topics": [
-      {"name": "liability", "ladder": [
-        {"wording": "Uncapped", "risk": 0},
-        {"wording": "Twice the fees", "risk": 3},
-        {"wording": "The fees", "risk": 6}]},
-      {"name": "audit", "ladder": [
-        {"wording": "At any time", "risk": 0}, {"wording": "Once a year", "risk": 2}]},
-      {"name": "payment", "ladder": [
-        {"wording": "Net 60", "risk": 0},
-        {"wording": "Net 30", "risk": 1},
-        {"wording": "Net 10", "risk": 2}]},
-      {"name": "renewal", "ladder": [
-        {"wording": "By agreement", "risk": 0}, {"wording": "Automatic", "risk": 1}]}],
-    "combinations": [
-      {"reason": "Unchecked bills", "penalty": 4,
-       "terms": [{"topic": "payment", "rung": 1}, {"topic": "audit", "rung": 1}]}]
-  }
-  `
-
-// The supplier asks for the bottom of each of the four ladders.
-const four_demands = `
-  {"turn": 0, "positions": [
-    {"topic": "liability", "rung": 2}, {"topic": "audit", "rung": 1},
-    {"topic": "payment", "rung": 2}, {"topic": "renewal", "rung": 1}]}
-  `
-
-const all_four = "liability audit payment renewal"
-
-// Payment 1 for liability 0 is out, and so is renewal 1 for audit 0.
-fn desk_with_trades() -> Desk {
-  desk = new_desk(four_topics, pace: :markup)
-  _ = desk.round(four_demands)
-  _ = desk.round(answers(1, rejected: all_four))
-  desk
-}
-
-// A round's body. The topics are separated by spaces.
-fn answers(turn: Int, accepted: Str = "", rejected: Str = "") -> Text {
-  var given = List<Text>()
-  for (topics, answer) in [(accepted, "accepted"), (rejected, "rejected")] {
-    for topic in topics.words() {
-      given.push(json.object().put("topic", topic).put("answer", answer).finish())
-    }
-  }
-
-  `{"turn": ` + "{turn}" + `, "answers": [` + given.join(", ") + "]}"
-}
-
-// The offers at this path, as in "payment 1 for liability 0, renewal 1".
-fn offers_at(reply: Reply, path: Str) -> Text {
-  List
-    .filled_by(reply.int_at("{path}.size"), index => {
-      is_trade = reply.text_at("{path}.{index}.action") == "trade"
-      halves: List<Text> = if is_trade { ["give", "get"] } else { ["offer"] }
-      paths = halves.map(half => "{path}.{index}.{half}")
-      paths.map(at => "{reply.text_at("{at}.topic")} {reply.int_at("{at}.rung")}").join(" for ")
-    })
-    .join(", ")
-}
-
-fn markup_of(reply: Reply) -> (Text, Int) {
-  expect reply.text_at("next.action") == "markup"
-  (offers_at(reply, "next.offers"), reply.int_at("next.package_risk"))
-}
-
 test "counsel chooses a negotiation's pace" with scenarios {
   with_server(() => {
     cleo = log_in("cleo")
@@ -683,8 +527,6 @@ test "of two rounds and a ruling on one markup at once, only what fits is taken"
   })
 }
 
-fn Desk.saved_playbook(self) -> Reply { @cleo.get("/playbooks/{@playbook_id()}") }
-
 test "a marked rung shows its mark wherever its ladder is sent, and no other rung does"
     with scenarios {
   with_server(() => {
@@ -787,19 +629,6 @@ test "a markup has no marked rung alone, and counsel hears first of an allowance
   })
 }
 
-fn Desk.hand_over(self, reviewer_id: Str, allowance: Int) -> Reply {
-  handover = json.object().put("reviewer", reviewer_id).put("allowance", allowance)
-  @cleo.put("{@path}/reviewer", handover.finish())
-}
-
-fn Desk.release(self, topic: Str) -> Reply {
-  @cleo.post("{@path}/releases", json.object().put("topic", topic).finish())
-}
-
-fn is_conflict(reply: Reply, code: Str) -> Bool {
-  reply.status() == 409 and reply.text_at("error") == code
-}
-
 test "counsel releases a topic, for one contract" with scenarios {
   with_server(() => {
     desk = new_desk(marked_playbook, allowance: 2)
@@ -880,13 +709,6 @@ test "of two releases and a round at once, one release counts, and the round onl
     expect (statuses[0], now.int_at("turn"), now.text_at("next.action")) is (200, 5, "counteroffer")
       | (409, 4, "trade")
   })
-}
-
-// The supplier asks for audit 0, and writes this on liability.
-fn Desk.open_with(self, wording: Str, off_ladder: Bool = false) -> Reply {
-  var position = json.object().put("topic", "liability").put("wording", wording)
-  if off_ladder { position = position.put("off_ladder", true) }
-  @round(`{"turn": 0, "positions": [{"topic": "audit", "rung": 0}, ` + position.finish() + "]}")
 }
 
 fn Desk.their_liability(self) -> Text { @ann.get("{@path}/sheet").json_at("topics.0.theirs") }
@@ -1000,10 +822,6 @@ test "a refusal names a topic as the playbook spells it, whatever is in the name
 
 const audit_trade = `{"give":{"topic":"audit","rung":1},"get":{"topic":"liability","rung":0}}`
 
-fn Desk.event(self, turn: Int) -> Text {
-  @cleo.get("{@path}/history").json_at("turns.{turn}.event")
-}
-
 test "a withdrawn trade stays listed through counsel's round, until the reviewer records one"
     with scenarios {
   with_server(() => {
@@ -1069,11 +887,6 @@ test "when counsel and the reviewer record a round at once, only the reviewer's 
     listed = desk.ann.get(desk.path).int_at("withdrawn.size")
     expect (statuses[0], statuses[1], listed) is (200, 409, 0) | (409, 200, 1)
   })
-}
-
-fn liability_round(turn: Int, wording: Str) -> Text {
-  position = json.object().put("topic", "liability").put("wording", wording).finish()
-  `{"turn": ` + "{turn}" + `, "positions": [` + position + "]}"
 }
 
 test "a negotiation takes 10,000,000 bytes of wording, and then only rungs, answers and rulings"
@@ -1185,10 +998,6 @@ test "walking away ignores a body's other fields, but not a turn that it can't r
 
     expect cleo.post("{path}/walk-away", taken).text_at("status") == "abandoned"
   })
-}
-
-fn refusal_of(reply: Reply) -> Text {
-  "{reply.status()} {reply.text_at("error")}: {reply.text_at("message")}"
 }
 
 test "a markup's refusals name the topic that's at fault" with scenarios {
