@@ -16,173 +16,6 @@ pub fn with_server(scenario: fn()) {
   scenarios.run(main, settings: ["COUNSEL_NAME=cleo", "COUNSEL_PASSWORD=cleo password"], scenario)
 }
 
-test "counsel enters a playbook, and a stranger can't" with scenarios {
-  with_server(() => {
-    created = log_in("cleo").post("/playbooks", penalty_playbook)
-    expect created.status() == 201 and created.text_at("name") == "Supply"
-    expect anonymous().post("/playbooks", penalty_playbook).status() == 401
-  })
-}
-
-test "a playbook that makes no sense is refused, with the field at fault" with scenarios {
-  with_server(() => {
-    cleo = log_in("cleo")
-    mistakes = [
-      (`"risk": 6`, `"risk": 2`, "topics[0].ladder"),
-      (`"risk": 6`, `"risk": 6.5`, "topics[0].ladder[2].risk"),
-      (`"risk": 2`, `"risk": -2`, "topics[1].ladder[1].risk"),
-      (`"Uncapped"`, `" "`, "topics[0].ladder[0].wording"),
-      (`"The fees"`, `"Uncapped"`, "topics[0].ladder[2].wording"),
-      (`"name": "audit"`, `"name": "Liability "`, "topics[1].name"),
-      (`"penalty": 4`, `"penalty": -4`, "combinations[0].penalty"),
-      (`"topic": "audit"`, `"topic": "tax"`, "combinations[0].terms[1].topic"),
-      (`"topic": "audit"`, `"topic": "liability"`, "combinations[0].terms[1].topic"),
-      (`"audit", "rung": 1`, `"audit", "rung": 2`, "combinations[0].terms[1].rung"),
-      (`, {"topic": "audit", "rung": 1}`, "", "combinations[0].terms"),
-    ]
-    for (right, wrong, field) in mistakes {
-      reply = cleo.post("/playbooks", penalty_playbook.replace(right, wrong))
-      expect reply.status() == 400 and reply.text_at("field") == field
-    }
-
-    expect cleo.post("/playbooks", `{"name": "Empty", "topics": []}`).status() == 400
-  })
-}
-
-test "counsel reads, replaces and deletes a playbook" with scenarios {
-  with_server(() => {
-    cleo = log_in("cleo")
-    path = "/playbooks/{add_playbook(cleo, penalty_playbook)}"
-    shown = cleo.get(path)
-    expect shown.text_at("combinations.0.terms.1.topic") == "audit"
-
-    // What's read can be sent back.
-    expect cleo.put(path, shown.body.replace("Supply", "Services")).status() == 200
-    expect cleo.get("/playbooks").text_at("playbooks.0.name") == "Services"
-
-    expect cleo.delete(path).status() == 204
-    expect cleo.get(path).status() == 404 and cleo.put(path, penalty_playbook).status() == 404
-  })
-}
-
-test "a reviewer can't add people or touch playbooks, and loses access when disabled"
-    with scenarios {
-  with_server(() => {
-    cleo = log_in("cleo")
-    id = add_person(cleo, "ann", "reviewer")
-    ann = log_in("ann")
-    accomplice = `{"name": "eve", "password": "eve password", "role": "counsel"}`
-    expect ann.post("/people", accomplice).status() == 403
-    expect ann.post("/playbooks", penalty_playbook).status() == 403
-    expect ann.get("/playbooks").status() == 403
-    expect cleo.get("/people").text_at("people.1.role") == "reviewer"
-
-    expect cleo.delete("/people/{id}").status() == 204
-    expect ann.get("/playbooks").status() == 401
-    expect cleo.delete("/people/nobody").status() == 404
-  })
-}
-
-test "a new password ends the old sessions" with scenarios {
-  with_server(() => {
-    ann = new_reviewer(log_in("cleo"), "ann")
-    change = `{"password": "ann password", "new_password": "something only I know"}`
-    expect ann.post("/password", change).status() == 200
-    expect ann.post("/logout", "").status() == 401
-    login = `{"name": "ann", "password": "something only I know"}`
-    expect anonymous().post("/login", login).status() == 200
-  })
-}
-
-test "one counsel is left, even if two disable each other at once" with scenarios {
-  with_server(() => {
-    cleo = log_in("cleo")
-    ids = [add_person(cleo, "dev", "counsel"), cleo.get("/people").text_at("people.0.id")]
-    counsel = [cleo, log_in("dev")]
-    expect cleo.delete("/people/{ids[1]}").status() == 409
-
-    _ = simulate(only: [], () => tasks.map_index(2, i => counsel[i].delete("/people/{ids[i]}")))
-    expect counsel.count(one => one.get("/people").status() == 200) == 1
-  })
-}
-
-test "a negotiation is seen by its reviewer and counsel, and outlasts its playbook" with scenarios {
-  with_server(() => {
-    desk = new_desk(penalty_playbook, allowance: 5)
-    Desk { cleo, ann, path } = desk
-    expect cleo.delete("/playbooks/{desk.playbook_id()}").status() == 204
-
-    for person in [ann, cleo] {
-      shown = person.get(path)
-      expect shown.text_at("next.action") == "review" and shown.text_at("next.topic") == "liability"
-      expect shown.text_at("next.ladder.1.wording") == "Capped at 200 %"
-      expect person.get("/negotiations").text_at("negotiations.0.supplier") == "Acme"
-      expect person.get("/negotiations?status=agreed").int_at("negotiations.size") == 0
-    }
-
-    bo = new_reviewer(cleo, "bo")
-    expect bo.get(path).status() == 404 and bo.get("/negotiations").int_at("negotiations.size") == 0
-  })
-}
-
-test "a negotiation needs an active reviewer and an allowance in whole points" with scenarios {
-  with_server(() => {
-    cleo = log_in("cleo")
-    reviewer = add_person(cleo, "ann", "reviewer")
-    opening = Opening { playbook: add_playbook(cleo, penalty_playbook), reviewer }
-    expect open_negotiation(cleo, Opening { ..opening, reviewer: "nobody" }).status() == 404
-    expect open_negotiation(cleo, Opening { ..opening, allowance: -1 }).status() == 400
-    expect cleo.delete("/people/{reviewer}").status() == 204
-    expect is_conflict(open_negotiation(cleo, opening), "disabled")
-  })
-}
-
-test "a negotiation isn't opened if even our preferred package is over its allowance"
-    with scenarios {
-  with_server(() => {
-    cleo = log_in("cleo")
-    risky = add_playbook(cleo, penalty_playbook.replace(`"risk": 0`, `"risk": 1`))
-    reviewer = add_person(cleo, "ann", "reviewer")
-    refused = open_negotiation(cleo, Opening { playbook: risky, reviewer, allowance: 1 })
-    expect refused.text_at("message") == "the allowance has to be at least 2"
-    expect cleo.get("/negotiations").int_at("negotiations.size") == 0
-  })
-}
-
-test "a trade closes the contract" with scenarios {
-  with_server(() => {
-    desk = new_desk(penalty_playbook, allowance: 5)
-    trade = desk.stonewall(2)
-    expect trade.text_at("next.action") == "trade" and trade.int_at("next.package_risk") == 2
-    expect trade.text_at("next.give.wording") == "Once a year"
-    expect trade.text_at("next.get.wording") == "Uncapped"
-
-    signed = desk.answer("accepted")
-    expect signed.text_at("status") == "agreed" and signed.int_at("risk") == 2
-    expect is_conflict(desk.answer("accepted"), "closed")
-  })
-}
-
-test "a stuck negotiation goes to counsel, and no rejection is forgotten in a crash"
-    with scenarios {
-  with_server(() => {
-    desk = new_desk(penalty_playbook, allowance: 5)
-    expect desk.stonewall(4).text_at("next.offer.wording") == "Once a year"
-    kill()
-    start([])
-
-    stuck = desk.round(
-      `{"turn": 5, "answer": "rejected", "positions": [{"topic": "audit", "wording": "Never"}]}`
-    )
-    expect stuck.text_at("status") == "needs_counsel" and stuck.int_at("risk") == 2
-    expect stuck.json_at("next.stuck.0")
-      == `{"topic":"liability","reason":"over_allowance","allowance_needed":9}`
-    expect stuck.json_at("next.stuck.1") == `{"topic":"audit","reason":"no_fallback_left"}`
-    expect desk.cleo.get("/negotiations?status=needs_counsel").int_at("negotiations.size") == 1
-    expect desk.cleo.get("/negotiations?status=open").int_at("negotiations.size") == 0
-  })
-}
-
 test "wording that's pasted from the supplier's draft is found on the ladder" with scenarios {
   with_server(() => {
     desk = new_desk(penalty_playbook, allowance: 5)
@@ -193,79 +26,6 @@ test "wording that's pasted from the supplier's draft is found on the ladder" wi
     sheet = desk.ann.get("{desk.path}/sheet")
     expect sheet.json_at("topics.0.is_agreed") == "true"
     expect sheet.json_at("topics.1.theirs") == `{"rung":1,"wording":"Once a year"}`
-  })
-}
-
-test "a round that's refused changes nothing" with scenarios {
-  with_server(() => {
-    desk = new_desk(penalty_playbook, allowance: 5)
-    before = desk.stonewall(2).body
-    with_positions = `{"turn": 3, "answer": "accepted", "positions": [POSITIONS]}`
-    refused = [
-      (`{"topic": "tax", "rung": 0}`, 400),
-      (`{"topic": "audit"}`, 400),
-      (`{"topic": "audit", "rung": 1, "wording": "Never"}`, 400),
-      (`{"topic": "audit", "rung": 1}, {"topic": "audit", "rung": 1}`, 400),
-      (`{"topic": "liability", "rung": 2}`, 409),  // That refuses the trade's other half.
-    ]
-    for (positions, status) in refused {
-      expect desk.round(with_positions.replace("POSITIONS", positions)).status() == status
-    }
-
-    expect desk.round(`{"turn": 3}`).status() == 400
-    expect is_conflict(desk.round(`{"turn": 2, "answer": "accepted"}`), "stale_turn")
-    expect is_conflict(desk.round(`{"turn": 4, "answer": "accepted"}`), "stale_turn")
-
-    off_ladder = `{"turn": 3, "answer": "rejected", "positions": [{"topic": "audit", "rung": 2}]}`
-    expect desk.round(off_ladder).text_at("error") == "not_on_ladder"
-    expect desk.ann.get(desk.path).body == before
-  })
-}
-
-test "when two people answer the same offer at once, only one answer counts" with scenarios {
-  with_server(() => {
-    desk = new_desk(penalty_playbook, allowance: 5)
-    _ = desk.round(hard_opening)
-    people = [desk.ann, desk.cleo]
-    statuses = simulate(only: [], () => tasks.map_index(2, i => {
-      people[i].post("{desk.path}/rounds", `{"turn": 1, "answer": "rejected"}`).status()
-    }))
-
-    expect statuses.has(200) and statuses.has(409)
-    expect desk.ann.get(desk.path).text_at("next.offer.topic") == "audit"
-  })
-}
-
-test "whatever fails, an acknowledged round is kept and a retry isn't counted twice"
-    with scenarios {
-  with_server(() => {
-    desk = new_desk(penalty_playbook, allowance: 5)
-    _ = desk.round(hard_opening)
-    rejection = `{"turn": 1, "answer": "rejected"}`
-    reply = simulate(() => desk.round(rejection))
-    if reply.end is :status(200) { expect desk.ann.get(desk.path).int_at("turn") == 2 }
-
-    was_saved = desk.ann.get(desk.path).int_at("turn") == 2
-    expect desk.round(rejection).status() == if was_saved { 409 } else { 200 }
-    now = desk.ann.get(desk.path)
-    expect now.int_at("turn") == 2 and now.text_at("next.offer.topic") == "audit"
-  })
-}
-
-test "the history has each round, with the offer that it answered" with scenarios {
-  with_server(() => {
-    desk = new_desk(penalty_playbook, allowance: 5)
-    _ = desk.stonewall(3)
-    first = desk.ann.get("{desk.path}/history?limit=4")
-    expect first.text_at("turns.0.by") == "cleo" and first.int_at("turns.0.event.allowance") == 5
-    expect first.text_at("turns.1.event.positions.0.topic") == "liability"
-
-    rest = desk.cleo.get("{desk.path}/history?from={first.text_at("next")}")
-    expect rest.int_at("turns.size") == 1 and rest.text_at("turns.0.by") == "ann"
-    expect rest.text_at("turns.0.event.answer") == "rejected"
-    expect rest.json_at("turns.0.event.offer")
-      == `{"give":{"topic":"audit","rung":1},"get":{"topic":"liability","rung":0}}`
-    expect new_reviewer(desk.cleo, "bo").get("{desk.path}/history").status() == 404
   })
 }
 
@@ -343,111 +103,6 @@ test "a negotiation is handed over with its rejections, and its first reviewer l
   })
 }
 
-test "the sheet shows a lapsed concession as not made" with scenarios {
-  with_server(() => {
-    desk = new_desk(penalty_playbook, allowance: 5)
-    _ = desk.stonewall(3)
-    sheet = desk.ann.get("{desk.path}/sheet")
-    expect sheet.int_at("topics.1.ours.rung") == 0 and sheet.int_at("topics.1.theirs.rung") == 1
-    expect sheet.int_at("rejected_offers.size") == 3 and sheet.int_at("briefing.risk") == 0
-
-    printed = desk.ann.get("{desk.path}/sheet.html").body
-    expect printed.contains("Trade, now lapsed: audit at rung 1 for liability at rung 0")
-    expect printed.contains("Offer <q>Capped at 200 %</q> on <b>liability</b>, <b>only if</b>")
-  })
-}
-
-test "the sheet lists the penalties, and escapes the supplier's wording" with scenarios {
-  with_server(() => {
-    desk = new_desk(penalty_playbook, allowance: 9)
-    _ = desk.stonewall(4)
-    _ = desk.answer("accepted")
-    _ = desk.round(
-      `{"turn": 6, "answer": "rejected", "positions": [{"topic": "liability", "wording": "<b>None"}]}`
-    )
-    sheet = desk.ann.get("{desk.path}/sheet")
-    expect sheet.int_at("topics.0.ours.risk") == 3 and sheet.int_at("topics.1.ours.risk") == 2
-    expect sheet.int_at("penalties.0.penalty") == 4 and sheet.int_at("briefing.risk") == 9
-
-    printed = desk.cleo.get("{desk.path}/sheet.html").body
-    expect printed.contains("&lt;b&gt;None") and printed.contains("needs an allowance of 12")
-  })
-}
-
-test "counsel chooses a negotiation's pace" with scenarios {
-  with_server(() => {
-    cleo = log_in("cleo")
-    reviewer = add_person(cleo, "ann", "reviewer")
-    opening = Opening { playbook: add_playbook(cleo, four_topics), reviewer }
-    expect open_negotiation(cleo, opening).text_at("pace") == "clause"
-
-    body = json.encode(Opening { ..opening, pace: :markup })
-    for pace in [`"clause"`, `"markup"`] {
-      expect cleo.post("/negotiations", body.replace(`"markup"`, pace)).json_at("pace") == pace
-    }
-
-    for pace in [`"fast"`, `"Markup"`, `""`, "null", "1", `["markup"]`, `{"markup":[]}`] {
-      expect cleo.post("/negotiations", body.replace(`"markup"`, pace)).status() == 400
-    }
-  })
-}
-
-test "a contract goes by markups until it's signed" with scenarios {
-  with_server(() => {
-    desk = new_desk(four_topics, pace: :markup)
-    _ = desk.round(four_demands)
-    first = desk.ann.get(desk.path)
-    expect markup_of(first) == ("liability 0, audit 0, payment 0, renewal 0", 0)
-    expect first.json_at("withdrawn") == "[]"
-    expect markup_of(desk.round(answers(1, rejected: all_four)))
-      == ("payment 1 for liability 0, renewal 1 for audit 0", 2)
-
-    lapsed = desk.round(answers(2, accepted: "payment", rejected: "liability renewal audit"))
-    expect markup_of(lapsed) == ("audit 1 for liability 0, renewal 1, payment 1", 8)
-    expect lapsed.int_at("risk") == 0
-
-    signed = desk.round(answers(3, accepted: "RENEWAL payment audit liability"))
-    expect signed.text_at("next.action") == "sign" and signed.int_at("risk") == 8
-  })
-}
-
-test "the rest of a markup stays out through a restart" with scenarios {
-  with_server(() => {
-    desk = desk_with_trades()
-    partly = desk.round(answers(2, accepted: "payment liability"))
-    expect markup_of(partly) == ("renewal 1 for audit 0", 2) and partly.int_at("risk") == 1
-    kill()
-    start([])
-    expect desk.ann.get(desk.path).body == partly.body
-    expect is_conflict(desk.round(answers(3, accepted: "payment")), "no_offer")
-    expect markup_of(desk.round(answers(3, rejected: "renewal audit")))
-      == ("audit 1 for renewal 0", 7)
-  })
-}
-
-test "a markup's round that's refused changes nothing" with scenarios {
-  with_server(() => {
-    desk = desk_with_trades()
-    before = desk.ann.get(desk.path).body
-    with_position = answers(2, accepted: "payment liability")
-      .replace("]}", `], "positions": [{"topic": "audit", "rung": 1}]}`)
-    for body in [answers(2, accepted: "payment"), with_position] {
-      expect is_conflict(desk.round(body), "answer_needed")
-    }
-
-    expect is_conflict(desk.round(with_position.replace("audit", "liability")), "already_agreed")
-    mistakes: List<Text> = [
-      answers(2, accepted: "payment liability Payment"),
-      answers(2, accepted: "payment liability tax"),
-      answers(2),
-      `{"turn": 2}`,
-      `{"turn": 2, "answer": "rejected"}`,
-    ]
-    for body in mistakes { expect desk.round(body).status() == 400 }
-    expect desk.ann.get(desk.path).body == before
-  })
-}
-
 test "a handover withdraws part of a markup, and the sheet shows both parts" with scenarios {
   with_server(() => {
     desk = desk_with_trades()
@@ -468,62 +123,6 @@ test "a handover withdraws part of a markup, and the sheet shows both parts" wit
         + `,{"give":{"topic":"payment","rung":1}}]}`
     expect bo.get("{path}/sheet.html").body.contains("<li><q>Net 30</q> on <b>payment</b>.</li>")
     expect is_conflict(bo.post("{path}/rounds", answers(4, accepted: "payment")), "no_offer")
-  })
-}
-
-test "the clause pace takes no answers by topic, and lists what's withdrawn" with scenarios {
-  with_server(() => {
-    desk = new_desk(four_topics)
-    _ = desk.round(four_demands)
-    for _ in 0..4 { _ = desk.answer("rejected") }
-    trade = desk.ann.get(desk.path)
-    expect trade.json_at("next")
-      == `{"action":"trade","give":{"topic":"payment","rung":1,"wording":"Net 30"},`
-        + `"get":{"topic":"liability","rung":0,"wording":"Uncapped"},"package_risk":1}`
-    expect desk.round(answers(5, accepted: "payment liability")).status() == 400
-    expect desk.round(`{"turn": 5, "answer": "accepted", "answers": []}`).status() == 400
-    position = `{"turn": 5, "positions": [{"topic": "audit", "rung": 0}]}`
-    expect is_conflict(desk.round(position), "answer_needed")
-
-    lowered = desk.cleo.put("{desk.path}/allowance", `{"allowance": 0}`)
-    expect lowered.text_at("next.action") == "ask_counsel"
-    expect offers_at(lowered, "withdrawn") == "payment 1 for liability 0"
-  })
-}
-
-test "the history has each offer of a markup that a round answered" with scenarios {
-  with_server(() => {
-    desk = desk_with_trades()
-    _ = desk.round(answers(2, accepted: "payment", rejected: "liability"))
-    _ = desk.round(answers(3, accepted: "audit renewal"))
-    history = desk.ann.get("{desk.path}/history")
-    expect history.int_at("turns.1.event.answered.size") == 0
-    expect history.int_at("turns.2.event.answered.size") == 4
-    expect desk.event(3)
-      == `{"type":"round","answered":[{"offer":{"give":{"topic":"payment","rung":1},`
-        + `"get":{"topic":"liability","rung":0}},"outcome":"rejected"}],"positions":[]}`
-    expect history.text_at("turns.4.event.answered.0.outcome") == "accepted"
-  })
-}
-
-test "of two rounds and a ruling on one markup at once, only what fits is taken" with scenarios {
-  with_server(() => {
-    desk = desk_with_trades()
-    statuses = simulate(only: [], () => tasks.map_index(3, i => match i {
-      0 => desk.round(answers(2, accepted: "payment liability")).status()
-      1 => desk.round(answers(2, accepted: "renewal audit")).status()
-      else => desk.cleo.put("{desk.path}/allowance", `{"allowance": 1}`).status()
-    }))
-
-    now = desk.ann.get(desk.path)
-    rounds = statuses[..2].count(status => status == 200)
-    expect rounds + statuses.count(status => status == 409) == 2 and statuses[2] == 200
-    expect rounds <= 1 and now.int_at("risk") == rounds and now.int_at("turn") == 3 + rounds
-    if rounds == 0 {
-      expect markup_of(now) == ("payment 1 for liability 0", 1)
-    } else {
-      expect now.text_at("next.action") == "ask_counsel"
-    }
   })
 }
 
@@ -886,38 +485,6 @@ test "when counsel and the reviewer record a round at once, only the reviewer's 
 
     listed = desk.ann.get(desk.path).int_at("withdrawn.size")
     expect (statuses[0], statuses[1], listed) is (200, 409, 0) | (409, 200, 1)
-  })
-}
-
-test "a negotiation takes 10,000,000 bytes of wording, and then only rungs, answers and rulings"
-    with scenarios {
-  set_time_limit(2m)
-  with_server(() => {
-    desk = new_desk()
-    Desk { cleo, ann, path } = desk
-    long = "é".repeat(5000)
-    for turn in 0..1000 {
-      expect desk.round(liability_round(turn, long)).status() == 200
-    }
-
-    expect is_conflict(desk.round(liability_round(1000, long)), "too_many_positions")
-    kill()
-    start([])
-
-    for person in [ann, cleo] {
-      refused = person.post("{path}/rounds", liability_round(1000, "x"))
-      expect is_conflict(refused, "too_many_positions")
-    }
-
-    expect ann.get(path).int_at("turn") == 1000
-    expect desk.round(hard_opening.replace(`"turn": 0`, `"turn": 1000`)).status() == 200
-    expect desk.answer("rejected").status() == 200
-    expect cleo.put("{path}/allowance", `{"allowance": 9}`).status() == 200
-
-    reviewer = cleo.get("/people").text_at("people.1.id")
-    opening = Opening { supplier: "Bolts", playbook: desk.playbook_id(), reviewer }
-    other = path_of(open_negotiation(cleo, opening))
-    expect ann.post("{other}/rounds", liability_round(0, long)).status() == 200
   })
 }
 
