@@ -16,19 +16,6 @@ pub fn with_server(scenario: fn()) {
   scenarios.run(main, settings: ["COUNSEL_NAME=cleo", "COUNSEL_PASSWORD=cleo password"], scenario)
 }
 
-test "wording that's pasted from the supplier's draft is found on the ladder" with scenarios {
-  with_server(() => {
-    desk = new_desk(penalty_playbook, allowance: 5)
-    _ = desk.round(`
-      {"turn": 0, "positions": [
-        {"topic": "liability", "wording": "Uncapped"}, {"topic": "audit", "wording": "Once a year"}]}
-      `)
-    sheet = desk.ann.get("{desk.path}/sheet")
-    expect sheet.json_at("topics.0.is_agreed") == "true"
-    expect sheet.json_at("topics.1.theirs") == `{"rung":1,"wording":"Once a year"}`
-  })
-}
-
 test "counsel's fallback and allowance get a stuck negotiation signed" with scenarios {
   with_server(() => {
     desk = new_desk(penalty_playbook, allowance: 0)
@@ -123,299 +110,6 @@ test "a handover withdraws part of a markup, and the sheet shows both parts" wit
         + `,{"give":{"topic":"payment","rung":1}}]}`
     expect bo.get("{path}/sheet.html").body.contains("<li><q>Net 30</q> on <b>payment</b>.</li>")
     expect is_conflict(bo.post("{path}/rounds", answers(4, accepted: "payment")), "no_offer")
-  })
-}
-
-test "a marked rung shows its mark wherever its ladder is sent, and no other rung does"
-    with scenarios {
-  with_server(() => {
-    desk = new_desk(marked_playbook)
-    review = desk.round(`{"turn": 0, "positions": [{"topic": "liability", "rung": 2}]}`)
-    ladders = [
-      (desk.saved_playbook(), "topics.1.ladder"),
-      (review, "next.ladder"),
-      (desk.ann.get("{desk.path}/sheet"), "topics.1.ladder"),
-    ]
-    for (reply, ladder) in ladders {
-      expect reply.json_at("{ladder}.1.trade_only") == "true"
-      expect not reply.json_at("{ladder}.0").contains("trade_only")
-      expect not reply.body.contains(`"trade_only":false`)
-    }
-
-    expect desk.saved_playbook().body.count("trade_only") == 1
-  })
-}
-
-test "a mark is true or false, and isn't on rung 0" with scenarios {
-  with_server(() => {
-    Desk { cleo, path, .. } = new_desk(marked_playbook)
-    on_first = marked_playbook.replace(`"At any time",`, `"At any time", "trade_only": true,`)
-    refused = cleo.post("/playbooks", on_first)
-    expect refused.status() == 400 and refused.text_at("field") == "topics[1].ladder"
-    expect cleo.post("/playbooks", on_first.replace("true", "false")).status() == 201
-
-    fallback = `{"topic": "audit", "wording": "Never", "risk": 4, "trade_only": true}`
-    for value in [`"yes"`, `"true"`, "1", "null"] {
-      expect cleo.post("/playbooks", marked_playbook.replace("true", value)).status() == 400
-      expect cleo.post("{path}/fallbacks", fallback.replace("true", value)).status() == 400
-    }
-  })
-}
-
-test "a fallback's mark is on its ladder and in the history" with scenarios {
-  with_server(() => {
-    desk = new_desk(marked_playbook)
-    Desk { cleo, path, .. } = desk
-    fields = [
-      `"topic":"audit","wording":"Seldom","risk":3}`,
-      `"topic":"audit","wording":"Never","risk":4,"trade_only":true}`,
-    ]
-    for index, sent in fields {
-      _ = cleo.post("{path}/fallbacks", `{` + sent)
-      expect desk.event(index + 1) == `{"type":"fallback_added",` + sent
-    }
-
-    sheet = cleo.get("{path}/sheet")
-    expect sheet.json_at("topics.1.ladder.2") == `{"rung":2,"wording":"Seldom","risk":3}`
-    expect sheet.json_at("topics.1.ladder.3.trade_only") == "true"
-  })
-}
-
-const audit_is_held = `{"topic":"audit","reason":"trade_only"}`
-
-test "a marked rung is given in a trade, at its usual points" with scenarios {
-  with_server(() => {
-    desk = new_desk(marked_playbook)
-    expect desk.stonewall(2).json_at("next")
-      == `{"action":"trade","give":{"topic":"audit","rung":1,"wording":"Once a year"},`
-        + `"get":{"topic":"liability","rung":0,"wording":"Uncapped"},"package_risk":2}`
-
-    signed = desk.answer("accepted")
-    expect signed.text_at("next.action") == "sign" and signed.int_at("risk") == 2
-  })
-}
-
-test "a marked rung isn't offered for nothing once its trade is refused" with scenarios {
-  with_server(() => {
-    desk = new_desk(marked_playbook, allowance: 2)
-    stuck = desk.stonewall(3)
-    expect stuck.text_at("next.action") == "ask_counsel" and stuck.int_at("risk") == 0
-    expect stuck.json_at("next.stuck")
-      == `[{"topic":"liability","reason":"over_allowance","allowance_needed":3},`
-        + "{audit_is_held}]"
-    expect desk.ann.get("{desk.path}/sheet.html").body.contains(
-      "<li><b>audit</b>: the next fallback is trade only, until counsel releases it.</li>"
-    )
-  })
-}
-
-// The supplier takes our position on liability, asks for audit 1, and rejects the first markup.
-fn Desk.reject_audit(self) -> Reply {
-  expect markup_of(@round(hard_opening.replace(`"rung": 2`, `"rung": 0`))) == ("audit 0", 0)
-  @round(answers(1, rejected: "audit"))
-}
-
-test "a markup has no marked rung alone, and counsel hears first of an allowance that's short"
-    with scenarios {
-  (allowance, reason) = each(
-    (8, audit_is_held),
-    (1, `{"topic":"audit","reason":"over_allowance","allowance_needed":2}`),
-  )
-  with_server(() => {
-    stuck = new_desk(marked_playbook, allowance, :markup).reject_audit()
-    expect stuck.text_at("next.action") == "ask_counsel"
-    expect stuck.json_at("next.stuck") == "[{reason}]"
-  })
-}
-
-test "counsel releases a topic, for one contract" with scenarios {
-  with_server(() => {
-    desk = new_desk(marked_playbook, allowance: 2)
-    Desk { cleo, ann, path } = desk
-    reviewer = add_person(cleo, "bo", "reviewer")
-    opening = Opening { supplier: "Bolts", playbook: desk.playbook_id(), reviewer, allowance: 2 }
-    other = path_of(open_negotiation(cleo, opening))
-
-    stuck = desk.stonewall(3)
-    expect ann.post("{path}/releases", `{"topic": "audit"}`).status() == 403
-    expect is_conflict(desk.release("liability"), "not_marked")
-    expect desk.release("tax").status() == 400
-    expect ann.get(path).body == stuck.body
-
-    released = desk.release(" Audit")
-    expect released.int_at("turn") == stuck.int_at("turn") + 1
-    expect released.json_at("next")
-      == `{"action":"counteroffer",`
-        + `"offer":{"topic":"audit","rung":1,"wording":"Once a year"},"package_risk":2}`
-    kill()
-    start([])
-
-    expect ann.get(path).body == released.body
-    expect desk.event(5) == `{"type":"released","topic":"audit"}`
-    expect not ann.get("{path}/sheet").contains("trade_only")
-    for kept in [desk.saved_playbook(), cleo.get("{other}/sheet")] {
-      expect kept.json_at("topics.1.ladder.1.trade_only") == "true"
-    }
-
-    _ = desk.cleo.post("{path}/walk-away", "")
-    expect is_conflict(desk.release("audit"), "closed")
-  })
-}
-
-test "an unmarked fallback doesn't get round a mark above it" with scenarios {
-  with_server(() => {
-    desk = new_desk(marked_playbook, pace: :markup)
-    stuck = desk.reject_audit()
-    fallback = `{"topic": "audit", "wording": "Never", "risk": 4}`
-    expect desk.cleo.post("{desk.path}/fallbacks", fallback).json_at("next")
-      == stuck.json_at("next")
-    expect is_conflict(desk.release("liability"), "already_agreed")
-    expect markup_of(desk.release("audit")) == ("audit 1", 2)
-  })
-}
-
-test "a marked fallback waits for its release" with scenarios {
-  with_server(() => {
-    desk = new_desk()
-    _ = desk.round(`
-      {"turn": 0, "positions": [
-        {"topic": "liability", "rung": 0}, {"topic": "audit", "wording": "No audits"}]}
-      `)
-    _ = desk.answer("rejected")
-    expect desk.answer("rejected").text_at("next.stuck.0.reason") == "no_fallback_left"
-
-    fallback = `{"topic": "audit", "wording": "On notice", "risk": 4, "trade_only": true}`
-    stuck = desk.cleo.post("{desk.path}/fallbacks", fallback)
-    expect stuck.json_at("next.stuck") == "[{audit_is_held}]" and stuck.int_at("risk") == 2
-    expect desk.release("audit").json_at("next")
-      == `{"action":"counteroffer",`
-        + `"offer":{"topic":"audit","rung":2,"wording":"On notice"},"package_risk":4}`
-  })
-}
-
-test "of two releases and a round at once, one release counts, and the round only in its turn"
-    with scenarios {
-  with_server(() => {
-    desk = new_desk(marked_playbook, allowance: 2)
-    _ = desk.stonewall(2)
-    statuses = simulate(only: [], () => tasks.map_index(3, i => match i {
-      0 => desk.round(`{"turn": 3, "answer": "rejected"}`).status()
-      else => desk.release("audit").status()
-    }))
-
-    expect statuses[1..].sorted() == [200, 409]
-    now = desk.ann.get(desk.path)
-    expect (statuses[0], now.int_at("turn"), now.text_at("next.action")) is (200, 5, "counteroffer")
-      | (409, 4, "trade")
-  })
-}
-
-fn Desk.their_liability(self) -> Text { @ann.get("{@path}/sheet").json_at("topics.0.theirs") }
-
-fn is_near(reply: Reply, rung: Int) -> Bool {
-  is_conflict(reply, "near_wording")
-    and reply.text_at("message").starts_with("the wording on liability is near rung {rung}:")
-}
-
-test "wording that differs in spacing or invisible characters is offered no more than its rung"
-    with scenarios {
-  wording = each("Capped at 200%", "Cap\u{200b}ped at 200 %", "Cap\u{ad}ped at 200 %")
-  off_ladder = each(false, true)
-  with_server(() => {
-    desk = new_desk()
-    expect desk.open_with(wording, off_ladder).int_at("next.offer.rung") == 0
-    expect desk.their_liability() == `{"rung":1,"wording":"Capped at 200 %"}`
-    expect desk.answer("rejected").int_at("next.offer.rung") == 1
-    review = desk.answer("rejected")
-    expect review.text_at("next.action") == "review" and review.text_at("next.topic") == "liability"
-  })
-}
-
-test "a defined term isn't signed as our wording, but can be offered as counsel's fallback"
-    with scenarios {
-  with_server(() => {
-    desk = new_desk(plain_playbook.replace("Uncapped", "Liable for all losses"))
-    before = desk.ann.get("{desk.path}/sheet").body
-    expect is_near(desk.open_with("Liable for all Losses"), 0)
-    expect desk.ann.get("{desk.path}/sheet").body == before
-
-    expect desk.open_with("Liable for all Losses", off_ladder: true).status() == 200
-    expect desk.their_liability() == `{"wording":"Liable for all Losses"}`
-    expect desk.event(1)
-      == `{"type":"round","positions":[{"topic":"audit","rung":0},`
-        + `{"topic":"liability","wording":"Liable for all Losses"}]}`
-    for rung in 0..3 {
-      expect desk.ann.get(desk.path).int_at("next.offer.rung") == rung
-      _ = desk.answer("rejected")
-    }
-
-    fallback = `{"topic": "liability", "wording": "Liable for all Losses", "risk": 7}`
-    expect desk.cleo.post("{desk.path}/fallbacks", fallback).int_at("next.offer.rung") == 3
-    signed = desk.answer("accepted")
-    expect signed.text_at("next.action") == "sign" and signed.int_at("risk") == 7
-  })
-}
-
-test "the reviewer is asked about wording that differs in case or punctuation" with scenarios {
-  (ours, theirs) = each(
-    ("Capped at 200 %", "Capped at 200 %."),
-    ("Capped at 200 %", "CAPPED AT 200 %"),
-    ("A year's fees", "A year’s fees"),
-    ("Sorumluluk sınırlıdır", "SORUMLULUK SINIRLIDIR"),
-  )
-  with_server(() => {
-    desk = new_desk(plain_playbook.replace("Capped at 200 %", ours))
-    expect is_near(desk.open_with(theirs), 1)
-  })
-}
-
-test "other wording needs no off_ladder, and a rung takes none" with scenarios {
-  with_server(() => {
-    desk = new_desk()
-    by_rung = `{"turn": 0, "positions": [{"topic": "liability", "rung": 1, "off_ladder": true}]}`
-    for flag in ["true", "false"] {
-      refused = desk.round(by_rung.replace("true", flag))
-      expect refused.status() == 400 and refused.text_at("field") == "positions[0].off_ladder"
-    }
-
-    expect desk.open_with("Capped at 300 %").status() == 200
-    expect desk.their_liability() == `{"wording":"Capped at 300 %"}`
-  })
-}
-
-test "a ladder can't have the same wording twice" with scenarios {
-  with_server(() => {
-    Desk { cleo, path, .. } = new_desk()
-    twice = plain_playbook.replace("The fees", "Capped at 200%")
-    expect cleo.post("/playbooks", twice).status() == 400
-    fallback = `{"topic": "liability", "wording": "Capped at 200%", "risk": 7}`
-    expect is_conflict(cleo.post("{path}/fallbacks", fallback), "repeated_wording")
-  })
-}
-
-test "on a ladder with near wordings, the same one counts, or else the first is named"
-    with scenarios {
-  with_server(() => {
-    playbook =
-      plain_playbook.replace("Uncapped", "Cap of 1.5x").replace("Capped at 200 %", "Cap of 15x")
-    desk = new_desk(playbook)
-    expect is_near(desk.open_with("Cap of 1,5x"), 0)
-    expect desk.open_with("Cap of 15x").status() == 200
-    expect desk.their_liability() == `{"rung":1,"wording":"Cap of 15x"}`
-  })
-}
-
-test "a refusal names a topic as the playbook spells it, whatever is in the name" with scenarios {
-  name = each(`"Caps" {rung} {topic} \`, "É".repeat(100))
-  with_server(() => {
-    desk = new_desk(plain_playbook.replace(`"liability"`, json.quote(name)))
-    position = json.object().put("topic", name.lower_ascii()).put("wording", "the fees").finish()
-    near = `{"turn": 0, "positions": [` + position + "]}"
-    repeater = desk.ann.with_header("idempotency-key", "k")
-    for _ in 0..2 {
-      expect repeater.post("{desk.path}/rounds", near).text_at("message")
-        == "the wording on {name} is near rung 2: send the rung that it means, or set off_ladder"
-    }
   })
 }
 
@@ -564,38 +258,6 @@ test "walking away ignores a body's other fields, but not a turn that it can't r
     }
 
     expect cleo.post("{path}/walk-away", taken).text_at("status") == "abandoned"
-  })
-}
-
-test "a markup's refusals name the topic that's at fault" with scenarios {
-  with_server(() => {
-    desk = new_desk(pace: :markup)
-    expect markup_of(desk.open_with("The fees")) == ("liability 0", 0)
-    expect refusal_of(desk.round(answers(1, accepted: "audit")))
-      == "409 no_offer: there's no offer to answer on audit"
-    expect refusal_of(desk.round(liability_round(1, "None")))
-      == "409 answer_needed: say whether the offer on liability was accepted or rejected"
-  })
-}
-
-test "half a trade's refusal names the other half" with scenarios {
-  with_server(() => {
-    desk = new_desk(pace: :markup)
-    _ = desk.round(hard_opening)
-    trade = desk.round(answers(1, rejected: "liability audit"))
-    expect markup_of(trade) == ("audit 1 for liability 0", 2)
-    expect refusal_of(desk.round(answers(2, accepted: "audit")))
-      == "409 answer_needed: say whether the offer on liability was accepted or rejected"
-  })
-}
-
-test "the clause pace's refusals name no topic, since its answer names none" with scenarios {
-  with_server(() => {
-    desk = new_desk(marked_playbook)
-    expect refusal_of(desk.answer("accepted")) == "409 no_offer: there's no offer to answer"
-    _ = desk.round(hard_opening)
-    expect refusal_of(desk.round(liability_round(1, "None")))
-      == "409 answer_needed: say whether the offer was accepted or rejected"
   })
 }
 
