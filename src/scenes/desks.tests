@@ -138,6 +138,9 @@ pub fn liability_round(turn: Int, wording: Str) -> Text {
 
 // Reading replies.
 
+// The trade of audit 1 for liability 0, as the history has it.
+pub const audit_trade = `{"give":{"topic":"audit","rung":1},"get":{"topic":"liability","rung":0}}`
+
 pub fn is_conflict(reply: Reply, code: Str) -> Bool {
   reply.status() == 409 and reply.text_at("error") == code
 }
