@@ -110,6 +110,11 @@ pub const hard_opening = `
   {"turn": 0, "positions": [{"topic": "liability", "rung": 2}, {"topic": "audit", "rung": 1}]}
   `
 
+// The supplier takes our position on audit, and asks for the bottom of the liability ladder.
+pub const liability_opening = `
+  {"turn": 0, "positions": [{"topic": "liability", "rung": 2}, {"topic": "audit", "rung": 0}]}
+  `
+
 // The supplier asks for the bottom of each of the four ladders.
 pub const four_demands = `
   {"turn": 0, "positions": [

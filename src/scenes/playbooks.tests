@@ -1,8 +1,10 @@
 // Entering and keeping playbooks.
 import server/scenarios { anonymous }
 import ../main { with_server }
-import ./desks { add_playbook, log_in }
-import ./playbook_samples { penalty_playbook }
+import ./desks {
+  Desk, Opening, add_playbook, liability_opening, log_in, new_desk, open_negotiation, path_of,
+}
+import ./playbook_samples { penalty_playbook, plain_playbook }
 
 with scenarios
 
@@ -52,5 +54,24 @@ test "counsel reads, replaces and deletes a playbook" {
 
     expect cleo.delete(path).status() == 204
     expect cleo.get(path).status() == 404 and cleo.put(path, penalty_playbook).status() == 404
+  })
+}
+
+test "a playbook's replacement applies only to the negotiations that are opened after it" {
+  with_server(() => {
+    earlier = new_desk()
+    _ = earlier.round(liability_opening)
+    (cleo, playbook) = (earlier.cleo, earlier.playbook_id())
+    replacement = plain_playbook.replace(`200 %", "risk": 3`, `100 %", "risk": 1`)
+    expect cleo.put("/playbooks/{playbook}", replacement).status() == 200
+
+    opening = Opening { playbook, reviewer: cleo.get("/people").text_at("people.1.id") }
+    later = Desk { ..earlier, path: path_of(open_negotiation(cleo, opening)) }
+    _ = later.round(liability_opening)
+    for (desk, wording, risk) in [(earlier, "Capped at 200 %", 3), (later, "Capped at 100 %", 1)] {
+      next = desk.answer("rejected")
+      expect next.text_at("next.offer.wording") == wording
+      expect next.int_at("next.package_risk") == risk
+    }
   })
 }

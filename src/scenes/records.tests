@@ -38,6 +38,19 @@ test "the history has each offer of a markup that a round answered" {
   })
 }
 
+test "the history spells a topic as it was sent, except in a release" {
+  with_server(() => {
+    desk = new_desk()
+    _ = desk.round(`{"turn": 0, "positions": [{"topic": "AUDIT", "rung": 1}]}`)
+    fallback = `"topic":"Liability","wording":"None","risk":7,"trade_only":true}`
+    _ = desk.cleo.post("{desk.path}/fallbacks", `{` + fallback)
+    _ = desk.release("LIABILITY")
+    expect desk.event(1) == `{"type":"round","positions":[{"topic":"AUDIT","rung":1}]}`
+    expect desk.event(2) == `{"type":"fallback_added",` + fallback
+    expect desk.event(3) == `{"type":"released","topic":"liability"}`
+  })
+}
+
 test "the sheet shows a lapsed concession as not made" {
   with_server(() => {
     desk = new_desk(penalty_playbook, allowance: 5)

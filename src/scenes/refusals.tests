@@ -1,8 +1,11 @@
-// Which topic a refusal names.
+// Which refusal a round gets, and which topic it names.
 import json
-import server/scenarios
+import server/scenarios { checkpoint }
 import ../main { with_server }
-import ./desks { answers, hard_opening, liability_round, markup_of, new_desk, refusal_of }
+import ../negotiation { Pace }
+import ./desks {
+  answers, hard_opening, is_conflict, liability_round, markup_of, new_desk, refusal_of,
+}
 import ./playbook_samples { marked_playbook, plain_playbook }
 
 with scenarios
@@ -50,5 +53,36 @@ test "a refusal names a topic as the playbook spells it, whatever is in the name
       expect repeater.post("{desk.path}/rounds", near).text_at("message")
         == "the wording on {name} is near rung 2: send the rung that it means, or set off_ladder"
     }
+  })
+}
+
+test "the log has each refusal, but not the topic that it names" {
+  with_server(() => {
+    desk = new_desk(plain_playbook.replace("audit", "merger"), pace: :markup)
+    since = checkpoint()
+    near = `{"turn": 0, "positions": [{"topic": "merger", "wording": "ONCE A YEAR"}]}`
+    expect desk.round(near).contains("merger")
+    expect desk.round(answers(0, accepted: "merger")).contains("merger")
+    _ = desk.round(hard_opening.replace("audit", "merger"))
+    expect desk.round(near.replace("0", "1")).contains("merger")
+
+    expect since.log_lines().count(line => line.contains("not done")) == 3
+    expect since.places_reached("merger").is_empty()
+  })
+}
+
+test "the other pace's answer is refused before a stale turn, and that before an unknown topic" {
+  (pace, field, body) = each(
+    (Pace.clause, "answers", `{"turn": 7, "answers": [{"topic": "audit", "answer": "accepted"}]}`),
+    (Pace.markup, "answer", `{"turn": 7, "answer": "accepted"}`),
+  )
+  with_server(() => {
+    desk = new_desk(pace: pace)
+    refused = desk.round(body)
+    expect refused.status() == 400 and refused.text_at("field") == field
+
+    on_tax = `{"turn": 7, "positions": [{"topic": "tax", "rung": 0}]}`
+    expect is_conflict(desk.round(on_tax), "stale_turn")
+    expect desk.round(on_tax.replace("7", "0")).status() == 400
   })
 }

@@ -3,7 +3,10 @@ import json
 import tasks
 import server/scenarios { Reply }
 import ../main { with_server }
-import ./desks { Desk, add_person, audit_trade, hard_opening, is_conflict, log_in, new_desk }
+import ./desks {
+  Desk, add_person, audit_trade, hard_opening, is_conflict, liability_opening, log_in, new_desk,
+  refusal_of,
+}
 import ./playbook_samples { marked_playbook, penalty_playbook }
 
 with scenarios
@@ -27,6 +30,16 @@ fn Desk.rule(self, ruling: Ruling, turn: Int?) -> Reply {
     :release => @cleo.post("{@path}/releases", body.put("topic", "audit").finish())
     :walk_away => @cleo.post("{@path}/walk-away", body.finish())
   }
+}
+
+// At turn 3, liability 1 is conceded and liability 2 is out.
+fn desk_at_last_rung() -> Desk {
+  desk = new_desk()
+  _ = desk.round(liability_opening)
+  _ = desk.answer("rejected")
+  last = desk.answer("rejected")
+  expect (last.int_at("turn"), last.int_at("risk"), last.int_at("next.offer.rung")) == (3, 3, 2)
+  desk
 }
 
 test "counsel's fallback and allowance get a stuck negotiation signed" {
@@ -81,6 +94,39 @@ test "a negotiation is handed over with its rejections, and its first reviewer l
 
     expect cleo.post("{path}/walk-away", "").text_at("status") == "abandoned"
     expect desk.event(5) == `{"type":"walked_away"}`
+  })
+}
+
+test "a handover or a fallback that's refused changes nothing" {
+  with_server(() => {
+    desk = desk_at_last_rung()
+    Desk { cleo, ann, path } = desk
+    (bob, gone) = (add_person(cleo, "bob", "reviewer"), add_person(cleo, "gone", "reviewer"))
+    _ = cleo.delete("/people/{gone}")
+    expect refusal_of(desk.hand_over(bob, allowance: 2))
+      == "409 allowance_too_low: the allowance has to be at least 3"
+    expect is_conflict(desk.hand_over(gone, allowance: 8), "disabled")
+    expect desk.hand_over("nobody", allowance: 8).status() == 404
+    fallback = `{"topic": "liability", "wording": "None", "risk": 5}`
+    expect is_conflict(cleo.post("{path}/fallbacks", fallback), "fallback_does_not_fit")
+
+    now = ann.get(path)
+    expect (now.int_at("turn"), now.text_at("reviewer"), now.int_at("allowance")) == (3, "ann", 8)
+    expect log_in("bob").get(path).status() == 404
+  })
+}
+
+test "walking away withdraws nothing, and a later ruling is stale before it's closed" {
+  with_server(() => {
+    desk = desk_at_last_rung()
+    Desk { cleo, ann, path } = desk
+    expect cleo.post("{path}/walk-away", "").json_at("withdrawn") == "[]"
+    expect desk.event(4) == `{"type":"walked_away"}`
+    expect path.ends_with(ann.get("/negotiations?status=abandoned").text_at("negotiations.0.id"))
+
+    for (turn, code) in [(some(3), "stale_turn"), (some(4), "closed"), (none, "closed")] {
+      expect is_conflict(desk.rule(:allowance, turn), code)
+    }
   })
 }
 

@@ -113,3 +113,17 @@ test "when counsel and the reviewer record a round at once, only the reviewer's 
     expect (statuses[0], statuses[1], listed) is (200, 409, 0) | (409, 200, 1)
   })
 }
+
+test "a withdrawn trade is still listed when counsel's round ends the negotiation" {
+  with_server(() => {
+    desk = new_desk()
+    Desk { cleo, path, .. } = desk
+    _ = desk.stonewall(2)
+    _ = cleo.put("{path}/allowance", `{"allowance": 1}`)
+    positions = `[{"topic": "liability", "rung": 0}, {"topic": "audit", "rung": 0}]`
+    signed = cleo.post("{path}/rounds", `{"turn": 4, "positions": ` + positions + "}")
+    expect signed.text_at("status") == "agreed" and signed.text_at("next.action") == "sign"
+    expect signed.int_at("risk") == 0
+    expect offers_at(signed, "withdrawn") == "audit 1 for liability 0"
+  })
+}

@@ -8,9 +8,9 @@ with scenarios
 
 fn Desk.their_liability(self) -> Text { @ann.get("{@path}/sheet").json_at("topics.0.theirs") }
 
-fn is_near(reply: Reply, rung: Int) -> Bool {
+fn is_near(reply: Reply, rung: Int, topic: Str = "liability") -> Bool {
   is_conflict(reply, "near_wording")
-    and reply.text_at("message").starts_with("the wording on liability is near rung {rung}:")
+    and reply.text_at("message").starts_with("the wording on {topic} is near rung {rung}:")
 }
 
 test "wording that's pasted from the supplier's draft is found on the ladder" {
@@ -108,5 +108,26 @@ test "a ladder can't have the same wording twice" {
     expect cleo.post("/playbooks", twice).status() == 400
     fallback = `{"topic": "liability", "wording": "Capped at 200%", "risk": 7}`
     expect is_conflict(cleo.post("{path}/fallbacks", fallback), "repeated_wording")
+  })
+}
+
+test "of two wordings that are near, the round's first is named" {
+  audit = `{"topic": "audit", "wording": "ONCE A YEAR"}`
+  liability = `{"topic": "liability", "wording": "Capped at 200 %."}`
+  (first, second, named) = each((audit, liability, "audit"), (liability, audit, "liability"))
+  with_server(() => {
+    desk = new_desk()
+    refused = desk.round(`{"turn": 0, "positions": [` + "{first}, {second}]}")
+    expect is_near(refused, 1, topic: named)
+    expect desk.ann.get(desk.path).int_at("turn") == 0
+  })
+}
+
+test "a superscript is a digit, so wording without it isn't near" {
+  with_server(() => {
+    desk = new_desk(plain_playbook.replace("Capped at 200 %", "Up to 50 m²"))
+    expect is_near(desk.open_with("UP TO 50 M²"), 1)
+    expect desk.open_with("Up to 50 m").status() == 200
+    expect desk.their_liability() == `{"wording":"Up to 50 m"}`
   })
 }
