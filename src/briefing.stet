@@ -1,7 +1,9 @@
 // Tells the reviewer what to do next.
 import json { Json }
 import ./matter { Matter, Status }
-import ./negotiation { Negotiation, Offer, Pace, with_offers }
+import ./negotiation { Negotiation, Pace }
+import ./offers { Offer }
+import ./packages { with_offers }
 import ./playbook { Position, Term }
 import ./strategy
 

@@ -1,6 +1,6 @@
 // The record of who did what in a negotiation. Entries are sent to clients as they're stored.
 import json { Json }
-import ./negotiation { Answer, Offer }
+import ./offers { Answer, Offer }
 import ./playbook { Name, Points, Topic, Wording }
 import ./playbook_json { TermJson, term_json }
 

@@ -1,7 +1,7 @@
 // Negotiations that go by markups.
-import ./negotiation { Answer, Negotiation, Offer }
+import ./negotiation { Negotiation }
+import ./offers { Answer, Offer, Reply }
 import ./playbook { Points }
-import ./replies { Reply }
 import ./samples { asks, counter, playbook_of, term, together, with_marks }
 
 const liability = 0

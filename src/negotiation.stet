@@ -3,20 +3,15 @@ part negotiation_v1
 
 import server/store
 import ./changes
+import ./offers { Offer, Reply, answer_on, are_apart, is_free, outcome }
+import ./packages { all_fit, is_within, less_fits, with_offers, with_term }
 import ./playbook { Playbook, Points, Position, Term, Wording, max_rungs }
-import ./playbook {
-  a_release_rescores_nothing, conceding_never_lowers_risk, new_rungs_rescore_nothing,
-}
+import ./playbook { a_release_rescores_nothing, new_rungs_rescore_nothing }
 import ./repeats { has_no_repeat, has_same_letters, is_same_wording }
-import ./replies { Reply, answer_on, outcome }
 import ./strategy
 
 // Where the supplier stands on a topic. Wording that's off the ladder is worse than every rung.
 pub type Stance = unheard | asks(Size) | off_ladder(Wording) | agreed
-
-// A trade gives a fallback on one topic, only if the supplier takes our position on another.
-pub type Offer = counter(Term) | trade(give: Term, get: Term)
-pub type Answer = accepted | rejected
 
 // Offers go out one to a round, or together in a markup of the whole contract.
 pub type Pace = clause | markup
@@ -366,107 +361,8 @@ pub fn Negotiation.new(
   Negotiation { playbook, allowance, pace, standing, stances }
 }
 
-// The term that the offer would commit us to.
-pub fn Offer.concession(self) -> Term {
-  match self {
-    :counter(term) => term
-    :trade(give, _) => give
-  }
-}
-
-spec fn Offer.terms(self) -> [Term] {
-  match self {
-    :counter(term) => [term]
-    :trade(give, get) => [give, get]
-  }
-}
-
-pub fn Offer.is_about(self, topic: Size) -> Bool {
-  claim result == @terms().any(term => term.topic == topic)
-
-  match self {
-    :counter(term) => term.topic == topic
-    :trade(give, get) => give.topic == topic or get.topic == topic
-  }
-}
-
-// Whether none of the offers is about the topic.
-pub fn is_free(offers: [Offer], topic: Size) -> Bool {
-  not offers.any(offer => offer.is_about(topic))
-}
-
-spec fn Offer.is_accepted_in(self, reply: Reply?) -> Bool {
-  every term in @terms() { answer_on(reply, term.topic) == :accepted }
-}
-
-spec fn Offer.is_refused_in(self, reply: Reply?) -> Bool {
-  any term in @terms() { answer_on(reply, term.topic) == :rejected }
-}
-
-spec fn Offer.is_left_out_of(self, reply: Reply?) -> Bool {
-  every term in @terms() { answer_on(reply, term.topic) is none }
-}
-
-// No topic is in two of the offers.
-pub spec fn are_apart(offers: [Offer]) -> Bool {
-  every later in 0..offers.size {
-    every earlier in 0..later { not offers[earlier].overlaps(offers[later]) }
-  }
-}
-
-pub spec fn Offer.overlaps(self, other: Offer) -> Bool {
-  match other {
-    :counter(term) => @is_about(term.topic)
-    :trade(give, get) => @is_about(give.topic) or @is_about(get.topic)
-  }
-}
-
 spec fn Negotiation.has_agreed(self, term: Term) -> Bool {
   @stances.get(term.topic) == :agreed and @standing.get(term.topic) == term.rung
-}
-
-pub fn with_term(package: [Size], term: Term) -> List<Size> {
-  require term.topic < package.size
-  claim result == package.with_item_at(term.topic, term.rung)
-
-  var changed = copy package
-  changed[term.topic] = term.rung
-  changed
-}
-
-// The package, with the concession of each of these offers.
-pub fn with_offers(package: [Size], offers: [Offer]) -> List<Size> {
-  require every offer in offers { offer.concession().topic < package.size }
-  claim result.size == package.size
-  claim every topic in 0..package.size {
-    result[topic] == package[topic]
-      or (result[topic] > package[topic]
-        and any offer in offers { offer.concession() == Term { topic, rung: result[topic] } })
-  }
-
-  claim every offer in offers { offer.concession().rung <= result[offer.concession().topic] }
-
-  var changed = copy package
-  for offer in offers {
-    term = offer.concession()
-    changed[term.topic] = max(changed[term.topic], term.rung)
-  }
-
-  changed
-}
-
-pub fn all_fit(playbook: Playbook, package: [Size], offers: [Offer], allowance: Int) -> Bool {
-  offers.all(offer => offer.concession().topic < package.size)
-    and playbook.fits(with_offers(package, offers), allowance)
-}
-
-// Whether `less` concedes nothing that isn't in `package` or in one of the offers.
-pub spec fn is_within(less: [Size], package: [Size], offers: [Offer]) -> Bool {
-  less.size == package.size and every topic in 0..less.size {
-    less[topic] <= package[topic] or any offer in offers {
-      offer.concession().topic == topic and less[topic] <= offer.concession().rung
-    }
-  }
 }
 
 // Whichever of the offers the supplier takes, the contract is within the allowance.
@@ -475,19 +371,6 @@ pub proof fn any_choice_fits(deal: Negotiation, contract: [Size]) {
   claim deal.playbook.exact_risk(contract) <= deal.allowance
 
   less_fits(deal.playbook, deal.standing, deal.offers, contract, deal.allowance)
-}
-
-proof fn less_fits(
-  playbook: Playbook,
-  package: [Size],
-  offers: [Offer],
-  less: [Size],
-  allowance: Int,
-) {
-  require all_fit(playbook, package, offers, allowance), is_within(less, package, offers)
-  claim playbook.is_package(less) and playbook.exact_risk(less) <= allowance
-
-  conceding_never_lowers_risk(playbook, less, with_offers(package, offers))
 }
 
 // So a round leaves room for the offers that stay out.

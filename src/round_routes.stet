@@ -5,10 +5,10 @@ import server/http { Request, Response, SignedIn }
 import server/verbs { Verbs }
 import ./history { AnsweredOffer, Event, PositionJson, offer_json }
 import ./matter { Matter }
-import ./negotiation { Answer, Ask, Heard, Negotiation, Pace }
+import ./negotiation { Ask, Heard, Negotiation, Pace }
+import ./offers { Answer, Reply, outcome }
 import ./playbook { Name, Topic, Wording }
 import ./refusals { bad_field }
-import ./replies { Reply, outcome }
 import ./state { database }
 import ./topic_names { TopicNames }
 import ./turns

@@ -1,6 +1,7 @@
 // Playbooks and negotiations for the tests.
 import ./matter { Matter }
-import ./negotiation { Heard, Negotiation, Offer, Pace }
+import ./negotiation { Heard, Negotiation, Pace }
+import ./offers { Offer }
 import ./playbook { Combination, Playbook, Points, Position, Term, Topic }
 
 // Makes a playbook from the risk of each rung of each ladder.

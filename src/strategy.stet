@@ -1,7 +1,9 @@
 // Chooses the next offers: concede as little, and as late, as the supplier allows.
 part further_trades
 
-import ./negotiation { Negotiation, Offer, all_fit, are_apart, is_free, with_offers, with_term }
+import ./negotiation { Negotiation }
+import ./offers { Offer, are_apart, is_free }
+import ./packages { all_fit, with_offers, with_term }
 import ./playbook { Term }
 import ./repeats
 

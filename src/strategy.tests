@@ -1,7 +1,7 @@
 // Generated negotiations, watched by a referee who keeps separate books from the spec's words.
-import ./negotiation { Answer, Heard, Pace }
+import ./negotiation { Heard, Pace }
+import ./offers { Answer, Reply }
 import ./playbook { Combination, Points, Position }
-import ./replies { Reply }
 import ./samples { playbook_of, term, together, with_marks }
 
 // Few values, so that topics, rungs and limits often meet.
