@@ -94,10 +94,10 @@ pub fn Briefing.of(id: Str, matter: Matter) -> Briefing {
 pub spec fn describes(action: Action, deal: Negotiation) -> Bool {
   match (action, deal.next()) {
     (:counteroffer(shown), :propose([:counter(term)])) =>
-      quotes(shown.offer, deal, term) and shown.package_risk == risk_if_accepted(deal, term)
+      quotes(shown.offer, deal, term) and shown.package_risk == exact_risk_with(deal, term)
     (:trade(shown), :propose([:trade(give, get)])) => quotes(shown.give, deal, give)
       and quotes(shown.get, deal, get)
-      and shown.package_risk == risk_if_accepted(deal, give)
+      and shown.package_risk == exact_risk_with(deal, give)
     (:markup(shown), :propose(offers)) => lists(shown.offers, deal, offers)
       and shown.package_risk == deal.playbook.exact_risk(with_offers(deal.standing, offers))
     (:review(shown), :review(topic)) => deal.playbook.topics.get(topic)?.name == shown.topic
@@ -125,7 +125,8 @@ spec fn quotes(shown: Clause, deal: Negotiation, term: Term) -> Bool {
     and topic.ladder.get(term.rung)?.wording == shown.wording
 }
 
-spec fn risk_if_accepted(deal: Negotiation, term: Term) -> Int {
+// What `Negotiation.risk_with` should give. It shares no code with that.
+spec fn exact_risk_with(deal: Negotiation, term: Term) -> Int {
   deal.playbook.exact_risk(deal.standing.with_item_at(term.topic, term.rung))
 }
 
