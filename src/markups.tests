@@ -154,18 +154,20 @@ test "a round may give only a position, on a topic that's waiting" {
 
 test "a round can't answer half a trade, or give a position on an offer that stays out" {
   var deal = after_markups(1)
-  expect deal.record_round(answers(accepted: [each(0..4)]), []) fails :answer_needed_on(_)
-  expect deal.record_round(answers(rejected: [payment]), []) fails :answer_needed_on(liability)
-  expect deal.record_round(none, [asks(liability, 0)]) fails :answer_needed_on(liability)
+  expect deal.record_round(answers(accepted: [each(0..4)]), []) fails :answer_needed(some(_))
+  expect deal.record_round(answers(rejected: [payment]), []) fails :answer_needed(some(liability))
+  expect deal.record_round(none, [asks(liability, 0)]) fails :answer_needed(some(liability))
   first_trade = answers(accepted: [payment, liability])
-  expect deal.record_round(first_trade, [asks(each(audit, renewal), 1)]) fails :answer_needed_on(_)
+  expect deal.record_round(first_trade, [asks(each(audit, renewal), 1)]) fails :answer_needed(
+    some(_)
+  )
 }
 
 test "an offer that's withdrawn or already answered takes no answer" {
   var deal = after_markups(2)
   deal.set_allowance(3)
-  expect deal.record_round(answers(accepted: [payment]), []) fails :no_offer_on(payment)
-  expect deal.record_round(answers(rejected: [audit, payment]), []) fails :no_offer_on(payment)
+  expect deal.record_round(answers(accepted: [payment]), []) fails :no_offer(some(payment))
+  expect deal.record_round(answers(rejected: [audit, payment]), []) fails :no_offer(some(payment))
   deal.record_round(answers(rejected: [renewal]), [])
-  expect deal.record_round(answers(accepted: [renewal]), []) fails :no_offer_on(renewal)
+  expect deal.record_round(answers(accepted: [renewal]), []) fails :no_offer(some(renewal))
 }

@@ -20,12 +20,11 @@ pub type Pace = clause | markup
 // What the reviewer is to do next.
 pub type Next = review(Size) | propose(List<Offer>) | ask_counsel | sign | walk_away
 
+// A refusal about an answer has no topic at the clause pace, where an answer names none.
 pub type Refusal =
   | closed
-  | answer_needed
-  | answer_needed_on(topic: Size)
-  | no_offer
-  | no_offer_on(topic: Size)
+  | answer_needed(topic: Size?)
+  | no_offer(topic: Size?)
   | not_on_ladder
   | already_agreed
   | fallback_does_not_fit

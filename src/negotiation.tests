@@ -162,12 +162,12 @@ test "a trade asks first for the topic whose wording is off the ladder" {
 
 test "a round has to fit the negotiation" {
   var deal = heard_all(playbook_of([[0, 1], [0, 1]]), 5, [0])
-  expect deal.record_round(:to_all(:accepted), []) fails :no_offer
+  expect deal.record_round(:to_all(:accepted), []) fails :no_offer(none)
   expect deal.record_round(none, [asks(0, 1)]) fails :already_agreed
   expect deal.record_round(none, [asks(1, 2)]) fails :not_on_ladder
   expect deal.record_round(none, [asks(2, 0)]) fails :not_on_ladder
   deal.record_round(none, [asks(0, 0), asks(1, 1)])  // Restating what's agreed does no harm.
-  expect deal.record_round(none, []) fails :answer_needed
+  expect deal.record_round(none, []) fails :answer_needed(none)
   deal.record_round(:to_all(:accepted), [])
   expect deal.record_round(none, [asks(0, 0)]) fails :closed
 }

@@ -8,19 +8,17 @@ import ./playbook { Topic }
 pub fn to_error(refusal: Refusal, topics: [Topic]) -> error.Error {
   match refusal {
     :closed => error.conflict("the negotiation is over", code: "closed")
-    :answer_needed => {
+    :answer_needed(none) => {
       error.conflict("say whether the offer was accepted or rejected", code: "answer_needed")
     }
-    :answer_needed_on(topic) => error.with_sentence(
+    :answer_needed(some(topic)) => with_private_message(
       error.conflict("a topic needs an answer", code: "answer_needed"),
-      `say whether the offer on {topic} was accepted or rejected`,
-      [("topic", topics[topic].name)],
+      "say whether the offer on {topics[topic].name} was accepted or rejected",
     )
-    :no_offer => error.conflict("there's no offer to answer", code: "no_offer")
-    :no_offer_on(topic) => error.with_sentence(
+    :no_offer(none) => error.conflict("there's no offer to answer", code: "no_offer")
+    :no_offer(some(topic)) => with_private_message(
       error.conflict("a topic has no offer", code: "no_offer"),
-      `there's no offer to answer on {topic}`,
-      [("topic", topics[topic].name)],
+      "there's no offer to answer on {topics[topic].name}",
     )
     :not_on_ladder => error.bad_request("a rung isn't on its topic's ladder", code: "not_on_ladder")
     :already_agreed => {
@@ -33,10 +31,10 @@ pub fn to_error(refusal: Refusal, topics: [Topic]) -> error.Error {
     :repeated_wording => {
       error.conflict("a ladder can't have the same wording twice", code: "repeated_wording")
     }
-    :near_wording(term) => error.with_sentence(
+    :near_wording(term) => with_private_message(
       error.conflict("a wording is near a rung", code: "near_wording"),
-      `the wording on {topic} is near rung {rung}: send the rung that it means, or set off_ladder`,
-      [("rung", "{term.rung}"), ("topic", topics[term.topic].name)],
+      "the wording on {topics[term.topic].name} is near rung {term.rung}: "
+        + "send the rung that it means, or set off_ladder",
     )
     :not_marked => error.conflict("the topic has no trade-only rung", code: "not_marked")
     :allowance_too_low(least) => {
@@ -49,15 +47,20 @@ pub fn bad_field(path: Str, take reason: error.Sentence) -> error.Error {
   error.with_field(error.bad_request(reason), path)
 }
 
-// The response to any failure. A reason is logged, so a refusal that names a topic has a sentence
-// for the client in its place. The topic is filled in last, since its name may have braces.
-pub fn respond(request: Request, failure: error.Error) -> Response {
-  if failure.sentence() is some((sentence, values)) and values.last()?.0 == "topic" {
-    var message = copy sentence
-    for (name, value) in values { message = message.replace("\{{name}\}", value) }
-    body = json.object().put("error", http.error_code(request, failure)).put("message", message)
-    return http.json(failure.status, body.finish())
-  }
+// A failure's reason may be logged, and a topic's name has to stay out of the log. So a message
+// that names one travels beside the reason, and the client is sent it instead.
+fn with_private_message(take failure: error.Error, take message: Text) -> error.Error {
+  error.with_sentence(failure, `{private_message}`, [("private_message", message)])
+}
 
-  http.coded_errors(request, failure)
+pub fn private_message(failure: error.Error) -> Text? {
+  some((_, [("private_message", message)])) = failure.sentence() else return none
+  message
+}
+
+// The response to any failure.
+pub fn respond(request: Request, failure: error.Error) -> Response {
+  message = private_message(failure) else return http.coded_errors(request, failure)
+  body = json.object().put("error", http.error_code(request, failure)).put("message", message)
+  http.json(failure.status, body.finish())
 }

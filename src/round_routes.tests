@@ -85,7 +85,8 @@ test "a markup's round is refused just when a topic is at fault, and the client 
       expect refusal is :already_agreed
     } else {
       expect failure.code == code
-      expect failure.sentence() is some((_, [("topic", named)])) and at_fault.has(named)
+      expect refusals.private_message(failure) is some(message)
+        and at_fault.any(named => message.words().has(named))
     }
 
     return

@@ -124,23 +124,23 @@ fn Negotiation.check_answers(self, reply: Reply?, positions: [Heard]) {
   claim if reply is some(:to_all(_)) and not @offers.is_empty() { succeeds }
 
   match reply {
-    some(:to_all(_)) => if @offers.is_empty() { fail Refusal.no_offer }
+    some(:to_all(_)) => if @offers.is_empty() { fail Refusal.no_offer(none) }
     some(:by_topic(answers)) => for topic, _ in answers {
-      if is_free(@offers, topic) { fail Refusal.no_offer_on(topic) }
+      if is_free(@offers, topic) { fail Refusal.no_offer(topic) }
     }
     none => {}
   }
 
   for offer in @offers {
     if outcome(reply, offer) is not none { continue }
-    if @pace is :clause { fail Refusal.answer_needed }
+    if @pace is :clause { fail Refusal.answer_needed(none) }
     if offer is :trade(give, get) {
-      if answer_on(reply, give.topic) is not none { fail Refusal.answer_needed_on(get.topic) }
-      if answer_on(reply, get.topic) is not none { fail Refusal.answer_needed_on(give.topic) }
+      if answer_on(reply, give.topic) is not none { fail Refusal.answer_needed(get.topic) }
+      if answer_on(reply, get.topic) is not none { fail Refusal.answer_needed(give.topic) }
     }
 
     if positions.first_where(heard => offer.is_about(heard.topic)) is some(heard) {
-      fail Refusal.answer_needed_on(heard.topic)
+      fail Refusal.answer_needed(heard.topic)
     }
   }
 }
