@@ -1,6 +1,7 @@
 // The record of who did what in a negotiation. Entries are sent to clients as they're stored.
 import json { Json }
-import ./offers { Answer, Offer }
+import ./negotiation { Negotiation }
+import ./offers { Answer, Offer, Reply, outcome }
 import ./playbook { Name, Points, Topic, Wording }
 import ./playbook_json { TermJson, term_json }
 
@@ -51,5 +52,22 @@ pub fn offer_json(topics: [Topic], offer: Offer) -> OfferJson {
   match offer {
     :counter(term) => OfferJson { give: term_json(topics, term) }
     :trade(give, get) => OfferJson { give: term_json(topics, give), get: term_json(topics, get) }
+  }
+}
+
+// `deal` is as it was before the round.
+pub fn Round.of(deal: Negotiation, reply: Reply?, take positions: List<PositionJson>) -> Round {
+  answered = deal.offers.filter_map(offer => {
+    AnsweredOffer {
+      offer: offer_json(deal.playbook.topics, offer),
+      outcome: try outcome(reply, offer),
+    }
+  })
+
+  match deal.pace {
+    :clause => {
+      Round { offer: answered.first()?.offer, answer: answered.first()?.outcome, positions }
+    }
+    :markup => Round { offer: none, answer: none, answered, positions }
   }
 }

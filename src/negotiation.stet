@@ -31,6 +31,7 @@ pub type Refusal =
   | repeated_wording
   | near_wording(Term)
   | not_marked
+  | too_many_positions
   | allowance_too_low(Int)  // It holds the least that would do.
 
 // `standing` is the package that we're committed to. For each topic it has the rung that was

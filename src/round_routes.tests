@@ -1,15 +1,21 @@
+import error
+import json
+import ./negotiation { Negotiation, Refusal }
+import ./offers { Answer }
 import ./playbook { Playbook }
+import ./refusals
 import ./samples { matter_after, new_matter, term, topic_of }
+import ./sent_round { SentPosition, TopicAnswer }
 import ./tally { Tally }
 
 const ann = "id of ann"
 
 test "a round is taken until the 10,000th turn" {
   var matter = Matter { ..matter_after(1), turn: 9999 }
-  expect play(edit matter, ann, Round { turn: 9999, answer: :rejected }) succeeds
+  expect play(edit matter, ann, SentRound { turn: 9999, answer: :rejected }) succeeds
 
   matter.turn = 10_000
-  expect play(edit matter, ann, Round { turn: 10_000, answer: :rejected }) fails error.Error {
+  expect play(edit matter, ann, SentRound { turn: 10_000, answer: :rejected }) fails error.Error {
     status: 409,
     ..,
   }
@@ -19,18 +25,17 @@ test "a round is taken if it reaches a limit, but not if it passes one" {
   (room, byte_room) = (each(0..=3), each(0, 7, 8, 9))
   tally = Tally { positions: 20_000 - room, wording_bytes: 10_000_000 - byte_room }
   var matter = Matter { ..matter_after(1), tally }
-  expect play(edit matter, ann, Round { turn: 1, answer: :rejected }) succeeds
+  expect play(edit matter, ann, SentRound { turn: 1, answer: :rejected }) succeeds
 
   positions: List<SentPosition> = [
     SentPosition { topic: "audit", rung: 1 },
     SentPosition { topic: "payment", wording: "Net  30 " },
   ]
-  round = Round { turn: 1, answer: :rejected, positions }
+  round = SentRound { turn: 1, answer: :rejected, positions }
   if room >= 2 and byte_room >= 8 {
     expect play(edit matter, ann, round) succeeds
   } else {
-    expect play(edit matter, ann, round) fails error.Error(refusal)
-      and refusal.code == "too_many_positions"
+    expect play(edit matter, ann, round) fails Refusal.too_many_positions
   }
 }
 
@@ -42,7 +47,7 @@ test "positions go to the topics that they name, in whatever order they come" {
     SentPosition { topic: "liability", rung: 2 },
   ]
 
-  _ = play(edit matter, ann, Round { turn: 0, positions })
+  _ = play(edit matter, ann, SentRound { turn: 0, positions })
   expect matter.deal.stances == [:asks(2), :unheard, :off_ladder("On signing"), :agreed]
 }
 
@@ -75,17 +80,17 @@ test "a markup's round is refused just when a topic is at fault, and the client 
     ("no_offer", strays)
   }
 
-  _ = play(edit matter, ann, Round {
+  _ = play(edit matter, ann, SentRound {
     turn: matter.turn,
     answers,
     positions,
-  }) catch negotiation.Refusal(refusal) {
+  }) catch Refusal(refusal) {
     failure = refusals.to_error(refusal, topics)
     if at_fault.is_empty() {
       expect refusal is :already_agreed
     } else {
       expect failure.code == code
-      expect refusals.private_message(failure) is some(message)
+      expect refusals.unlogged_message(failure) is some(message)
         and at_fault.any(named => message.words().has(named))
     }
 
@@ -167,11 +172,11 @@ test "however it's typed, wording is a rung, is asked about or is off the ladder
 
   var position = json.object().put("topic", "liability").put("wording", wording)
   if off_ladder { position = position.put("off_ladder", true) }
-  round = json.decode<Round>(`{"turn": 0, "positions": [` + position.finish() + "]}")
+  round = json.decode<SentRound>(`{"turn": 0, "positions": [` + position.finish() + "]}")
   same = ladder.find(theirs)
   near = ladder.find_where(ours => letters_of(ours) == letters_of(theirs))
   if same is none and not off_ladder and near is some(rung) {
-    expect play(edit matter, ann, round) fails negotiation.Refusal.near_wording(named)
+    expect play(edit matter, ann, round) fails Refusal.near_wording(named)
       and named == term(0, rung)
     return
   }

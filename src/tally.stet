@@ -2,8 +2,11 @@
 // memory, so it's limited.
 import ./history { PositionJson }
 
-pub type PositionCount = Int where 0 <= it <= 20_000
-pub type WordingBytes = Int where 0 <= it <= 10_000_000
+pub const max_positions = 20_000
+pub const max_wording_bytes = 10_000_000
+
+pub type PositionCount = Int where 0 <= it <= max_positions
+pub type WordingBytes = Int where 0 <= it <= max_wording_bytes
 
 pub data Tally { positions: PositionCount = 0, wording_bytes: WordingBytes = 0 }
 

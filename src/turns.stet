@@ -35,6 +35,17 @@ pub fn check_turn(matter: Matter, turn: Size) {
   }
 }
 
+// This and the tally bound what one negotiation's rounds store. Without marks, the largest playbook
+// has fewer than 4,000 offers.
+const max_turns = 10_000
+
+// The limit is only on rounds, so that counsel can always make a ruling.
+pub fn check_turn_limit(matter: Matter) {
+  if matter.turn >= max_turns {
+    fail error.conflict("the negotiation has had too many turns", code: "too_many_turns")
+  }
+}
+
 pub fn save(edit state: State, tx: Tx, id: Str, matter: Matter, take event: Event) {
   author = tx.members.get(tx.user_id) else panic("accounts are never removed")
   entry = Entry { turn: matter.turn, at: tx.now, by: author.name, event }

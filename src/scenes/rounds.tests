@@ -4,7 +4,7 @@ import server/scenarios { kill, start }
 import ../main { with_server }
 import ./desks {
   Desk, Opening, answers, four_demands, hard_opening, is_conflict, liability_round, new_desk,
-  offers_at, open_negotiation, path_of,
+  offers_at, open_negotiation, path_of, refusal_of,
 }
 import ./playbook_samples { four_topics, penalty_playbook }
 
@@ -128,7 +128,9 @@ test "a negotiation takes 10,000,000 bytes of wording, and then only rungs, answ
       expect desk.round(liability_round(turn, long)).status() == 200
     }
 
-    expect is_conflict(desk.round(liability_round(1000, long)), "too_many_positions")
+    expect refusal_of(desk.round(liability_round(1000, long)))
+      == "409 too_many_positions: "
+        + "a negotiation takes at most 20,000 positions and 10,000,000 bytes of wording"
     kill()
     start([])
 
