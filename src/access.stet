@@ -2,6 +2,7 @@
 // Handlers look inside stored rows only through these functions.
 import error
 import server/http { SignedIn, Staff }
+import server/members { Member }
 import server/private_rows { Private }
 import server/saved_state { Tx }
 import server/store
@@ -13,6 +14,16 @@ import ./state { State, list_key }
 
 // Counsel are the server's staff, so a route that takes `Staff` is for counsel alone.
 pub const counsel_role = 1
+
+// The person with this id, if they may be given a negotiation.
+pub fn active_person(tx: Tx, id: Str) -> Member {
+  member = tx.members.get(id) else fail error.not_found("there's no such reviewer")
+  if member.disabled {
+    fail error.conflict("that reviewer is disabled", code: "disabled")
+  }
+
+  member
+}
 
 pub fn read_playbook(_: Staff<Text>, stored: Private<Playbook>) -> read Playbook? {
   stored.read(private_rows.read_as(stored.owner))

@@ -51,13 +51,13 @@ test "a withdrawn offer is written as it was, without its risk" {
   var trade = matter_after(4), counter = matter_after(8)
   expect json.encode(Briefing.of("m", trade)).ends_with(`,"withdrawn":[]}`)
 
-  trade.deal.set_allowance(1)
+  _ = trade.deal.set_allowance(1)
   expect json.encode(Briefing.of("m", trade).withdrawn)
     == `[{"action":"trade",`
       + `"give":{"topic":"audit","rung":1,"wording":"Once a year"},`
       + `"get":{"topic":"payment","rung":0,"wording":"Net 60"}}]`
 
-  counter.deal.set_allowance(3)
+  _ = counter.deal.set_allowance(3)
   expect json.encode(Briefing.of("m", counter).withdrawn)
     == `[{"action":"counteroffer","offer":{"topic":"payment","rung":1,"wording":"Net 30"}}]`
 }

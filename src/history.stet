@@ -48,11 +48,15 @@ pub data PositionJson { topic: Name, rung: Size? = none, wording: Wording? = non
 // Only a trade has a `get`.
 pub data OfferJson is Json { give: TermJson, get: TermJson? = none }
 
-pub fn offer_json(topics: [Topic], offer: Offer) -> OfferJson {
+fn offer_json(topics: [Topic], offer: Offer) -> OfferJson {
   match offer {
     :counter(term) => OfferJson { give: term_json(topics, term) }
     :trade(give, get) => OfferJson { give: term_json(topics, give), get: term_json(topics, get) }
   }
+}
+
+pub fn offers_json(topics: [Topic], offers: [Offer]) -> List<OfferJson> {
+  offers.map(offer => offer_json(topics, offer))
 }
 
 // `deal` is as it was before the round.

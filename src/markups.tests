@@ -72,7 +72,7 @@ test "markups go on until no permitted move remains" {
 test "a lower allowance keeps each offer that fits with those kept before it" {
   var deal = after_markups(2)
   for allowance in [1, 8] {
-    deal.set_allowance(allowance)
+    _ = deal.set_allowance(allowance)
     expect deal.shows([counter(renewal, 1)], 1)
     expect deal.withdrawn == [trade(audit, 1, liability, 0), counter(payment, 1)]
   }
@@ -81,9 +81,9 @@ test "a lower allowance keeps each offer that fits with those kept before it" {
 test "a markup that was all withdrawn comes back with its allowance" {
   was = after_markups(2)
   var deal = copy was
-  deal.set_allowance(0)
+  _ = deal.set_allowance(0)
   expect deal.next() is :ask_counsel and deal.withdrawn == was.offers
-  deal.set_allowance(8)
+  _ = deal.set_allowance(8)
   expect deal == was
 }
 
@@ -146,7 +146,7 @@ test "a topic is reviewed again only once the rest of the markup is answered" {
 
 test "a round may give only a position, on a topic that's waiting" {
   var deal = after_markups(2)
-  deal.set_allowance(3)
+  _ = deal.set_allowance(3)
   deal.record_round(each(none, some(answers())), [asks(payment, 0)])
   expect deal.stances[payment] is :agreed and deal.withdrawn == [counter(payment, 1)]
   expect deal.shows([trade(audit, 1, liability, 0), counter(renewal, 1)], 3)
@@ -165,7 +165,7 @@ test "a round can't answer half a trade, or give a position on an offer that sta
 
 test "an offer that's withdrawn or already answered takes no answer" {
   var deal = after_markups(2)
-  deal.set_allowance(3)
+  _ = deal.set_allowance(3)
   expect deal.record_round(answers(accepted: [payment]), []) fails :no_offer(some(payment))
   expect deal.record_round(answers(rejected: [audit, payment]), []) fails :no_offer(some(payment))
   deal.record_round(answers(rejected: [renewal]), [])

@@ -1,10 +1,7 @@
 // The routes that open negotiations and show them.
-import error
 import json { Json }
 import server/http { Created, Reply, Request, Response, SignedIn, Staff }
-import server/members { Member }
 import server/page as html_page
-import server/saved_state { Tx }
 import server/verbs { Verbs }
 import ./access
 import ./briefing { Briefing }
@@ -42,7 +39,7 @@ data Opening is Json {
 fn open(counsel: Staff<Text>, request: Request, sent: Opening) -> Response {
   database.write(request, counsel, (state, tx) => {
     playbook = access.playbook(state, counsel, sent.playbook)
-    reviewer = active_person(tx, sent.reviewer)
+    reviewer = access.active_person(tx, sent.reviewer)
     deal = Negotiation(playbook, sent.allowance, sent.pace) catch refusal {
       fail refusals.to_error(refusal, playbook.topics)
     }
@@ -60,15 +57,6 @@ fn open(counsel: Staff<Text>, request: Request, sent: Opening) -> Response {
     turns.save(edit state, tx, id, matter, event)
     Created(Briefing.of(id, matter)).respond()
   })
-}
-
-pub fn active_person(tx: Tx, id: Str) -> Member {
-  member = tx.members.get(id) else fail error.not_found("there's no such reviewer")
-  if member.disabled {
-    fail error.conflict("that reviewer is disabled", code: "disabled")
-  }
-
-  member
 }
 
 data Wanted is http.Query { status: Status? = none, from: Text = "", limit: PageSize = 50 }

@@ -5,10 +5,9 @@ import server/http { Request, Response, Staff }
 import server/saved_state { Tx }
 import server/verbs { Verbs }
 import ./access
-import ./history { Allowance, Assignment, Event, Fallback, OfferJson, Release, offer_json }
+import ./history { Allowance, Assignment, Event, Fallback, Release, offers_json }
 import ./matter { Matter }
-import ./matter_routes { active_person }
-import ./negotiation { Negotiation, Refusal }
+import ./negotiation { Refusal }
 import ./playbook { Name, Points, Position, Wording }
 import ./state { State, database }
 import ./topic_names { TopicNames }
@@ -47,18 +46,11 @@ data NewAllowance is Json { turn: Size? = none, allowance: Points }
 fn set_allowance(counsel: Staff<Text>, request: Request, id: Str, sent: NewAllowance) -> Response {
   database.write(request, counsel, (state, tx) => {
     rule(edit state, tx, id, sent.turn, matter => {
-      withdrawn = apply_allowance(edit matter.deal, sent.allowance)
+      taken_back = matter.deal.set_allowance(sent.allowance)
+      withdrawn = offers_json(matter.deal.playbook.topics, taken_back)
       Event.allowance_set(Allowance { allowance: sent.allowance, withdrawn })
     })
   })
-}
-
-// Returns the offers that it withdraws, for the history.
-fn apply_allowance(edit deal: Negotiation, allowance: Points) -> List<OfferJson> {
-  were_out = copy deal.offers
-  deal.set_allowance(allowance)
-  withdrawn = were_out.filter(offer => not deal.offers.has(offer))
-  withdrawn.map(offer => offer_json(deal.playbook.topics, offer))
 }
 
 data NewFallback is Json {
@@ -97,13 +89,14 @@ data Handover is Json { turn: Size? = none, reviewer: Text, allowance: Points }
 
 fn reassign(counsel: Staff<Text>, request: Request, id: Str, sent: Handover) -> Response {
   database.write(request, counsel, (state, tx) => {
-    reviewer = active_person(tx, sent.reviewer)
+    reviewer = access.active_person(tx, sent.reviewer)
 
     // Otherwise the former reviewer could still get a briefing, by repeating an old request.
     if state.matters.get(id) is some(stored) { tx.withhold_stored_responses(stored.owner) }
 
     rule(edit state, tx, id, sent.turn, matter => {
-      withdrawn = apply_allowance(edit matter.deal, sent.allowance)
+      taken_back = matter.deal.set_allowance(sent.allowance)
+      withdrawn = offers_json(matter.deal.playbook.topics, taken_back)
       matter.reviewer_id = reviewer.id
       matter.reviewer_name = reviewer.name
       Event.reassigned(Assignment { reviewer: reviewer.name, allowance: sent.allowance, withdrawn })

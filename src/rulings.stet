@@ -2,8 +2,9 @@
 // have it.
 part of negotiation
 
-// The allowance can't go below the risk that we're already committed to.
-pub fn Negotiation.set_allowance(edit self, allowance: Points) {
+// Returns the offers that it withdraws. The allowance can't go below the risk that we're already
+// committed to.
+pub fn Negotiation.set_allowance(edit self, allowance: Points) -> List<Offer> {
   claim if succeeds {
     (old self).is_open() and @allowance == allowance and @misses_no_move()
   }
@@ -16,6 +17,11 @@ pub fn Negotiation.set_allowance(edit self, allowance: Points) {
   // The reviewer is told of each offer that's no longer out, and of no other.
   claim every offer in old @offers { @offers.has(offer) or @withdrawn.has(offer) }
   claim every offer in @withdrawn { (old @withdrawn).has(offer) or (old @offers).has(offer) }
+  claim if succeeds {
+    every offer: Offer {
+      result.has(offer) == ((old @offers).has(offer) and not @offers.has(offer))
+    }
+  }
 
   // While any of the offers still fits, no new one goes out.
   claim if any offer in old @offers { @can_afford(offer.concession()) } {
@@ -25,10 +31,12 @@ pub fn Negotiation.set_allowance(edit self, allowance: Points) {
   @check_open()
   if @risk() > allowance { fail Refusal.allowance_too_low(@risk()) }
   kept = @offers_within(allowance)
-  @withdrawn.append(@offers.filter(offer => not kept.has(offer)))
+  withdrawn = @offers.filter(offer => not kept.has(offer))
+  @withdrawn.extend(withdrawn)
   @offers = kept
   @allowance = allowance
   @keep_or_choose_offers()
+  withdrawn
 }
 
 // Goes through the offers in order, and keeps each that fits with those kept before it.

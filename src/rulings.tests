@@ -3,18 +3,18 @@ import ./samples { asks, counter, playbook_of, term, together, topic_of, with_ma
 test "a larger allowance lets a stuck negotiation go on" {
   var deal = heard_all(playbook_of([[0, 2, 5]]), 2, [2])
   _ = stonewall(edit deal)
-  deal.set_allowance(4)
+  _ = deal.set_allowance(4)
   expect deal.next() is :ask_counsel
-  deal.set_allowance(5)
+  _ = deal.set_allowance(5)
   expect deal.offers == [counter(0, 2)]
 }
 
 test "a smaller allowance withdraws an offer that no longer fits, but not a concession" {
   var deal = heard_all(playbook_of([[0, 2, 5]]), 9, [2])
   for _ in 0..2 { deal.record_round(:to_all(:rejected), []) }
-  deal.set_allowance(5)
+  _ = deal.set_allowance(5)
   expect deal.offers == [counter(0, 2)]
-  deal.set_allowance(4)
+  _ = deal.set_allowance(4)
   expect deal.next() is :ask_counsel
   expect deal.set_allowance(1) fails :allowance_too_low(2)
 }
@@ -25,12 +25,12 @@ test "a withdrawn offer is listed until it's cleared, or until it's out again" {
   trade = Offer.trade(term(0, 1), term(1, 0))
   expect deal.offers == [trade] and deal.withdrawn.is_empty()
 
-  deal.set_allowance(1)
+  _ = deal.set_allowance(1)
   expect deal.offers == [counter(1, 1)] and deal.withdrawn == [trade]
-  deal.set_allowance(0)
+  _ = deal.set_allowance(0)
   deal.add_fallback(1, Position { wording: "More", risk: 5 })
   expect deal.offers.is_empty() and deal.withdrawn == [trade, counter(1, 1)]
-  deal.set_allowance(4)
+  _ = deal.set_allowance(4)
   expect deal.offers == [trade] and deal.withdrawn == [counter(1, 1)]
   deal.record_round(:to_all(:accepted), [])
   expect deal.withdrawn == [counter(1, 1)]
@@ -42,7 +42,7 @@ test "a ruling doesn't replace an offer that's out" {
   var deal = heard_all(playbook_of([[0, 1], [0, 4]]), 1, [1, 1])
   for _ in 0..3 { deal.record_round(:to_all(:rejected), []) }
   expect deal.offers == [counter(0, 1)]
-  deal.set_allowance(9)  // This makes room for a trade, which would otherwise go first.
+  _ = deal.set_allowance(9)  // This makes room for a trade, which would otherwise go first.
   expect deal.offers == [counter(0, 1)] and deal.next() == :propose([counter(0, 1)])
   deal.add_fallback(1, Position { wording: "More", risk: 5 })
   expect deal.offers == [counter(0, 1)]
@@ -55,7 +55,7 @@ test "counsel's new fallback is offered if it fits, and carries the ladder's pen
   _ = stonewall(edit deal)
   deal.add_fallback(1, Position { wording: "Theirs", risk: 2 })
   expect deal.next() is :ask_counsel
-  deal.set_allowance(5)
+  _ = deal.set_allowance(5)
   expect deal.offers == [counter(1, 1)]
 
   less_risky = Position { wording: "Ours", risk: 1 }
@@ -99,7 +99,7 @@ test "a trade that has passed a marked rung stays out through its release" {
 test "walking away leaves the list of withdrawn offers as it was" {
   var deal = heard_all(playbook_of([[0, 4], [0, 1]]), 4, [1, 1])
   for _ in 0..3 { deal.record_round(:to_all(:rejected), []) }
-  deal.set_allowance(1)
+  _ = deal.set_allowance(1)
   deal.abandon()
   expect deal.withdrawn == [:trade(term(0, 1), term(1, 0))]
 }

@@ -1,7 +1,7 @@
 // The negotiation sheet: the whole contract in one place.
 import json { Json }
 import ./briefing { Briefing, Rung, describes }
-import ./history { OfferJson, offer_json }
+import ./history { OfferJson, offers_json }
 import ./matter { Matter }
 import ./negotiation { Negotiation }
 import ./playbook { penalty_for, points_at }
@@ -43,7 +43,7 @@ pub fn Sheet.of(id: Str, matter: Matter) -> Sheet {
     briefing: Briefing.of(id, matter),
     topics: sheet_topics(deal),
     penalties: due_penalties(deal),
-    rejected_offers: deal.rejected.map(offer => offer_json(deal.playbook.topics, offer)),
+    rejected_offers: offers_json(deal.playbook.topics, deal.rejected),
   }
 }
 

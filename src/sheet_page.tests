@@ -76,7 +76,7 @@ test "a printed markup has each of its offers" {
 
 test "the page lists the offers that were withdrawn" {
   var matter = matter_after(4)
-  matter.deal.set_allowance(1)
+  _ = matter.deal.set_allowance(1)
   expect between(page_of(matter), "</div>", "<h2>Topics") == words_of("""
     Withdrawn offers (1)
     Tell the supplier that we no longer offer:

@@ -59,7 +59,7 @@ test "only counsel makes a ruling" {
   was = matter_after(4)
   var now = copy was
   match each(0..5) {
-    0 => now.deal.set_allowance(21)
+    0 => _ = now.deal.set_allowance(21)
     1 => now.deal.add_fallback(2, Position { wording: "On signing", risk: 5 })
     2 => now.deal.abandon()
     3 => now.reviewer_name = "cleo"
@@ -84,10 +84,10 @@ test "nobody undoes a rejection or an agreement" {
 
 test "only a negotiation's reviewer takes a withdrawn offer off its list, unless it's out again" {
   var was = matter_after(4)
-  was.deal.set_allowance(1)
+  _ = was.deal.set_allowance(1)
   var cleared = copy was, out_again = copy was
   cleared.deal.clear_withdrawn()
-  out_again.deal.set_allowance(20)
+  _ = out_again.deal.set_allowance(20)
   expect may_save(ann, was, cleared) and not may_save(counsel, was, cleared)
   expect may_save(counsel, was, out_again) and out_again.deal.withdrawn.is_empty()
 }

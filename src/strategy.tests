@@ -268,12 +268,14 @@ fn Referee.take_step(edit self, edit deal: Negotiation, step: Step) {
       expect deal.set_allowance(allowance) fails :allowance_too_low(_)
     }
     :allow(allowance) => {
-      deal.set_allowance(allowance)
+      listed_before = @withdrawn.size
       @allowance = allowance
       for offer in replace(edit @out, []) {
         is_kept = @risk_of(copy @out + [offer]) <= allowance
         if is_kept { @out.push(offer) } else { @withdrawn.push(offer) }
       }
+
+      expect deal.set_allowance(allowance) == @withdrawn[listed_before..]
     }
     :fallback(topic, rise, trade_only) => if not @is_agreed[topic] and @ladders[topic].size < 20 {
       risk = @ladders[topic][@ladders[topic].size - 1] + rise
