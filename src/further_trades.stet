@@ -99,11 +99,11 @@ fn retry_on(deal: Negotiation, topic: Size) -> Retry? {
   for rung in first.rung..ladder.size {
     // Each rung so far has been refused for every other open topic.
     invariant every earlier in deal.standing[topic] + 1..rung {
-      deal.is_repeat(topic, earlier) or is_spent(deal, Term { topic, rung: earlier })
+      deal.is_verbatim_copy(topic, earlier) or is_spent(deal, Term { topic, rung: earlier })
     }
 
     if deal.stances[topic] is :asks(asked) and rung > asked { break }
-    if repeats.is_repeat(ladder, rung) { continue }
+    if is_verbatim_copy(ladder, rung) { continue }
     give = Term { topic, rung }
     except = refused_for(deal, lapsed, give) + [topic]
     prove every other, stance in deal.stances {
@@ -116,7 +116,7 @@ fn retry_on(deal: Negotiation, topic: Size) -> Retry? {
 
     if not are_only_open(deal, except) {
       prove every earlier in deal.standing[topic] + 1..rung {
-        deal.is_repeat(topic, earlier) or was_traded(deal, Term { topic, rung: earlier })
+        deal.is_verbatim_copy(topic, earlier) or was_traded(deal, Term { topic, rung: earlier })
       } by {
         spent_was_traded(deal, Term { topic, rung: earlier })
       }
@@ -129,14 +129,14 @@ fn retry_on(deal: Negotiation, topic: Size) -> Retry? {
 }
 
 // The topics whose standing position one of these trades asked for, in return for this concession.
-// It goes by wording, since an old ladder may have a repeat.
+// It goes by wording, since an old ladder may have a verbatim copy.
 fn refused_for(deal: Negotiation, lapsed: [Offer], give: Term) -> List<Size> {
   claim every topic: Size {
     result.has(topic) == any offer in lapsed {
       offer is :trade(gave, get)
         and get.topic == topic
-        and deal.is_same_clause(gave, give)
-        and deal.is_same_clause(get, Term { topic, rung: deal.standing[topic] })
+        and deal.terms_match_verbatim(gave, give)
+        and deal.terms_match_verbatim(get, Term { topic, rung: deal.standing[topic] })
     }
   }
 
@@ -144,7 +144,7 @@ fn refused_for(deal: Negotiation, lapsed: [Offer], give: Term) -> List<Size> {
   for offer in lapsed {
     :trade(gave, get) = offer else continue
     standing = Term { topic: get.topic, rung: deal.standing[get.topic] }
-    if is_worded_as(deal, gave, give) and is_worded_as(deal, get, standing) {
+    if is_verbatim_match(deal, gave, give) and is_verbatim_match(deal, get, standing) {
       topics.push(get.topic)
     }
   }
@@ -152,8 +152,8 @@ fn refused_for(deal: Negotiation, lapsed: [Offer], give: Term) -> List<Size> {
   topics
 }
 
-fn is_worded_as(deal: Negotiation, one: Term, other: Term) -> Bool {
-  claim result == deal.is_same_clause(one, other)
+fn is_verbatim_match(deal: Negotiation, one: Term, other: Term) -> Bool {
+  claim result == deal.terms_match_verbatim(one, other)
 
   ladder = deal.playbook.topics[other.topic].ladder
   one.topic == other.topic and ladder[one.rung].wording == ladder[other.rung].wording
@@ -162,7 +162,7 @@ fn is_worded_as(deal: Negotiation, one: Term, other: Term) -> Bool {
 // Whether the term is a fallback, on a topic whose next one is held back.
 spec fn is_held_from_next(deal: Negotiation, term: Term) -> Bool {
   is_fallback(deal, term) and every rung in deal.standing[term.topic] + 1..term.rung + 1 {
-    deal.is_repeat(term.topic, rung) or deal.is_held_back(Term { topic: term.topic, rung })
+    deal.is_verbatim_copy(term.topic, rung) or deal.is_held_back(Term { topic: term.topic, rung })
   }
 }
 
@@ -170,7 +170,9 @@ spec fn is_held_from_next(deal: Negotiation, term: Term) -> Bool {
 spec fn has_only_further_trades(deal: Negotiation) -> Bool {
   every offer: Offer {
     term = offer.concession()
-    not deal.is_permitted(offer) or deal.is_barred_by_repeat(term) or is_held_from_next(deal, term)
+    not deal.is_permitted(offer)
+      or deal.is_barred_by_verbatim_copy(term)
+      or is_held_from_next(deal, term)
   }
 }
 
@@ -218,8 +220,8 @@ proof fn rejected_only_this_way(deal: Negotiation, give: Term, get: Term) {
   claim if deal.can_offer(give) and is_fallback(deal, give) {
     deal.has_rejected_words(:trade(give, get)) == any earlier in deal.rejected {
       earlier is :trade(gave, got)
-        and deal.is_same_clause(gave, give)
-        and deal.is_same_clause(got, get)
+        and deal.terms_match_verbatim(gave, give)
+        and deal.terms_match_verbatim(got, get)
     }
   }
 }

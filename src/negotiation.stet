@@ -8,8 +8,9 @@ import ./offers { Offer, Reply, answer_on, are_apart, is_free, outcome }
 import ./packages { all_fit, is_within, less_fits, with_offers, with_term }
 import ./playbook { Playbook, Points, Position, Term, Wording, max_rungs }
 import ./playbook { a_release_rescores_nothing, new_rungs_rescore_nothing }
-import ./repeats { has_no_repeat, has_same_letters, is_same_wording }
 import ./strategy
+import ./verbatim { has_no_verbatim_copy }
+import ./wordings { is_same_or_near, is_same_wording }
 
 // Where the supplier stands on a topic. Wording that's off the ladder is worse than every rung.
 pub type Stance = unheard | asks(Size) | off_ladder(Wording) | agreed
@@ -103,17 +104,17 @@ pub type Negotiation {
   }
 
   // A rung keeps its wording, its points and its mark, apart from a release, which says what it
-  // changes. No ladder comes to repeat itself.
+  // changes. No ladder comes to have a verbatim copy.
   claim every method except [release] { @playbook.extends(old @playbook) }
   claim every method {
-    if has_no_repeat(old @playbook.topics) { has_no_repeat(@playbook.topics) }
+    if has_no_verbatim_copy(old @playbook.topics) { has_no_verbatim_copy(@playbook.topics) }
   }
 
-  // Even on a ladder with a repeat, no offer is chosen whose words have been rejected.
+  // Even on a ladder with a verbatim copy, no offer is chosen whose words have been rejected.
   claim every method {
     every offer in @offers {
       every earlier in @rejected {
-        not @reads_alike(offer, earlier)
+        not @offers_match_verbatim(offer, earlier)
           or ((old @offers).has(offer) and (old @rejected).has(earlier))
       }
     }
@@ -182,9 +183,9 @@ pub fn Negotiation.new(
       and result.withdrawn.is_empty()
   }
 
-  claim if succeeds { has_no_repeat(result.playbook.topics) }
+  claim if succeeds { has_no_verbatim_copy(result.playbook.topics) }
 
-  if repeats.first_repeat(playbook.topics) is not none { fail Refusal.repeated_wording }
+  if wordings.first_repeat(playbook.topics) is not none { fail Refusal.repeated_wording }
 
   standing = playbook.preferred_package()
   risk = playbook.risk(standing)
@@ -226,11 +227,11 @@ pub fn Negotiation.next(self) -> Next {
     }
   }
 
-  // The supplier is never sent words that they've rejected. Every negotiation opens with no repeat
-  // and stays so, apart from one that was saved before repeats were refused.
-  claim if result is :propose(offers) and has_no_repeat(@playbook.topics) {
+  // The supplier is never sent words that they've rejected. Every negotiation opens with no
+  // verbatim copy and stays so, apart from one that was saved before repeats were refused.
+  claim if result is :propose(offers) and has_no_verbatim_copy(@playbook.topics) {
     every offer in offers {
-      every earlier in @rejected { not @reads_alike(offer, earlier) }
+      every earlier in @rejected { not @offers_match_verbatim(offer, earlier) }
     }
   }
 

@@ -183,25 +183,25 @@ test "no negotiation opens on a ladder that would have a rejected offer made aga
 }
 
 // A negotiation as it was opened before repeats were refused.
-fn saved_with_repeats(take topics: List<Topic>, allowance: Points) -> Negotiation {
+fn saved_with_copies(take topics: List<Topic>, allowance: Points) -> Negotiation {
   playbook = Playbook { name: "Old", topics }
   standing = playbook.preferred_package()
   stances = List.filled(standing.size, Stance.unheard)
   Negotiation { playbook, allowance, standing, stances }
 }
 
-fn payment_with_repeat() -> Negotiation {
-  saved_with_repeats([topic_of("payment", [("Net 30", 0), ("Net 30", 0), ("Net 10", 2)])], 5)
+fn payment_with_copy() -> Negotiation {
+  saved_with_copies([topic_of("payment", [("Net 30", 0), ("Net 30", 0), ("Net 10", 2)])], 5)
 }
 
-test "a negotiation that was saved with a repeat passes over it" {
-  var deal = payment_with_repeat()
+test "a negotiation that was saved with a verbatim copy passes over it" {
+  var deal = payment_with_copy()
   deal.record_round(none, [asks(0, 2)])
   expect stonewall(edit deal) == [counter(0, 0), counter(0, 2)]
 }
 
-test "a supplier who asks for a repeat, and has rejected its wording, is offered nothing further" {
-  var deal = payment_with_repeat()
+test "a supplier who asks for a copy, and has rejected its wording, is offered nothing further" {
+  var deal = payment_with_copy()
   deal.record_round(none, [asks(0, 1)])
   expect stonewall(edit deal) == [counter(0, 0)] and deal.next() is :ask_counsel
 
@@ -212,11 +212,11 @@ test "a supplier who asks for a repeat, and has rejected its wording, is offered
 type Words = net_60 | net_30 | net_10
 type WordLadder = List<Words> where 1 <= it.size <= 5
 
-test "whatever the repeats, a supplier who won't move is offered each wording once, in order" (
+test "whatever the copies, a supplier who won't move is offered each wording once, in order" (
   ladders: [WordLadder; 2],
 ) {
   topics = ladders.map(words => topic_of("topic", words.map(word => (word.name, Points(0)))))
-  var deal = saved_with_repeats(topics, 0)
+  var deal = saved_with_copies(topics, 0)
   deal.record_round(none, [says(0, "Theirs"), says(1, "Theirs")])
   offers = stonewall(edit deal)
   for topic, ladder in ladders {
@@ -262,9 +262,9 @@ test "a marked rung is traded again for a position that has moved, once the usua
   expect deal.next() is :ask_counsel and deal.risk() == 3
 }
 
-test "a marked fallback is traded past the repeats of an old ladder" {
+test "a marked fallback is traded past the verbatim copies of an old ladder" {
   payment = topic_of("payment", [("Net 30", 0), ("Net 30", 0)])
-  var deal = saved_with_repeats([payment, topic_of("law", [("Our courts", 0)])], 5)
+  var deal = saved_with_copies([payment, topic_of("law", [("Our courts", 0)])], 5)
   deal.record_round(none, [says(0, "Theirs"), says(1, "Theirs")])
   deal.add_fallback(0, Position { wording: "Net 10", risk: 1, trade_only: true })
   deal.add_fallback(0, Position { wording: "On signing", risk: 2 })

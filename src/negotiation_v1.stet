@@ -74,7 +74,7 @@ spec fn NegotiationV1.is_well_formed(self, offer: Offer) -> Bool {
   }
 }
 
-spec fn NegotiationV1.is_repeat(self, topic: Int, rung: Int) -> Bool {
+spec fn NegotiationV1.is_verbatim_copy(self, topic: Int, rung: Int) -> Bool {
   @playbook.topics.get(topic) is some(written)
     and 0 <= rung < written.ladder.size
     and any earlier in 0..rung {
@@ -86,7 +86,7 @@ spec fn NegotiationV1.is_small_step(self, term: Term) -> Bool {
   term.topic < @standing.size
     and term.topic < @stances.size
     and (if @stances[term.topic] is :asks(asked) { term.rung <= asked })
-    and every rung in @standing[term.topic] + 1..term.rung { @is_repeat(term.topic, rung) }
+    and every rung in @standing[term.topic] + 1..term.rung { @is_verbatim_copy(term.topic, rung) }
 }
 
 fn fits_with(playbook: Playbook, package: [Size], term: Term, allowance: Int) -> Bool {

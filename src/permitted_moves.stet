@@ -38,7 +38,7 @@ pub spec fn Negotiation.is_permitted(self, offer: Offer) -> Bool {
 }
 
 // Only a negotiation that was saved before repeats were refused has any.
-pub spec fn Negotiation.is_repeat(self, topic: Int, rung: Int) -> Bool {
+pub spec fn Negotiation.is_verbatim_copy(self, topic: Int, rung: Int) -> Bool {
   @playbook.topics.get(topic) is some(written)
     and 0 <= rung < written.ladder.size
     and any earlier in 0..rung {
@@ -46,12 +46,12 @@ pub spec fn Negotiation.is_repeat(self, topic: Int, rung: Int) -> Bool {
     }
 }
 
-// Whether the term skips no rung but a repeat, and is no more than the supplier asks for.
+// Whether the term skips no rung but a verbatim copy, and is no more than the supplier asks for.
 pub spec fn Negotiation.is_small_step(self, term: Term) -> Bool {
   term.topic < @standing.size
     and term.topic < @stances.size
     and (if @stances[term.topic] is :asks(asked) { term.rung <= asked })
-    and every rung in @standing[term.topic] + 1..term.rung { @is_repeat(term.topic, rung) }
+    and every rung in @standing[term.topic] + 1..term.rung { @is_verbatim_copy(term.topic, rung) }
 }
 
 // A trade may also skip rungs that rejected trades have given, since we can't come to stand on one
@@ -63,7 +63,7 @@ pub spec fn Negotiation.is_next_step(self, offer: Offer) -> Bool {
       and term.topic < @standing.size
       and not @is_beyond_ask(term)
       and every rung in @standing[term.topic] + 1..term.rung {
-        @is_repeat(term.topic, rung) or any earlier in @rejected {
+        @is_verbatim_copy(term.topic, rung) or any earlier in @rejected {
           earlier is :trade(gave, _) and gave.topic == term.topic and gave.rung >= rung
         }
       })
@@ -79,23 +79,23 @@ pub spec fn Negotiation.is_held_back(self, term: Term) -> Bool {
     and any rung, position in written.ladder { rung <= term.rung and position.trade_only }
 }
 
-// A repeat isn't offered, and nor is anything beyond one that the supplier asks for.
-pub spec fn Negotiation.is_barred_by_repeat(self, term: Term) -> Bool {
-  @is_repeat(term.topic, term.rung)
+// A verbatim copy isn't offered, and nor is anything beyond one that the supplier asks for.
+pub spec fn Negotiation.is_barred_by_verbatim_copy(self, term: Term) -> Bool {
+  @is_verbatim_copy(term.topic, term.rung)
     or (@stances.get(term.topic) is some(:asks(asked))
       and asked < term.rung
-      and @is_repeat(term.topic, asked))
+      and @is_verbatim_copy(term.topic, asked))
 }
 
 // Nor is a held-back rung traded beyond what the supplier asks for, or in words they've rejected.
 pub spec fn Negotiation.is_barred(self, offer: Offer) -> Bool {
   term = offer.concession()
-  @is_barred_by_repeat(term)
+  @is_barred_by_verbatim_copy(term)
     or (@is_held_back(term) and (@is_beyond_ask(term) or @has_rejected_words(offer)))
 }
 
 pub spec fn Negotiation.has_rejected_words(self, offer: Offer) -> Bool {
-  any earlier in @rejected { @reads_alike(offer, earlier) }
+  any earlier in @rejected { @offers_match_verbatim(offer, earlier) }
 }
 
 pub spec fn Negotiation.has_no_move(self) -> Bool {
@@ -107,18 +107,18 @@ pub spec fn Negotiation.misses_no_move(self) -> Bool {
   not @offers.is_empty() or @stances.has(:unheard) or @has_no_move()
 }
 
-// Whether the supplier would read the same words, whatever the rungs' numbers, and whichever half
-// of a trade comes first.
-pub spec fn Negotiation.reads_alike(self, one: Offer, other: Offer) -> Bool {
+// Whether the supplier would read the very words again, whatever the rungs' numbers, and whichever
+// half of a trade comes first.
+pub spec fn Negotiation.offers_match_verbatim(self, one: Offer, other: Offer) -> Bool {
   match (one, other) {
-    (:counter(a), :counter(b)) => @is_same_clause(a, b)
-    (:trade(a, b), :trade(c, d)) => (@is_same_clause(a, c) and @is_same_clause(b, d))
-      or (@is_same_clause(a, d) and @is_same_clause(b, c))
+    (:counter(a), :counter(b)) => @terms_match_verbatim(a, b)
+    (:trade(a, b), :trade(c, d)) => (@terms_match_verbatim(a, c) and @terms_match_verbatim(b, d))
+      or (@terms_match_verbatim(a, d) and @terms_match_verbatim(b, c))
     else => false
   }
 }
 
-pub spec fn Negotiation.is_same_clause(self, one: Term, other: Term) -> Bool {
+pub spec fn Negotiation.terms_match_verbatim(self, one: Term, other: Term) -> Bool {
   if one.topic != other.topic or one.topic >= @playbook.topics.size { return false }
   ladder = @playbook.topics[one.topic].ladder
   one.rung < ladder.size

@@ -2,8 +2,8 @@
 import json { Json }
 import ./playbook { Combination, Name, Playbook, Points, Term, Topic, Topics, max_combinations }
 import ./refusals { bad_field }
-import ./repeats
 import ./topic_names { TopicNames }
+import ./wordings
 
 pub data TermJson is Json { topic: Name, rung: Size }
 
@@ -32,7 +32,7 @@ pub fn PlaybookJson.of(playbook: Playbook) -> PlaybookJson {
 // Fails with 400 if the parts don't fit together.
 pub fn PlaybookJson.to_playbook(self) -> Playbook {
   names = TopicNames(@topics)
-  if repeats.first_repeat(@topics) is some(repeat) {
+  if wordings.first_repeat(@topics) is some(repeat) {
     field = "topics[{repeat.topic}].ladder[{repeat.rung}].wording"
     fail bad_field(field, "is the wording of an earlier rung")
   }

@@ -243,7 +243,7 @@ fn Negotiation.hear(edit self, heard: Heard) {
   ask = heard.ask.placed_on(ladder)
   if ask is :wording(wording)
       and not heard.off_ladder
-      and repeats.rung_near(ladder, wording) is some(rung) {
+      and wordings.rung_near(ladder, wording) is some(rung) {
     fail Refusal.near_wording(Term { topic, rung })
   }
 
@@ -267,7 +267,7 @@ fn Negotiation.hear(edit self, heard: Heard) {
 
 // To ask for a rung's wording is to ask for that rung.
 fn Ask.placed_on(self, ladder: [Position]) -> Ask {
-  if self is :wording(wording) and repeats.rung_of(ladder, wording) is some(rung) {
+  if self is :wording(wording) and wordings.rung_same_as(ladder, wording) is some(rung) {
     return :rung(rung)
   }
 
@@ -337,7 +337,7 @@ spec fn Negotiation.is_in_doubt(self, heard: Heard) -> Bool {
   not heard.off_ladder
     and heard.ask is :wording(wording)
     and @playbook.topics.get(heard.topic) is some(topic)
-    and (any position in topic.ladder { has_same_letters(position.wording, wording) })
+    and (any position in topic.ladder { is_same_or_near(position.wording, wording) })
     and every position in topic.ladder { not is_same_wording(position.wording, wording) }
 }
 

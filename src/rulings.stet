@@ -101,7 +101,7 @@ pub fn Negotiation.add_fallback(edit self, topic: Size, take position: Position)
   @check_open()
   if topic >= @stances.size { fail Refusal.not_on_ladder }
   if @stances[topic] is :agreed { fail Refusal.already_agreed }
-  if repeats.rung_of(@playbook.topics[topic].ladder, position.wording) is not none {
+  if wordings.rung_same_as(@playbook.topics[topic].ladder, position.wording) is not none {
     fail Refusal.repeated_wording
   }
 
@@ -110,7 +110,8 @@ pub fn Negotiation.add_fallback(edit self, topic: Size, take position: Position)
 
   // The fallback may be just what the supplier has been asking for.
   ladder = @playbook.topics[topic].ladder
-  if @stances[topic] is :off_ladder(theirs) and repeats.rung_of(ladder, theirs) == ladder.size - 1 {
+  if @stances[topic] is :off_ladder(theirs)
+      and wordings.rung_same_as(ladder, theirs) == ladder.size - 1 {
     @stances[topic] = :asks(ladder.size - 1)
   }
 

@@ -5,7 +5,7 @@ import ./negotiation { Negotiation }
 import ./offers { Offer, are_apart, is_free }
 import ./packages { all_fit, with_offers, with_term }
 import ./playbook { Term }
-import ./repeats
+import ./verbatim { is_verbatim_copy }
 
 // What may be offered, before any of it is priced. Each list is in the playbook's order.
 data Moves { positions: List<Term>, for_trades: List<Term>, for_counters: List<Term> }
@@ -106,11 +106,11 @@ fn untried_position(deal: Negotiation, topic: Size) -> Term? {
     is_position(deal, term)
   } else {
     standing = Term { topic, rung: deal.standing[topic] }
-    deal.rejected.has(:counter(standing)) or deal.is_barred_by_repeat(standing)
+    deal.rejected.has(:counter(standing)) or deal.is_barred_by_verbatim_copy(standing)
   }
 
   term = Term { topic, rung: deal.standing[topic] }
-  if repeats.is_repeat(deal.playbook.topics[topic].ladder, term.rung) { return none }
+  if is_verbatim_copy(deal.playbook.topics[topic].ladder, term.rung) { return none }
   if deal.rejected.has(:counter(term)) { none } else { term }
 }
 
@@ -183,7 +183,7 @@ pub spec fn is_small_move(deal: Negotiation, offer: Offer) -> Bool {
     and (if offer is :counter(term) { not deal.is_held_back(term) })
     and not deal.rejected.has(offer)
     and deal.is_small_step(offer.concession())
-    and every earlier in deal.rejected { not deal.reads_alike(offer, earlier) }
+    and every earlier in deal.rejected { not deal.offers_match_verbatim(offer, earlier) }
 }
 
 spec fn fits_after(deal: Negotiation, chosen: [Offer], term: Term) -> Bool {
@@ -218,7 +218,7 @@ spec fn Moves.are_sound(self, deal: Negotiation) -> Bool {
 // that are left to `further_trades`.
 spec fn Moves.cover(self, deal: Negotiation, end: Int) -> Bool {
   every term: Term {
-    if term.topic < end and deal.can_afford(term) and not deal.is_barred_by_repeat(term) {
+    if term.topic < end and deal.can_afford(term) and not deal.is_barred_by_verbatim_copy(term) {
       if term.rung == deal.standing[term.topic] {
         deal.rejected.has(:counter(term)) or not @positions.is_empty()
       } else {
@@ -256,11 +256,11 @@ proof fn earlier_rung_is_cheaper(deal: Negotiation, term: Term, later: Term) {
   }
 }
 
-// Any rung below ours that a repeat doesn't bar.
+// Any rung below ours that a verbatim copy doesn't bar.
 pub spec fn is_fallback(deal: Negotiation, term: Term) -> Bool {
   term.topic < deal.standing.size
     and deal.standing[term.topic] < term.rung < deal.playbook.topics[term.topic].ladder.size
-    and not deal.is_barred_by_repeat(term)
+    and not deal.is_barred_by_verbatim_copy(term)
 }
 
 // The next rung down that has new wording. Returns none at the bottom of the topic's ladder, and
@@ -278,7 +278,7 @@ pub fn next_fallback(deal: Negotiation, topic: Size) -> Term? {
 
   ladder = deal.playbook.topics[topic].ladder
   for rung in deal.standing[topic] + 1..ladder.size {
-    if not repeats.is_repeat(ladder, rung) { return Term { topic, rung } }
+    if not is_verbatim_copy(ladder, rung) { return Term { topic, rung } }
     if deal.stances[topic] == :asks(rung) { break }
   }
 
