@@ -1,4 +1,6 @@
 // The stored data, and the rules that every change to it follows.
+part save_rules
+
 import server/private_rows { Private }
 import server/saved_state { Tx }
 import server/store
@@ -47,84 +49,59 @@ pub MatterIndexes is store.Indexes<Text, Private<Matter>> {
 pub State is saved_state.Stored {
   keeps_members = true
 
+  // `keeps_rule` refuses a save that breaks a rule, and the `proved require` after it shows that no
+  // route makes such a save. That has to be written here, and not in a helper.
   fn rules(before: State, after: State, edit tx: Tx) {
     // A new table won't compile until it's listed here.
-    State { playbooks, matters, history } = after
+    State { playbooks: _, matters: _, history: _ } = after
 
-    is_counsel = tx.role >= counsel_role
-    only_counsel = playbooks.all_changes(before.playbooks, (_, _, _) => is_counsel)
-    kept_only_counsel = tx.keeps_rule("only counsel changes a playbook", only_counsel)
-    proved require kept_only_counsel
+    var kept = tx.keeps_rule(
+      "only counsel changes a playbook",
+      only_counsel_changes_playbooks(before, after, tx),
+    )
+    proved require kept
 
-    only_own = matters.all_changes(before.matters, (_, was, now) => {
-      is_counsel or (was?.owner == tx.user_id and now?.owner == tx.user_id)
-    })
+    kept = tx.keeps_rule(
+      "a reviewer changes only their own negotiations",
+      reviewers_change_only_their_own(before, after, tx),
+    )
+    proved require kept
 
-    kept_only_own = tx.keeps_rule("a reviewer changes only their own negotiations", only_own)
-    proved require kept_only_own
+    kept = tx.keeps_rule(
+      "a negotiation stays on file for its reviewer, with each turn",
+      negotiations_stay_on_file(before, after),
+    )
+    proved require kept
 
-    is_filed_right = matters.all_changes(before.matters, (id, _, now) => {
-      now is some(row)
-        and opened(row) is some(matter)
-        and matter.reviewer_id == row.owner
-        and history.has((id, matter.turn))
-    })
+    kept = tx.keeps_rule(
+      "only counsel changes an allowance, a ladder or a reviewer",
+      only_counsel_makes_rulings(before, after, tx),
+    )
+    proved require kept
 
-    kept_is_filed_right =
-      tx.keeps_rule("a negotiation stays on file for its reviewer, with each turn", is_filed_right)
-    proved require kept_is_filed_right
+    kept = tx.keeps_rule("what was rejected or agreed stays so", the_past_stands(before, after))
+    proved require kept
 
-    only_rulings = is_counsel or every_edit(before, after, changes.keeps_rulings)
-    kept_only_rulings =
-      tx.keeps_rule("only counsel changes an allowance, a ladder or a reviewer", only_rulings)
-    proved require kept_only_rulings
+    kept = tx.keeps_rule(
+      "only its reviewer clears a negotiation's withdrawn offers",
+      only_the_reviewer_clears_withdrawn(before, after, tx),
+    )
+    proved require kept
 
-    is_past_kept =
-      every_edit(before, after, (was, now) => changes.keeps_the_past(was.deal, now.deal))
-    kept_is_past_kept = tx.keeps_rule("what was rejected or agreed stays so", is_past_kept)
-    proved require kept_is_past_kept
+    kept = tx.keeps_rule(
+      "a negotiation moves one turn at a time until it's over",
+      turns_come_one_at_a_time(before, after),
+    )
+    proved require kept
 
-    is_still_listed = every_edit(before, after, (was, now) => {
-      was.reviewer_id == tx.user_id or changes.keeps_withdrawn(was.deal, now.deal)
-    })
+    kept = tx.keeps_rule(
+      "each position counts toward its negotiation's limits",
+      positions_are_counted(before, after),
+    )
+    proved require kept
 
-    kept_is_still_listed =
-      tx.keeps_rule("only its reviewer clears a negotiation's withdrawn offers", is_still_listed)
-    proved require kept_is_still_listed
-
-    is_in_turn = every_edit(before, after, changes.is_next_turn)
-    kept_is_in_turn =
-      tx.keeps_rule("a negotiation moves one turn at a time until it's over", is_in_turn)
-    proved require kept_is_in_turn
-
-    is_counted = matters.all_changes(before.matters, (id, was, now) => {
-      old_row = was else return true
-      row = now else return true
-      opened(old_row) is some(earlier)
-        and opened(row) is some(later)
-        and history.get((id, later.turn)) is some(stored)
-        and stored.read(private_rows.read_as(id)) is some(entry)
-        and changes.counts_positions(earlier, later, entry.event)
-    })
-
-    kept_is_counted =
-      tx.keeps_rule("each position counts toward its negotiation's limits", is_counted)
-    proved require kept_is_counted
-
-    is_history_kept = history.all_old_rows(before.history, _ => false)
-    kept_is_history_kept = tx.keeps_rule("the history is never rewritten", is_history_kept)
-    proved require kept_is_history_kept
+    kept =
+      tx.keeps_rule("the history is never rewritten", history_is_never_rewritten(before, after))
+    proved require kept
   }
 }
-
-// Whether `holds` is true of each matter that was edited, as it was and as it is now.
-inline fn every_edit(before: State, after: State, holds: fn(Matter, Matter) -> Bool) -> Bool {
-  after.matters.all_changes(before.matters, (_, was, now) => {
-    old_row = was else return true
-    row = now else return true
-    opened(old_row) is some(earlier) and opened(row) is some(later) and holds(earlier, later)
-  })
-}
-
-// This opens anyone's matter, so it's for the rules alone.
-inline fn opened(row: Private<Matter>) -> read Matter? { row.read(private_rows.read_as(row.owner)) }
