@@ -36,6 +36,12 @@ pub fn Negotiation.set_allowance(edit self, allowance: Points) -> List<Offer> {
   @offers = kept
   @allowance = allowance
   @keep_or_choose_offers()
+
+  // Each new offer fits, so it isn't one that was just withdrawn.
+  prove every offer in @offers { @can_afford(offer.concession()) } by {
+    any_choice_fits(self, @standing.with_item_at(offer.concession().topic, offer.concession().rung))
+  }
+
   withdrawn
 }
 
