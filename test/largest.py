@@ -47,6 +47,48 @@ def log_in(name):
     return call(None, "POST", "/login", {"name": name, "password": f"{name} password"})["token"]
 
 
+class Office:
+    """Counsel and one reviewer, signed in to a new server."""
+
+    def __init__(self):
+        self.cleo = log_in("cleo")
+        person = {"name": "ann", "password": "ann password", "role": "reviewer"}
+        self.reviewer_id = call(self.cleo, "POST", "/people", person)["id"]
+        self.ann = log_in("ann")
+
+
+class Desk:
+    """A new negotiation of the office's, which times each request that's made about it."""
+
+    def __init__(self, office, playbook, pace="clause"):
+        self.office, self.times = office, []
+        playbook_id = call(office.cleo, "POST", "/playbooks", playbook)["id"]
+        assert call(office.cleo, "GET", f"/playbooks/{playbook_id}") == playbook
+        opening = {"supplier": "Acme", "playbook": playbook_id, "reviewer": office.reviewer_id}
+        opening |= {"allowance": ALLOWANCE, "pace": pace}
+        self.path = f"/negotiations/{call(office.cleo, 'POST', '/negotiations', opening)['id']}"
+
+    def timed(self, token, method, suffix, body=None, refusal=None):
+        began = time.monotonic()
+        reply = call(token, method, self.path + suffix, body, refusal)
+        self.times.append(time.monotonic() - began)
+        return reply
+
+    def get(self, suffix):
+        return self.timed(self.office.ann, "GET", suffix)
+
+    def round(self, turn, refusal=None, **said):
+        return self.timed(self.office.ann, "POST", "/rounds", {"turn": turn} | said, refusal)
+
+    def rule(self, method, suffix, **ruling):
+        return self.timed(self.office.cleo, method, suffix, ruling)
+
+    def report_times(self, run, limit=None):
+        slowest = max(self.times)
+        print(f"{len(self.times)} requests {run}, the slowest in {slowest * 1000:.0f} ms")
+        assert limit is None or slowest < limit
+
+
 def topic_name(index):
     """Names that aren't ASCII are the slowest to compare."""
     return "É" * 20 + str(index % TOPICS)
@@ -88,131 +130,22 @@ def terms_of(offer):
     return {clause["topic"]: clause["rung"] for clause in clauses}
 
 
-def play_by_markups(cleo, ann, path, playbook, positions):
-    """Plays the same supplier to the end. Counsel withdraws part of each markup along the way."""
-    times = []
+def hardest_positions(playbook):
+    """The supplier asks for the bottom of every ladder, in words, so that every rung is searched."""
+    return [
+        {"topic": topic["name"], "wording": topic["ladder"][-1]["wording"]}
+        for topic in playbook["topics"]
+    ]
 
-    def timed(token, method, suffix, body=None):
-        began = time.monotonic()
-        reply = call(token, method, path + suffix, body)
-        times.append(time.monotonic() - began)
-        return reply
 
+def play_by_clauses(office, playbook):
+    """The supplier rejects everything but what they asked for. Returns a check of what's saved."""
+    desk = Desk(office, playbook)
     package = {topic["name"]: 0 for topic in playbook["topics"]}
     rejected = set()
-    briefing = timed(ann, "POST", "/rounds", {"turn": 0, "positions": positions})
-    while briefing["status"] == "open":
-        markup = briefing["next"]
-        offers = [terms_of(offer) for offer in markup["offers"]]
-        whole = {topic: rung for terms in offers for topic, rung in terms.items()}
-        assert len(whole) == sum(len(terms) for terms in offers)
-        assert markup["package_risk"] == risk_of(playbook, package | whole) <= ALLOWANCE
-        assert not any(frozenset(terms.items()) in rejected for terms in offers)
+    briefing = desk.round(0, positions=hardest_positions(playbook))
+    assert all(topic["theirs"]["rung"] == RUNGS - 1 for topic in desk.get("/sheet")["topics"])
 
-        if markup["package_risk"] > briefing["risk"]:
-            lowered = timed(cleo, "PUT", "/allowance", {"allowance": briefing["risk"]})
-            assert all(offer in markup["offers"] for offer in lowered["withdrawn"])
-            assert lowered["withdrawn"] and "Withdrawn" in timed(ann, "GET", "/sheet.html")
-            briefing = timed(cleo, "PUT", "/allowance", {"allowance": ALLOWANCE})
-            assert briefing["next"] == markup and not briefing["withdrawn"]
-
-        answers = []
-        for terms in offers:
-            answer = "accepted" if list(terms.values()) == [RUNGS - 1] else "rejected"
-            answers += [{"topic": topic, "answer": answer} for topic in terms]
-            if answer == "rejected":
-                rejected.add(frozenset(terms.items()))
-            if len(terms) == 1:
-                package |= terms
-
-        briefing = timed(ann, "POST", "/rounds", {"turn": briefing["turn"], "answers": answers})
-        assert briefing["risk"] == risk_of(playbook, package)
-
-    assert briefing["status"] == "agreed"
-    page, turns = {"next": ""}, []
-    while "next" in page:
-        page = timed(ann, "GET", f"/history?limit=200&from={page['next']}")
-        turns += page["turns"]
-    assert len(turns) == briefing["turn"] + 1
-    answered = [one for turn in turns for one in turn["event"].get("answered", [])]
-    assert sum(one["outcome"] == "rejected" for one in answered) == len(rejected)
-    print(f"{len(times)} requests by markups, the slowest in {max(times) * 1000:.0f} ms")
-    assert max(times) < 1
-
-
-def play_with_marks(cleo, ann, path, positions):
-    """The supplier refuses every trade, and they don't run out. Then counsel releases each topic."""
-    rejected, slowest = set(), 0
-    briefing = call(ann, "POST", f"{path}/rounds", {"turn": 0, "positions": positions})
-    for _ in range(ROUNDS // 2):
-        offers = [frozenset(terms_of(offer).items()) for offer in briefing["next"]["offers"]]
-        assert rejected.isdisjoint(offers)
-        rejected.update(offers)
-        answers = [{"topic": topic, "answer": "rejected"} for terms in offers for topic, _ in terms]
-        began = time.monotonic()
-        reply = {"turn": briefing["turn"], "answers": answers}
-        briefing = call(ann, "POST", f"{path}/rounds", reply)
-        slowest = max(slowest, time.monotonic() - began)
-
-    topics = call(ann, "GET", f"{path}/sheet")["topics"]
-    assert all(topic["ours"]["rung"] == 0 for topic in topics)
-    assert briefing["status"] == "open" and len(rejected) > 2 * TOPICS
-
-    for topic in topics:
-        began = time.monotonic()
-        call(cleo, "POST", f"{path}/releases", {"topic": topic["topic"]})
-        slowest = max(slowest, time.monotonic() - began)
-    assert "trade_only" not in json.dumps(call(ann, "GET", f"{path}/sheet"))
-    assert call(ann, "GET", f"{path}/sheet.html").count("<li>") >= len(rejected)
-    print(f"{len(rejected)} offers with marks, the slowest request in {slowest * 1000:.0f} ms")
-    assert slowest < 1
-
-
-def fill_to_the_limits(cleo):
-    """Half of the topics are never heard, so no offer goes out."""
-    person = {"name": "ann", "password": "ann password", "role": "reviewer"}
-    reviewer = call(cleo, "POST", "/people", person)["id"]
-    ladder = [{"wording": "Ours", "risk": 0}, {"wording": "Theirs", "risk": 1}]
-    topics = [{"name": topic_name(topic), "ladder": ladder} for topic in range(TOPICS)]
-    playbook = call(cleo, "POST", "/playbooks", {"name": "Wide", "topics": topics})["id"]
-    opening = {"supplier": "Acme", "playbook": playbook, "reviewer": reviewer, "allowance": 8}
-    ann = log_in("ann")
-
-    by_rung = [{"topic": topic_name(topic), "rung": 1} for topic in range(50)]
-    in_words = [{"topic": topic_name(topic), "wording": "w" * 10_000} for topic in range(5)]
-    for positions, rounds in [(by_rung, 400), (in_words, 200)]:
-        path = f"/negotiations/{call(cleo, 'POST', '/negotiations', opening)['id']}"
-        for turn in range(rounds):
-            call(ann, "POST", f"{path}/rounds", {"turn": turn, "positions": positions})
-        one_more = {"turn": rounds, "positions": positions[:1]}
-        call(ann, "POST", f"{path}/rounds", one_more, refusal="too_many_positions")
-        assert call(log_in("ann"), "GET", path)["turn"] == rounds
-
-
-server = start()
-try:
-    cleo = log_in("cleo")
-    playbook = largest_playbook()
-    playbook_id = call(cleo, "POST", "/playbooks", playbook)["id"]
-    assert call(cleo, "GET", f"/playbooks/{playbook_id}") == playbook
-
-    person = {"name": "ann", "password": "ann password", "role": "reviewer"}
-    reviewer = call(cleo, "POST", "/people", person)["id"]
-    opening = {"supplier": "Acme", "playbook": playbook_id, "reviewer": reviewer}
-    opened = call(cleo, "POST", "/negotiations", opening | {"allowance": ALLOWANCE})
-    path = f"/negotiations/{opened['id']}"
-
-    # The supplier asks for the bottom of every ladder, and rejects everything else. They ask in
-    # words, so that every rung has to be searched.
-    ann = log_in("ann")
-    package = {topic["name"]: 0 for topic in playbook["topics"]}
-    bottom = playbook["topics"][0]["ladder"][-1]["wording"]
-    positions = [{"topic": name, "wording": bottom} for name in package]
-    briefing = call(ann, "POST", f"{path}/rounds", {"turn": 0, "positions": positions})
-    topics = call(ann, "GET", f"{path}/sheet")["topics"]
-    assert all(topic["theirs"]["rung"] == RUNGS - 1 for topic in topics)
-
-    rejected, slowest = set(), 0
     while briefing["status"] == "open" and briefing["turn"] < ROUNDS:
         step = briefing["next"]
         terms = terms_of(step)
@@ -226,35 +159,125 @@ try:
         if is_plain:
             package |= terms
 
-        began = time.monotonic()
-        reply = {"turn": briefing["turn"], "answer": answer}
-        briefing = call(ann, "POST", f"{path}/rounds", reply)
-        slowest = max(slowest, time.monotonic() - began)
+        briefing = desk.round(briefing["turn"], answer=answer)
         assert briefing["risk"] == risk_of(playbook, package)
 
     assert briefing["turn"] == ROUNDS or briefing["status"] == "agreed"
-    print(f"{briefing['turn']} rounds, the slowest in {slowest * 1000:.0f} ms")
+    desk.report_times("by clauses")
 
-    by_markups = opening | {"allowance": ALLOWANCE, "pace": "markup"}
-    opened = call(cleo, "POST", "/negotiations", by_markups)
-    play_by_markups(cleo, ann, f"/negotiations/{opened['id']}", playbook, positions)
+    def check_saved():
+        sheet = desk.get("/sheet")
+        assert sheet["briefing"] == briefing and len(sheet["rejected_offers"]) == len(rejected)
+        assert desk.get("/sheet.html").count("<li>") == len(rejected)
+        assert len(desk.get("/history?limit=200")["turns"]) == 200
 
-    marked = call(cleo, "POST", "/playbooks", with_marks(playbook))["id"]
-    opened = call(cleo, "POST", "/negotiations", by_markups | {"playbook": marked})
-    play_with_marks(cleo, ann, f"/negotiations/{opened['id']}", positions)
+    return check_saved
 
-    server.kill()
-    server.wait()
+
+def play_by_markups(office, playbook):
+    """Plays the same supplier to the end. Counsel withdraws part of each markup along the way."""
+    desk = Desk(office, playbook, "markup")
+    package = {topic["name"]: 0 for topic in playbook["topics"]}
+    rejected = set()
+    briefing = desk.round(0, positions=hardest_positions(playbook))
+    while briefing["status"] == "open":
+        markup = briefing["next"]
+        offers = [terms_of(offer) for offer in markup["offers"]]
+        whole = {topic: rung for terms in offers for topic, rung in terms.items()}
+        assert len(whole) == sum(len(terms) for terms in offers)
+        assert markup["package_risk"] == risk_of(playbook, package | whole) <= ALLOWANCE
+        assert not any(frozenset(terms.items()) in rejected for terms in offers)
+
+        if markup["package_risk"] > briefing["risk"]:
+            lowered = desk.rule("PUT", "/allowance", allowance=briefing["risk"])
+            assert all(offer in markup["offers"] for offer in lowered["withdrawn"])
+            assert lowered["withdrawn"] and "Withdrawn" in desk.get("/sheet.html")
+            briefing = desk.rule("PUT", "/allowance", allowance=ALLOWANCE)
+            assert briefing["next"] == markup and not briefing["withdrawn"]
+
+        answers = []
+        for terms in offers:
+            answer = "accepted" if list(terms.values()) == [RUNGS - 1] else "rejected"
+            answers += [{"topic": topic, "answer": answer} for topic in terms]
+            if answer == "rejected":
+                rejected.add(frozenset(terms.items()))
+            if len(terms) == 1:
+                package |= terms
+
+        briefing = desk.round(briefing["turn"], answers=answers)
+        assert briefing["risk"] == risk_of(playbook, package)
+
+    assert briefing["status"] == "agreed"
+    page, turns = {"next": ""}, []
+    while "next" in page:
+        page = desk.get(f"/history?limit=200&from={page['next']}")
+        turns += page["turns"]
+    assert len(turns) == briefing["turn"] + 1
+    answered = [one for turn in turns for one in turn["event"].get("answered", [])]
+    assert sum(one["outcome"] == "rejected" for one in answered) == len(rejected)
+    desk.report_times("by markups", limit=1)
+
+
+def play_with_marks(office, playbook):
+    """The supplier refuses every trade, and they don't run out. Then counsel releases each topic."""
+    desk = Desk(office, with_marks(playbook), "markup")
+    rejected = set()
+    briefing = desk.round(0, positions=hardest_positions(playbook))
+    for _ in range(ROUNDS // 2):
+        offers = [frozenset(terms_of(offer).items()) for offer in briefing["next"]["offers"]]
+        assert rejected.isdisjoint(offers)
+        rejected.update(offers)
+        answers = [{"topic": topic, "answer": "rejected"} for terms in offers for topic, _ in terms]
+        briefing = desk.round(briefing["turn"], answers=answers)
+
+    topics = desk.get("/sheet")["topics"]
+    assert all(topic["ours"]["rung"] == 0 for topic in topics)
+    assert briefing["status"] == "open" and len(rejected) > 2 * TOPICS
+
+    for topic in topics:
+        desk.rule("POST", "/releases", topic=topic["topic"])
+    assert "trade_only" not in json.dumps(desk.get("/sheet"))
+    assert desk.get("/sheet.html").count("<li>") >= len(rejected)
+    desk.report_times("with marks", limit=1)
+
+
+def fill_to_the_limits(office):
+    """Half of the topics are never heard, so no offer goes out."""
+    ladder = [{"wording": "Ours", "risk": 0}, {"wording": "Theirs", "risk": 1}]
+    topics = [{"name": topic_name(topic), "ladder": ladder} for topic in range(TOPICS)]
+    playbook = {"name": "Wide", "topics": topics, "combinations": []}
+
+    by_rung = [{"topic": topic_name(topic), "rung": 1} for topic in range(50)]
+    in_words = [{"topic": topic_name(topic), "wording": "w" * 10_000} for topic in range(5)]
+    for positions, rounds in [(by_rung, 400), (in_words, 200)]:
+        desk = Desk(office, playbook)
+        for turn in range(rounds):
+            desk.round(turn, positions=positions)
+        desk.round(rounds, positions=positions[:1], refusal="too_many_positions")
+        assert call(log_in("ann"), "GET", desk.path)["turn"] == rounds
+
+
+def main():
     server = start()
-    sheet = call(ann, "GET", f"{path}/sheet")
-    assert sheet["briefing"] == briefing and len(sheet["rejected_offers"]) == len(rejected)
-    assert call(ann, "GET", f"{path}/sheet.html").count("<li>") == len(rejected)
-    assert len(call(ann, "GET", f"{path}/history?limit=200")["turns"]) == 200
+    try:
+        office, playbook = Office(), largest_playbook()
+        check_saved = play_by_clauses(office, playbook)
+        play_by_markups(office, playbook)
+        play_with_marks(office, playbook)
 
-    server.terminate()
-    assert server.wait(20) == 0, "the server didn't stop cleanly"
+        server.kill()
+        server.wait()
+        server = start()
+        check_saved()
 
-    server = start(DATA="small", STET_MEMORY="100M")
-    fill_to_the_limits(log_in("cleo"))
-finally:
-    server.kill()
+        server.terminate()
+        assert server.wait(20) == 0, "the server didn't stop cleanly"
+
+        server = start(DATA="small", STET_MEMORY="100M")
+        fill_to_the_limits(Office())
+    finally:
+        server.kill()
+
+
+if __name__ == "__main__":
+    main()
