@@ -68,7 +68,6 @@ These are the ones that neither SPEC.md nor README.md gives.
 - The other pace's kind of answer gets 400, even an empty `answers`, and whatever the turn.
   `stale_turn` comes before an unknown topic, `no_offer` before `answer_needed`, and any other
   refusal before `too_many_positions`.
-- At its 10,000th turn a negotiation keeps its status, though it takes no more rounds.
 
 ### Wording and names
 
